@@ -1,5 +1,6 @@
 // The words and numbers that stage files and scan files are made of. Line breaks count as spaces.
 import scan { Scanner }
+import ./grid { Count }
 import ./units { Billionths, Number }
 
 // What's wrong with a stage file or a scan file.
@@ -78,4 +79,10 @@ pub fn Words.number(edit self) -> Number {
   number = read_number(digits)
     else fail @mistake("'{digits}' isn't a number up to 1000000 with at most 9 decimal places")
   if is_negative { -number } else { number }
+}
+
+pub fn Words.count(edit self) -> Count {
+  digits = @digits()
+  if digits.to_int() is some(count) and count >= 1 { return count }
+  fail @mistake("'{digits}' isn't a count of 1 or more")
 }

@@ -1,0 +1,160 @@
+// The only source of segments, so every segment that's printed has been through `advance`.
+import ./stage { Motor }
+import ./units { Position, Seconds, Velocity, longest_run, trillion }
+
+pub data State { position: Position, velocity: Velocity = 0 }
+
+pub type Kind = move | settle | measure
+
+// Each motor goes from its state in `before` to its state in `after` at constant acceleration.
+pub type Segment {
+  pub readonly kind: Kind,
+  pub readonly start: Seconds,
+  pub readonly duration: Seconds,
+  pub readonly before: List<State>,
+  pub readonly after: List<State>,
+}
+
+pub data TooLong {}
+
+pub type Timeline {
+  pub readonly motors: List<Motor>,
+  pub readonly now: Seconds,
+  pub readonly states: List<State>,
+}
+  claim @states.size == @motors.size
+  claim every i in 0..@motors.size { keeps_speed(@motors[i], @states[i].velocity) }
+
+// A Velocity has three more decimal places than a speed limit.
+pub spec fn keeps_speed(motor: Motor, velocity: Velocity) -> Bool {
+  -1000 * motor.speed.units <= velocity.units <= 1000 * motor.speed.units
+}
+
+// The change in velocity has 12 decimal places, and acceleration times duration has 18.
+pub spec fn keeps_acceleration(motor: Motor, change: Int, duration: Seconds) -> Bool {
+  most = motor.acceleration.units * duration.units
+  -most <= change * 1_000_000 <= most
+}
+
+// Starts at rest, at time 0.
+pub fn Timeline.new(take motors: List<Motor>, positions: [Position]) -> Timeline {
+  require positions.size == motors.size
+  claim result.now == 0 and result.states.all(state => state.velocity == 0)
+
+  Timeline { motors, now: 0, states: positions.map(position => State { position }) }
+}
+
+// Adds a segment that ends in the states `aim`.
+//
+// The planner's floats can be a last digit over a limit, so velocities are held to their limits and
+// the duration is lengthened if it has to be. That can't hide a larger mistake, since the positions
+// would then disagree with the velocities, and this would panic.
+pub fn Timeline.advance(edit self, kind: Kind, duration: Seconds, aim: [State]) -> Segment {
+  require aim.size == @motors.size, duration > 0
+  claim @motors == old @motors
+  claim if succeeds { result.start == old @now and result.before == old @states }
+  claim if succeeds {
+    @now == result.start + result.duration and @states == result.after
+  }
+
+  claim if succeeds {
+    result.duration >= duration and result.after.size == @motors.size
+  }
+
+  claim if succeeds {
+    every i in 0..@motors.size {
+      keeps_speed(@motors[i], result.before[i].velocity)
+        and keeps_speed(@motors[i], result.after[i].velocity)
+    }
+  }
+
+  claim if succeeds {
+    every i in 0..@motors.size {
+      change = result.after[i].velocity.units - result.before[i].velocity.units
+      keeps_acceleration(@motors[i], change, result.duration)
+    }
+  }
+
+  claim if succeeds {
+    every i in 0..@motors.size {
+      is_on_track(@motors[i], result.before[i], result.after[i], result.duration)
+    }
+  }
+
+  after = List.filled_by(aim.size, i => within_speed(@motors[i], aim[i]))
+  var needed = duration
+  for i, motor in @motors {
+    needed = max(needed, ramp_time(motor, after[i].velocity - @states[i].velocity))
+  }
+
+  if needed > longest_run - @now { fail TooLong {} }
+  for i, motor in @motors {
+    if not is_on_track(motor, @states[i], after[i], needed) {
+      panic("a planned segment jumps, or leaves a motor's travel")
+    }
+  }
+
+  segment = Segment { kind, start: @now, duration: needed, before: @states, after }
+  @now += needed
+  @states = after
+  segment
+}
+
+pub fn top_speed(motor: Motor) -> Velocity { Velocity.units(1000 * motor.speed.units) }
+
+fn within_speed(motor: Motor, state: State) -> State {
+  State { ..state, velocity: state.velocity.clamp(-top_speed(motor), top_speed(motor)) }
+}
+
+// The shortest time, in whole nanoseconds, in which the motor can change its velocity this much.
+pub fn ramp_time(motor: Motor, change: Velocity) -> Seconds {
+  claim result >= 0 and keeps_acceleration(motor, change.units, result)
+  claim not keeps_acceleration(motor, change.units, result - 0.000000001)
+
+  nanoseconds = change.units.abs().mul_div(1_000_000, motor.acceleration.units, :ceiling)
+  Seconds.units(nanoseconds else panic("the change is at most twice a speed limit"))
+}
+
+// How far rounding may put a position from where the velocities lead, in units of 1e-21: 2e-8, plus
+// the distance covered in 3 ns, plus the last digit of a velocity over the whole duration.
+fn slack(before: State, after: State, duration: Seconds) -> i128 {
+  speed = max(i128(before.velocity.units).abs(), i128(after.velocity.units).abs())
+  20 * trillion + 3 * speed + duration.units
+}
+
+// Whether the velocities lead to the end position, without leaving the motor's travel on the way.
+pub fn is_on_track(motor: Motor, before: State, after: State, duration: Seconds) -> Bool {
+  // These are doubled, to avoid halves. The motor stays between `start`, `corner` and `end`.
+  start = doubled(before.position)
+  corner = start + i128(before.velocity.units) * duration.units
+  end = corner + i128(after.velocity.units) * duration.units
+  margin = 2 * slack(before, after, duration)
+
+  motor.low <= before.position <= motor.high
+    and motor.low <= after.position <= motor.high
+    and (end - doubled(after.position)).abs() <= margin
+    and doubled(motor.low) - margin <= corner <= doubled(motor.high) + margin
+}
+
+fn doubled(position: Position) -> i128 { i128(position.units) * 2 * trillion }
+
+// A motor that turns round within a segment doesn't overshoot its travel by more than the slack. At
+// `t` nanoseconds into a segment of `d`, it's at p + v t + (w - v) t² / 2d, here multiplied by 2d².
+pub proof fn stays_in_travel(motor: Motor, before: State, after: State, duration: Seconds, t: Int) {
+  require 0 <= t <= duration.units, is_on_track(motor, before, after, duration)
+
+  spec d = duration.units
+  spec v = before.velocity.units
+  spec w = after.velocity.units
+  spec low = 2 * (motor.low.units * trillion - slack(before, after, duration))
+  spec high = 2 * (motor.high.units * trillion + slack(before, after, duration))
+  spec p = before.position.units * trillion
+  claim low * d * d <= 2 * p * d * d + 2 * v * t * d * d + (w - v) * t * t * d <= high * d * d
+
+  weighted_mean(2 * p, 2 * p + v * d, 2 * p + v * d + w * d, low, high, d - t, t)
+}
+
+proof fn weighted_mean(a: Int, b: Int, c: Int, low: Int, high: Int, s: Int, t: Int) {
+  require low <= a <= high, low <= b <= high, low <= c <= high, s >= 0, t >= 0
+  claim low * (s + t) * (s + t) <= a * s * s + 2 * b * s * t + c * t * t <= high * (s + t) * (s + t)
+}

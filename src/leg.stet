@@ -1,0 +1,96 @@
+// One straight piece of a path, and the quickest way along it.
+//
+// Distances are scaled so that the hardest-working motor's acceleration limit is 1. A speed is then
+// the seconds that it takes to stop, and stopping from speed s takes a distance of s² / 2,
+// whichever motors are moving.
+import ./stage { Motor }
+import ./timeline { Kind, State, TooLong }
+import ./units { Position, Seconds, Velocity, longest_run }
+
+// A segment that's been planned, but isn't on the timeline yet.
+pub data Phase { kind: Kind, duration: Seconds, end: List<State> }
+
+pub data Leg {
+  kind: Kind,
+  start: List<Position>,
+  end: List<Position>,
+  direction: List<F64>,  // each motor's billionths for each unit of length
+  length: F64,
+  top_speed: F64,
+}
+
+// A difference this small, relative to the numbers that it came from, is only float rounding.
+const noise = 4e-15
+
+// The scaled size of a displacement or a velocity, given in billionths for each motor.
+pub fn scaled(motors: [Motor], vector: [F64]) -> F64 {
+  var size = 0.0
+  for i, motor in motors {
+    size = max(size, vector[i].abs() / F64(motor.acceleration.units))
+  }
+
+  size
+}
+
+// Returns none if there's nowhere to go.
+pub fn Leg.between(motors: [Motor], start: [Position], end: [Position]) -> Leg? {
+  if start == end { return none }
+  displacement = List.filled_by(motors.size, i => F64((end[i] - start[i]).units))
+  length = scaled(motors, displacement)
+  direction = displacement.map(distance => distance / length)
+
+  var top_speed = F64.infinity()
+  for i, motor in motors {
+    top_speed = min(top_speed, F64(motor.speed.units) / direction[i].abs())
+  }
+
+  Leg { kind: :move, start, end, direction, length, top_speed }
+}
+
+// The motors' states when they're `distance` along the leg at this speed.
+pub fn Leg.states_at(self, distance: F64, speed: F64) -> List<State> {
+  // Rounding mustn't carry them off the leg, whose ends may be at a travel limit.
+  fraction = (distance / @length).clamp(0.0, 1.0)
+  List.filled_by(@start.size, i => State {
+    position: @start[i] + Position.units(whole(F64((@end[i] - @start[i]).units) * fraction)),
+    velocity: Velocity.units(whole(@direction[i] * speed * 1000.0)),
+  })
+}
+
+fn whole(number: F64) -> Int {
+  number.round().to_int() else panic("a leg is within the limits")
+}
+
+pub fn Phase.new(kind: Kind, seconds: F64, take end: List<State>) -> Phase {
+  nanoseconds = (seconds * 1e9).round().to_int(0, longest_run.units) else fail TooLong {}
+  Phase { kind, duration: Seconds.units(max(nanoseconds, 1)), end }
+}
+
+// A distance along a leg, and the speed there.
+pub data Mark { distance: F64, speed: F64 }
+
+// Speeds up, cruises and slows down to get from one mark to the next, leaving out what isn't
+// needed. There has to be room between the marks for their change of speed.
+pub fn Leg.phases(self, entry: Mark, exit: Mark) -> List<Phase> {
+  room = exit.distance - entry.distance
+  faster = max(entry.speed, exit.speed)
+  reachable = min((room + (entry.speed.powi(2) + exit.speed.powi(2)) / 2.0).sqrt(), @top_speed)
+  peak = if reachable > faster * (1.0 + noise) { reachable } else { faster }
+  cruise_start = entry.distance + (peak - entry.speed) * (peak + entry.speed) / 2.0
+  cruise_end = exit.distance - (peak - exit.speed) * (peak + exit.speed) / 2.0
+
+  var phases = List<Phase>()
+  if peak - entry.speed > peak * noise {
+    phases.push(Phase(@kind, peak - entry.speed, @states_at(cruise_start, peak)))
+  }
+
+  if cruise_end - cruise_start > @length * noise {
+    phases.push(Phase(@kind, (cruise_end - cruise_start) / peak, @states_at(cruise_end, peak)))
+  }
+
+  if peak - exit.speed > peak * noise {
+    phases.push(Phase(@kind, peak - exit.speed, @states_at(exit.distance, exit.speed)))
+  }
+
+  phases
+}

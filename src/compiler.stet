@@ -92,7 +92,7 @@ fn Compiler.scan<E>(edit self, scan: Scan, emit: fn(Event) fails E) {
       positions,
       scan: scan.name,
       index,
-      point: @held,
+      point: copy @held,
     }))
   }
 }

@@ -1,0 +1,116 @@
+// The room that the motors need to reach a constant speed, or to stop from it.
+import ./stage { Motor }
+import ./timeline { State, ramp_time }
+import ./units { Position, Seconds, nearest, trillion }
+
+// A straight stretch between standing still at `rest` and moving as in `states`. It has no length
+// if those are still too.
+pub data Runway { rest: List<Position>, states: List<State> }
+
+pub fn Runway.still(positions: [Position]) -> Runway {
+  Runway { rest: positions, states: positions.map(position => State { position }) }
+}
+
+// Whether the motor can be in this state after starting from rest within its travel, and then
+// holding its speed for `settle`: the room behind it is at least v² / 2a + v * settle.
+pub spec fn has_room_behind(
+  motor: Motor,
+  position: Position,
+  velocity: Int,
+  settle: Seconds,
+) -> Bool {
+  room = if velocity > 0 {
+    position.units - motor.low.units
+  } else {
+    motor.high.units - position.units
+  }
+
+  (room * trillion - velocity.abs() * settle.units) * 2 * motor.acceleration.units
+    >= velocity * velocity * 1_000_000
+}
+
+// The run-up to the states in `edge`, which ends `settle` early. Fails if it passes a travel limit.
+pub fn run_up(motors: [Motor], edge: [State], settle: Seconds) -> Runway {
+  require edge.size == motors.size, settle >= 0
+  claim if succeeds {
+    every i in 0..motors.size {
+      has_room_behind(motors[i], edge[i].position, edge[i].velocity.units, settle)
+    }
+  }
+
+  rest = starting_places(motors, edge, settle)
+  states = edge.map(state => {
+    settling = nearest(i128(state.velocity.units) * settle.units, trillion)
+    State { ..state, position: state.position - Position.units(Int(settling)) }
+  })
+
+  Runway { rest, states }
+}
+
+// A run-out is a run-up played backward.
+pub fn run_out(motors: [Motor], edge: [State]) -> Runway {
+  require edge.size == motors.size
+  claim if succeeds {
+    every i in 0..motors.size {
+      has_room_behind(motors[i], edge[i].position, -edge[i].velocity.units, 0)
+    }
+  }
+
+  backward = edge.map(state => State { ..state, velocity: -state.velocity })
+  Runway { rest: starting_places(motors, backward, 0), states: edge }
+}
+
+fn starting_places(motors: [Motor], edge: [State], settle: Seconds) -> List<Position> {
+  require edge.size == motors.size, settle >= 0
+  claim if succeeds {
+    every i in 0..motors.size {
+      has_room_behind(motors[i], edge[i].position, edge[i].velocity.units, settle)
+    }
+  }
+
+  // All take as long as the slowest, so that the run-up is in line with the row.
+  var ramp: Seconds = 0
+  for i, motor in motors { ramp = max(ramp, ramp_time(motor, edge[i].velocity)) }
+
+  var places = List<Position>()
+  for i, motor in motors { places.push(starting_place(motor, edge[i], ramp, settle)) }
+  places
+}
+
+fn starting_place(motor: Motor, edge: State, ramp: Seconds, settle: Seconds) -> Position {
+  require ramp >= ramp_time(motor, edge.velocity), settle >= 0
+
+  // The exact start, doubled and in units of 1e-21. A run-up that fits is never refused.
+  spec exact = 2 * trillion * edge.position.units - edge.velocity.units * (ramp + settle * 2).units
+  claim if motor.low <= edge.position <= motor.high {
+    succeeds == (2 * trillion * motor.low.units <= exact <= 2 * trillion * motor.high.units)
+  }
+
+  claim if succeeds {
+    has_room_behind(motor, edge.position, edge.velocity.units, settle)
+  }
+
+  doubled = i128(edge.velocity.units) * (ramp + settle * 2).units
+  distance = doubled.div_round(2 * trillion, :up) else never
+  place = motor.reach(edge.position.units - distance)
+  spec speed = edge.velocity.units.abs()
+  spec room = if edge.velocity > 0 {
+    (edge.position - motor.low).units
+  } else {
+    (motor.high - edge.position).units
+  }
+
+  proof ramp_covers(
+    speed,
+    motor.acceleration.units,
+    ramp.units,
+    room * trillion - speed * settle.units,
+  )
+  place
+}
+
+proof fn ramp_covers(speed: Int, acceleration: Int, ramp: Int, room: Int) {
+  require speed >= 0, acceleration >= 0
+  require speed * 1_000_000 <= acceleration * ramp, speed * ramp <= 2 * room
+  claim room * 2 * acceleration >= speed * speed * 1_000_000
+}

@@ -1,0 +1,31 @@
+import ./samples { xy }
+import ./stage { Overtravel }
+
+fn moving(x: Position, y: Position) -> List<State> {
+  [State { position: x, velocity: 2 }, State { position: y, velocity: -1 }]
+}
+
+test "the slower motor sets the length of a run-up, and of a run-out" {
+  expect run_up(xy().motors, moving(0, 0), 0) == Runway { rest: [-0.5, 0.25], states: moving(0, 0) }
+  expect run_out(xy().motors, moving(0, 0)) == Runway { rest: [0.5, -0.25], states: moving(0, 0) }
+}
+
+test "settling moves the run-up back" {
+  expect run_up(xy().motors, moving(0, 0), 1)
+    == Runway { rest: [-2.5, 1.25], states: moving(-2, 1) }
+}
+
+test "standing still needs no room" {
+  still = Runway.still([10, -10])
+  expect run_up(xy().motors, still.states, 1) == still
+}
+
+test "a run-up may touch a travel limit, but not pass it" {
+  motors = xy().motors
+  expect run_up(motors, moving(-9.5, 9.75), 0).rest == [-10, 10]
+  expect run_up(motors, moving(-9.500000001, 0), 0) fails Overtravel { motor: "sx", .. }
+  expect run_up(motors, moving(0, 9.750000001), 0) fails Overtravel { motor: "sy", .. }
+  expect run_up(motors, moving(-9.5, 0), 0.000000001) fails Overtravel { motor: "sx", .. }
+  expect run_out(motors, moving(9.5, -9.75)).rest == [10, -10]
+  expect run_out(motors, moving(9.500000001, 0)) fails Overtravel { motor: "sx", .. }
+}

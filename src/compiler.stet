@@ -4,9 +4,11 @@
 // short one. A rejection can therefore come after some have been handed over.
 import ./grid
 import ./planner
+import ./runway { Runway }
 import ./script { Move, Scan, Statement }
-import ./stage { Overtravel, Stage }
-import ./timeline { Kind, Segment, State, Timeline, TooLong }
+import ./stage { Stage }
+import ./sweep { Sweep }
+import ./timeline { Segment, Timeline, TooLong }
 import ./units { Position, Seconds }
 
 // The start of one exposure, and the requested point that it measures.
@@ -29,7 +31,8 @@ type Compiler {
   timeline: Timeline,
   line: Int = 1,
   held: List<Position>,  // the last point requested, for the axes that a statement doesn't name
-  route: List<List<Position>>,  // where the motors are, and then the moves that aren't planned yet
+  departure: Runway,  // how to stop after the last measurement
+  via: List<List<Position>> = [],  // the moves since then, which wait for what comes next
 }
 
 pub fn compile<E>(stage: Stage, script: [Statement], emit: fn(Event) fails E) {
@@ -38,7 +41,7 @@ pub fn compile<E>(stage: Stage, script: [Statement], emit: fn(Event) fails E) {
     stage,
     timeline: Timeline(stage.motors, start),
     held: stage.start(),
-    route: [start],
+    departure: Runway.still(start),
   }
 
   {
@@ -50,7 +53,7 @@ pub fn compile<E>(stage: Stage, script: [Statement], emit: fn(Event) fails E) {
       }
     }
 
-    compiler.follow_route(emit)
+    compiler.go_to(Runway.still(compiler.via.last() else compiler.departure.rest), emit)
   } catch TooLong(_) {
     fail Rejection { line: compiler.line, message: "the run would take over 31 years" }
   }
@@ -58,49 +61,66 @@ pub fn compile<E>(stage: Stage, script: [Statement], emit: fn(Event) fails E) {
 
 fn Compiler.move(edit self, move: Move) {
   @held = move.point(@held)
-  @route.push(@stage.locate(@held) catch overtravel {
+  @via.push(@stage.locate(@held) catch overtravel {
     fail Rejection { line: @line, message: "the move needs {overtravel.message()}" }
   })
 }
 
 fn Compiler.scan<E>(edit self, scan: Scan, emit: fn(Event) fails E) {
-  if scan.flies {
-    fail Rejection { line: @line, message: "'fly' isn't supported yet" }
-  }
-
   size = grid.size(scan.levels) else panic("a scan file's grids can be counted")
-  for visit in 0..size {
-    index = grid.index_at(scan.levels, visit)
-    @held = scan.point(@held, index)
-    positions = @stage.locate(@held) catch overtravel {
-      message = "scan {scan.name}: point {index} needs {overtravel.message()}"
-      fail Rejection { line: @line, message }
+  count = scan.points_per_sweep()
+  for first in 0..size by count {
+    sweep = @sweep(scan, grid.index_at(scan.levels, first))
+    time = @measure(sweep, scan.settle, emit)
+    for step in 0..count {
+      index = grid.index_at(scan.levels, first + step)
+      @held = scan.point(@held, index)
+      emit(:trigger(Trigger {
+        time: time + scan.exposure * step,
+        exposure: scan.exposure,
+        positions: sweep.positions_at(step, count),
+        scan: scan.name,
+        index,
+        point: copy @held,
+      }))
     }
-
-    @route.push(positions)
-    @follow_route(emit)
-    still = positions.map(position => State { position })
-    if scan.settle > 0 {
-      emit(:segment(@timeline.advance(:settle, scan.settle, still)))
-    }
-
-    time = @timeline.now
-    emit(:segment(@timeline.advance(:measure, scan.exposure, still)))
-    emit(:trigger(Trigger {
-      time,
-      exposure: scan.exposure,
-      positions,
-      scan: scan.name,
-      index,
-      point: copy @held,
-    }))
   }
 }
 
-fn Compiler.follow_route<E>(edit self, emit: fn(Event) fails E) {
-  for phase in planner.plan(@stage.motors, @route) {
+// The sweep that begins with the point at this index.
+fn Compiler.sweep(self, scan: Scan, index: [Int]) -> Sweep {
+  (start, end) = scan.sweep_ends(@held, index)
+  Sweep(@stage, start, end, scan.exposure * scan.points_per_sweep(), scan.settle) catch obstacle {
+    place = if scan.flies { "the row that starts at point" } else { "point" }
+    fail Rejection {
+      line: @line,
+      message: "scan {scan.name}: {place} {index} {obstacle.message()}",
+    }
+  }
+}
+
+// Goes to a sweep and carries it out. Returns the time at which its exposures begin.
+fn Compiler.measure<E>(
+  edit self,
+  sweep: Sweep,
+  settle: Seconds,
+  emit: fn(Event) fails E,
+) -> Seconds {
+  @go_to(sweep.run_up, emit)
+  if settle > 0 {
+    emit(:segment(@timeline.advance(:settle, settle, sweep.start)))
+  }
+
+  time = @timeline.now
+  emit(:segment(@timeline.advance(:measure, sweep.duration, sweep.run_out.states)))
+  @departure = sweep.run_out
+  time
+}
+
+fn Compiler.go_to<E>(edit self, arrival: Runway, emit: fn(Event) fails E) {
+  for phase in planner.plan(@stage.motors, @departure, @via, arrival) {
     emit(:segment(@timeline.advance(phase.kind, phase.duration, phase.end)))
   }
 
-  @route = [@timeline.states.map(state => state.position)]
+  @via.clear()
 }

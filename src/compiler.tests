@@ -75,3 +75,49 @@ test "a run that's too long is rejected" {
   expect rejection("scan a repeat 1001 exposure 1 settle 1000000")
     == "1: the run would take over 31 years"
 }
+
+test "a flying row runs up, settles, measures at constant speed and runs out" {
+  expect segments("scan a fly x from 1.75 to 2.75 points 3 exposure 0.25 settle 0.375") == [
+    "move 0.25: 0.25@2 0@0",
+    "move 0.25: 0.5@0 0@0",
+    "run_up 0.25: 0.75@2 0@0",
+    "settle 0.375: 1.5@2 0@0",
+    "measure 0.75: 3@2 0@0",
+    "run_out 0.25: 3.25@0 0@0",
+  ]
+}
+
+test "a trigger fires half a step before its point, whichever way the row runs" {
+  expect triggers("scan a repeat 2 fly x from 0.5 to 1.5 points 3 snake exposure 0.25") == [
+    "0.25 a[0, 0] (0.5 0) at 0.25 0",
+    "0.5 a[0, 1] (1 0) at 0.75 0",
+    "0.75 a[0, 2] (1.5 0) at 1.25 0",
+    "1.5 a[1, 2] (1.5 0) at 1.75 0",
+    "1.75 a[1, 1] (1 0) at 1.25 0",
+    "2 a[1, 0] (0.5 0) at 0.75 0",
+  ]
+}
+
+test "a row is rejected if its points fit but its run-up or run-out doesn't" {
+  row = "1: scan a: the row that starts at point [0] needs"
+  expect rejection("scan a fly x from -9.5 to 9.5 points 39 exposure 0.25") == "accepted"
+  expect rejection("scan a fly x from -9.6 to -8.6 points 3 exposure 0.25")
+    == "{row} a run-up from motor sx at -10.1, past its travel limit of -10"
+  expect rejection("scan a fly x from 8.6 to 9.6 points 3 exposure 0.25")
+    == "{row} a run-out to motor sx at 10.1, past its travel limit of 10"
+  expect rejection("scan a fly x from 9 to 10 points 3 exposure 0.25")
+    == "{row} motor sx at 10.25, past its travel limit of 10"
+}
+
+test "a reversed row needs its own run-up" {
+  row = "fly x from 8.5 to 9.5 points 3"
+  expect rejection("scan a repeat 2 {row} exposure 0.25 settle 0.1") == "accepted"
+  expect rejection("scan a repeat 2 {row} snake exposure 0.25 settle 0.1")
+    == "1: scan a: the row that starts at point [1, 2] needs a run-up from motor sx at 10.2, past its travel limit of 10"
+}
+
+test "a row may fly at the speed limit, but no faster" {
+  expect rejection("scan a fly y from 1 to 0 points 11 exposure 0.1") == "accepted"
+  expect rejection("scan a fly y from 1 to 0 points 11 exposure 0.08")
+    == "1: scan a: the row that starts at point [0] needs motor sy at speed 1.25, over its limit of 1"
+}

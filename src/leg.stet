@@ -3,6 +3,7 @@
 // Distances are scaled so that the hardest-working motor's acceleration limit is 1. A speed is then
 // the seconds that it takes to stop, and stopping from speed s takes a distance of s² / 2,
 // whichever motors are moving.
+import ./runway { Runway }
 import ./stage { Motor }
 import ./timeline { Kind, State, TooLong }
 import ./units { Position, Seconds, Velocity, longest_run }
@@ -45,6 +46,18 @@ pub fn Leg.between(motors: [Motor], start: [Position], end: [Position]) -> Leg? 
   }
 
   Leg { kind: :move, start, end, direction, length, top_speed }
+}
+
+// The leg between a runway's standstill and its speed, or none if it has no speed. The direction
+// comes from the velocities, since the ends of a very short runway are too coarse to give it.
+pub fn Leg.along(motors: [Motor], runway: Runway, kind: Kind) -> Leg? {
+  if runway.states.all(state => state.velocity == 0) { return none }
+  velocity = runway.states.map(state => F64(state.velocity.units) / 1000.0)
+  speed = scaled(motors, velocity)
+  edge = runway.states.map(state => state.position)
+  (start, end) = if kind == :run_up { (runway.rest, edge) } else { (edge, runway.rest) }
+  direction = velocity.map(part => part / speed)
+  Leg { kind, start, end, direction, length: speed * speed / 2.0, top_speed: speed }
 }
 
 // The motors' states when they're `distance` along the leg at this speed.

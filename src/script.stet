@@ -39,6 +39,27 @@ pub fn Scan.point(self, held: [Position], index: [Int]) -> List<Position> {
   sample
 }
 
+// How many points are measured in one go: a whole row if the scan flies, and otherwise one.
+pub fn Scan.points_per_sweep(self) -> Count {
+  if @flies and @levels.last() is some(row) { row.count } else { 1 }
+}
+
+// Where the exposures begin and end, for the sweep whose first point has this index.
+pub fn Scan.sweep_ends(self, held: [Position], index: [Int]) -> (List<Position>, List<Position>) {
+  var start = @point(held, index)
+  if not @flies { return (start, start) }
+
+  var end = start
+  inner = @levels.size - 1
+  count = @levels[inner].count
+  for span in @spans[inner] {
+    start[span.axis] = span.at(-1, count)
+    end[span.axis] = span.at(2 * count - 1, count)
+  }
+
+  if index[inner] == 0 { (start, end) } else { (end, start) }
+}
+
 pub fn Move.point(self, held: [Position]) -> List<Position> {
   var sample = copy held
   for target in @targets { sample[target.axis] = target.position }

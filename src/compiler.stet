@@ -67,25 +67,42 @@ fn Compiler.move(edit self, move: Move) {
 }
 
 fn Compiler.scan<E>(edit self, scan: Scan, emit: fn(Event) fails E) {
+  // grid.stet proves that these indexes are the requested points, each once.
+  claim before fire(trigger, _) {
+    trigger.index == grid.index_of(scan.levels, fire.calls.size)
+  } except [emit]
+
+  claim if succeeds { fire.calls.size == grid.point_count(scan.levels) } except [emit]
+
   size = grid.size(scan.levels) else panic("a scan file's grids can be counted")
   count = scan.points_per_sweep()
-  for first in 0..size by count {
+  for sweeps_done in 0..size / count {
+    invariant fire.calls.size == sweeps_done * count
+
+    first = sweeps_done * count
     sweep = @sweep(scan, grid.index_at(scan.levels, first))
     time = @measure(sweep, scan.settle, emit)
     for step in 0..count {
+      invariant fire.calls.size == first + step
+
       index = grid.index_at(scan.levels, first + step)
       @held = scan.point(@held, index)
-      emit(:trigger(Trigger {
+      trigger = Trigger {
         time: time + scan.exposure * step,
         exposure: scan.exposure,
         positions: sweep.positions_at(step, count),
         scan: scan.name,
         index,
         point: copy @held,
-      }))
+      }
+
+      fire(trigger, emit)
     }
   }
 }
+
+// Every trigger goes through here, so that claims can count them.
+fn fire<E>(take trigger: Trigger, emit: fn(Event) fails E) { emit(:trigger(trigger)) }
 
 // The sweep that begins with the point at this index.
 fn Compiler.sweep(self, scan: Scan, index: [Int]) -> Sweep {

@@ -3,7 +3,7 @@
 // They're handed over as they're made, in order of time, so a long scan needs no more memory than a
 // short one. A rejection can therefore come after some have been handed over.
 import ./grid
-import ./planner
+import ./planner { Waypoint }
 import ./runway { Runway }
 import ./script { Move, Scan, Statement }
 import ./stage { Stage }
@@ -30,9 +30,9 @@ type Compiler {
   stage: Stage,
   timeline: Timeline,
   line: Int = 1,
-  held: List<Position>,  // the last point requested, for the axes that a statement doesn't name
-  departure: Runway,  // how to stop after the last measurement
-  via: List<List<Position>> = [],  // the moves since then, which wait for what comes next
+  held: List<Position>,      // the last point requested, for the axes that a statement doesn't name
+  departure: Runway,         // how to stop after the last measurement
+  via: List<Waypoint> = [],  // the moves since then, which wait for what comes next
 }
 
 pub fn compile<E>(stage: Stage, script: [Statement], emit: fn(Event) fails E) {
@@ -53,7 +53,8 @@ pub fn compile<E>(stage: Stage, script: [Statement], emit: fn(Event) fails E) {
       }
     }
 
-    compiler.go_to(Runway.still(compiler.via.last() else compiler.departure.rest), emit)
+    end = compiler.via.last()?.place else compiler.departure.rest
+    compiler.go_to(Runway.still(end), emit)
   } catch TooLong(_) {
     fail Rejection { line: compiler.line, message: "the run would take over 31 years" }
   }
@@ -61,9 +62,11 @@ pub fn compile<E>(stage: Stage, script: [Statement], emit: fn(Event) fails E) {
 
 fn Compiler.move(edit self, move: Move) {
   @held = move.point(@held)
-  @via.push(@stage.locate(@held) catch overtravel {
+  place = @stage.locate(@held) catch overtravel {
     fail Rejection { line: @line, message: "the move needs {overtravel.message()}" }
-  })
+  }
+
+  @via.push(Waypoint { place, within: move.within })
 }
 
 fn Compiler.scan<E>(edit self, scan: Scan, emit: fn(Event) fails E) {

@@ -78,9 +78,9 @@ test "a run that's too long is rejected" {
 
 test "a flying row runs up, settles, measures at constant speed and runs out" {
   expect segments("scan a fly x from 1.75 to 2.75 points 3 exposure 0.25 settle 0.375") == [
-    "move 0.25: 0.25@2 0@0",
-    "move 0.25: 0.5@0 0@0",
-    "run_up 0.25: 0.75@2 0@0",
+    "move 0.306186218: 0.375@2.449489742783 0@0",
+    "move 0.056186218: 0.5@2 0@0",
+    "run_up 0.125: 0.75@2 0@0",
     "settle 0.375: 1.5@2 0@0",
     "measure 0.75: 3@2 0@0",
     "run_out 0.25: 3.25@0 0@0",
@@ -120,4 +120,31 @@ test "a row may fly at the speed limit, but no faster" {
   expect rejection("scan a fly y from 1 to 0 points 11 exposure 0.1") == "accepted"
   expect rejection("scan a fly y from 1 to 0 points 11 exposure 0.08")
     == "1: scan a: the row that starts at point [0] needs motor sy at speed 1.25, over its limit of 1"
+}
+
+test "a snake steps to the next row while it turns round" {
+  text = "scan a step y from 0 to 0.125 points 2 fly x from 0.5 to 1.5 points 3 snake exposure 0.25"
+  expect segments(text) == [
+    "run_up 0.25: 0.25@2 0@0",
+    "measure 0.75: 1.75@2 0@0",
+    "blend 0.25: 2@0 0.0625@0.5",
+    "blend 0.25: 1.75@-2 0.125@0",
+    "measure 0.75: 0.25@-2 0.125@0",
+    "run_out 0.25: 0@0 0.125@0",
+  ]
+}
+
+test "rows in line with each other are joined without stopping" {
+  text = """
+    scan slow fly x from 0.5 to 1 points 2 exposure 0.25
+    scan fast fly x from 4 to 5 points 2 exposure 0.25
+    """
+  expect segments(text)[1..7] == [
+    "measure 0.5: 1.25@2 0@0",
+    "run_out 0.125: 1.5@2 0@0",
+    "move 0.25: 2.25@4 0@0",
+    "move 0.0625: 2.5@4 0@0",
+    "run_up 0.25: 3.5@4 0@0",
+    "measure 0.5: 5.5@4 0@0",
+  ]
 }

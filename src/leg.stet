@@ -21,7 +21,7 @@ pub data Leg {
 }
 
 // A difference this small, relative to the numbers that it came from, is only float rounding.
-const noise = 4e-15
+pub const noise = 4e-15
 
 // The scaled size of a displacement or a velocity, given in billionths for each motor.
 pub fn scaled(motors: [Motor], vector: [F64]) -> F64 {

@@ -2,8 +2,9 @@ import ./samples { outline, xy }
 import ./timeline { TooLong }
 
 // From rest at the first place to rest at the last.
-fn trip(motors: [Motor], places: [List<Position>]) -> List<Phase> {
-  plan(motors, Runway.still(places[0]), places[1..], Runway.still(places[places.size - 1]))
+fn trip(motors: [Motor], places: [List<Position>], within: Number = 0) -> List<Phase> {
+  via = places[1..].map(place => Waypoint { place, within })
+  plan(motors, Runway.still(places[0]), via, Runway.still(places[places.size - 1]))
 }
 
 test "a long move cruises at the speed limit" {
@@ -26,4 +27,39 @@ test "staying in place takes no time" { expect trip(xy().motors, [[1, 2], [1, 2]
 test "a move that would outlast the clock is refused" {
   motors = xy().motors.map(motor => Motor { ..motor, speed: 0.000000001 })
   expect trip(motors, [[0, 0], [2, 0]]) fails TooLong {}
+}
+
+test "a waypoint with no leeway is a full stop, even on a straight line" {
+  expect outline(trip(xy().motors, [[0, 0], [0.5, 0], [1, 0]])) == [
+    "move 0.25: 0.25@2 0@0",
+    "move 0.25: 0.5@0 0@0",
+    "move 0.25: 0.75@2 0@0",
+    "move 0.25: 1@0 0@0",
+  ]
+}
+
+// Without the forward pass, the first waypoint would be passed at 4, and likewise the last one
+// without the backward pass.
+test "the passes speed up and slow down through several short moves" {
+  places: List<List<Position>> = [[0, 0], [0.0625, 0], [0.25, 0], [2.75, 0], [2.9375, 0], [3, 0]]
+  expect outline(trip(xy().motors, places, within: 1)) == [
+    "move 0.125: 0.0625@1 0@0",
+    "move 0.125: 0.25@2 0@0",
+    "move 0.25: 1@4 0@0",
+    "move 0.25: 2@4 0@0",
+    "move 0.25: 2.75@2 0@0",
+    "move 0.125: 2.9375@1 0@0",
+    "move 0.125: 3@0 0@0",
+  ]
+}
+
+test "at a corner, one motor starts while the other stops" {
+  expect outline(trip(xy().motors, [[0, 0], [2, 0], [2, 0.5]], within: 1))
+    == ["move 0.5: 1@4 0@0", "blend 0.5: 2@0 0.25@1", "move 0.5: 2@0 0.5@0"]
+}
+
+test "less leeway makes a tighter, slower corner" {
+  // Halfway through this blend, x is at 1.9375.
+  phases = outline(trip(xy().motors, [[0, 0], [2, 0], [2, 0.5]], within: 0.0625))
+  expect phases[1..3] == ["move 0.25: 1.75@2 0@0", "blend 0.25: 2@0 0.0625@0.5"]
 }

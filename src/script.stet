@@ -16,7 +16,8 @@ pub data Scan {
 
 pub data Target { axis: Int, position: Number }
 
-pub data Move { targets: List<Target> }
+// If `within` is 0 the motors stop there. Otherwise they may pass by, that near to it.
+pub data Move { targets: List<Target>, within: Number }
 
 pub type Action = scan(Scan) | move(Move)
 

@@ -4,12 +4,12 @@
 //       step y from 0 to 1 points 3
 //       fly x from 0 to 2 points 5 snake
 //       exposure 0.1
-//     move x to 0, y to 0
+//     move x to 0, y to 0 within 0.1
 import ./grid { Level }
 import ./script { Action, Move, Scan, Span, Statement, Target }
 import ./stage { Axis }
 import ./stage_file { read_axis }
-import ./units { Seconds, longest_run }
+import ./units { Number, Seconds, longest_run }
 import ./words { Words }
 
 pub fn parse(text: Str, axes: [Axis]) -> List<Statement> {
@@ -106,7 +106,9 @@ fn read_move(edit words: Words, axes: [Axis]) -> Move {
     if not words.eat_sign(",") { break }
   }
 
-  Move { targets }
+  within: Number = if words.eat("within") { words.number() } else { 0 }
+  if within < 0 { fail words.mistake("within can't be negative") }
+  Move { targets, within }
 }
 
 fn read_unused_axis(edit words: Words, edit used: Set<Int>, axes: [Axis]) -> Int {

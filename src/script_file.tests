@@ -49,6 +49,7 @@ test "says what's wrong, and on which line" {
     == "2: expected 'exposure', since 'fly' is the innermost level, but found 'repeat'"
   expect mistake_in("scan a step {x} 2\nfly {x} 2") == "2: axis x is named twice"
   expect mistake_in("move x to 1, x to 2") == "1: axis x is named twice"
+  expect mistake_in("move x to 1 within -1") == "1: within can't be negative"
   expect mistake_in("move w to 1") == "1: the stage has no axis named w"
   expect mistake_in("scan a step {x} 0") == "1: '0' isn't a count of 1 or more"
   expect mistake_in("scan a step {x} 2.5") == "1: '2.5' isn't a count of 1 or more"

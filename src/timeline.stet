@@ -4,7 +4,7 @@ import ./units { Position, Seconds, Velocity, longest_run, trillion }
 
 pub data State { position: Position, velocity: Velocity = 0 }
 
-pub type Kind = move | run_up | settle | measure | run_out
+pub type Kind = move | blend | run_up | settle | measure | run_out
 
 // Each motor goes from its state in `before` to its state in `after` at constant acceleration.
 pub type Segment {

@@ -1,0 +1,97 @@
+// Chooses a speed for each corner of a path, and rounds the corners off. The units are leg.stet's.
+//
+// A corner is taken at constant acceleration, from speed s along one leg to speed s along the next.
+// If the legs' directions differ by `turn`, that takes turn * s seconds, and uses turn * s² / 2 of
+// each leg. The motors stay inside the triangle that this cuts off, and so inside their travel.
+import ./leg { Leg, Mark, Phase, noise, scaled }
+import ./stage { Motor }
+
+// A leg, and how far each motor may miss the leg's start, in billionths.
+pub data Stretch { leg: Leg, leeway: F64 }
+
+// Speeds are kept squared, since distances are proportional to that.
+data Corner { turn: F64 = 0.0, speed_squared: F64 }
+
+fn Corner.speed(self) -> F64 { @speed_squared.sqrt() }
+
+// How much of each leg the blend uses.
+fn Corner.cut(self) -> F64 { @turn * @speed_squared / 2.0 }
+
+// The path starts at rest unless it starts with a run-out, and ends at rest unless with a run-up.
+pub fn follow(motors: [Motor], path: [Stretch]) -> List<Phase> {
+  if path.is_empty() { return [] }
+  corners = choose_speeds(motors, path)
+
+  var phases = List<Phase>()
+  for i, stretch in path {
+    (leg, before, after) = (stretch.leg, corners[i], corners[i + 1])
+    entry = Mark { distance: before.cut(), speed: before.speed() }
+    if before.turn > noise and entry.speed > 0.0 {
+      end = leg.states_at(entry.distance, entry.speed)
+      phases.push(Phase(:blend, before.turn * entry.speed, end))
+    }
+
+    phases += leg.phases(entry, Mark { distance: leg.length - after.cut(), speed: after.speed() })
+  }
+
+  phases
+}
+
+// Returns the path's start, the corners between its legs, and its end.
+fn choose_speeds(motors: [Motor], path: [Stretch]) -> List<Corner> {
+  (first, last) = (path[0].leg, path[path.size - 1].leg)
+  var corners: List<Corner> = [end_of_path(first, is_moving: first.kind == :run_out)]
+  for i in 1..path.size {
+    corners.push(fastest_corner(motors, path[i - 1].leg, path[i]))
+  }
+
+  corners.push(end_of_path(last, is_moving: last.kind == :run_up))
+
+  // Forward: no corner is faster than the motors can get from the one before.
+  for i in 1..path.size {
+    corners[i].speed_squared = reachable(corners[i], corners[i - 1], path[i - 1].leg)
+  }
+
+  // Backward: no corner is too fast to slow down for the one after. Neither pass changes the ends,
+  // whose speeds belong to measurements, and `leg_limit` keeps those within reach.
+  for i in reverse 1..path.size {
+    corners[i].speed_squared = reachable(corners[i], corners[i + 1], path[i].leg)
+  }
+
+  corners
+}
+
+fn end_of_path(leg: Leg, is_moving: Bool) -> Corner {
+  Corner { speed_squared: if is_moving { leg.top_speed * leg.top_speed } else { 0.0 } }
+}
+
+// The most that a corner's squared speed can be. It can exceed its neighbor's by twice the straight
+// part of the leg between them, which is what both blends leave.
+fn reachable(corner: Corner, neighbor: Corner, leg: Leg) -> F64 {
+  most = (neighbor.speed_squared + 2.0 * (leg.length - neighbor.cut())) / (1.0 + corner.turn)
+  min(corner.speed_squared, most)
+}
+
+// The corner at the highest speed that it allows, whatever comes before and after it.
+fn fastest_corner(motors: [Motor], before: Leg, after: Stretch) -> Corner {
+  change = List.filled_by(motors.size, i => after.leg.direction[i] - before.direction[i])
+  turn = scaled(motors, change)
+  if after.leeway == 0.0 { return Corner { turn, speed_squared: 0.0 } }
+
+  var limit = min(leg_limit(before, turn), leg_limit(after.leg, turn))
+
+  // Halfway through a blend, a motor is part * turn * s² / 8 from the corner.
+  for part in change { limit = min(limit, 8.0 * after.leeway / (part.abs() * turn)) }
+  Corner { turn, speed_squared: limit }
+}
+
+// The highest squared speed at which a turn can be made at one end of this leg.
+fn leg_limit(leg: Leg, turn: F64) -> F64 {
+  top = leg.top_speed * leg.top_speed
+
+  // A move keeps half of its length for the corner at its other end.
+  if leg.kind == :move { return min(top, leg.length / turn) }
+
+  // A blend with a turn over 1 uses more of a run-up than starting from rest would.
+  if turn > 1.0 + noise { 0.0 } else { top }
+}

@@ -1,5 +1,7 @@
 // These tests run the real main on a simulated machine.
 import server/scenarios { CommandResult, run_command, start_command }
+import ./audit { audit }
+import ./model
 import ./samples { xy_text }
 
 // Runs a test's commands on a machine with the files "stage" and "scan".
@@ -73,5 +75,24 @@ test "a reader that goes away ends the tool with 141" with scenarios {
     process = start_command("segments stage scan")
     process.close_output()
     expect process.wait_for_exit(1m) == 141
+  })
+}
+
+test "a random scan keeps every rule, or is rejected for a limit that it passes" (seed: Int)
+    with scenarios {
+  case = model.random_case(seed)
+  files = [("stage", case.stage_text[..]), ("scan", case.scan_text[..])]
+  scenarios.run(main, autostart: false, files: files.map(x => (x.0, x.1.bytes)), () => {
+    segments = run_command("segments stage scan")
+    if segments.exit_code == 0 {
+      // Rounding decides a case that's right at a limit.
+      expect case.excess() < 1e-5
+      audit(case, segments.stdout, run_command("triggers stage scan").stdout)
+    } else {
+      expect segments.exit_code == 1
+        and segments.stdout == ""
+        and segments.stderr.contains("limit of")
+      expect case.excess() > -1e-5
+    }
   })
 }

@@ -1,0 +1,137 @@
+// Checks the printed CSV against a model case, rule by rule, with none of the compiler's code.
+import ./model { Case, Motor }
+
+// Wide enough for every printed digit, so that limits are compared exactly.
+type Exact = Decimal(12)
+type Time = Decimal(9)
+
+data Track { from: Exact, to: Exact, from_velocity: Exact, to_velocity: Exact }
+data Row { kind: Text, time: Time, duration: Time, tracks: List<Track> }
+
+fn exact(cell: Str) -> Exact { Exact.read(cell) else panic("a cell isn't a number") }
+
+fn time(cell: Str) -> Time { Time.read(cell) else panic("a cell isn't a time") }
+
+fn read_segments(csv: Str) -> List<Row> {
+  csv.lines()[1..].map(line => {
+    cells = line.split(',').list()
+    tracks = cells[4..].chunks(4).map(four => Track {
+      from: exact(four[0]),
+      to: exact(four[1]),
+      from_velocity: exact(four[2]),
+      to_velocity: exact(four[3]),
+    })
+
+    Row { kind: cells[1], time: time(cells[2]), duration: time(cells[3]), tracks }
+  })
+}
+
+// Where a motor is after this share of the segment.
+fn Row.position(self, m: Int, share: F64) -> F64 {
+  track = @tracks[m]
+  change = F64(track.to_velocity - track.from_velocity)
+  F64(track.from) + F64(@duration) * share * (F64(track.from_velocity) + change * share / 2.0)
+}
+
+// The rounding that README.md allows.
+fn Row.slack(self, m: Int) -> F64 {
+  speed = F64(max(@tracks[m].from_velocity.abs(), @tracks[m].to_velocity.abs()))
+  2e-8 + speed * 3e-9 + F64(@duration) * 1e-12
+}
+
+pub fn audit(case: Case, segments_csv: Str, triggers_csv: Str) {
+  rows = read_segments(segments_csv)
+  for m, motor in case.motors {
+    expect_no_jumps(rows, m, motor)
+    for row in rows { expect_within_limits(row, m, motor) }
+  }
+
+  times = expect_triggers(case, rows, triggers_csv)
+  expect_stops(case, rows, times)
+}
+
+fn expect_no_jumps(rows: [Row], m: Int, motor: Motor) {
+  var now: Time = 0, position = exact("{motor.offset}"), velocity: Exact = 0
+  for row in rows {
+    track = row.tracks[m]
+    expect row.time == now and row.duration > 0
+    expect track.from == position and track.from_velocity == velocity
+    expect (row.position(m, 1.0) - F64(track.to)).abs() <= row.slack(m)
+    (now, position, velocity) = (now + row.duration, track.to, track.to_velocity)
+  }
+
+  expect velocity == 0
+}
+
+fn expect_within_limits(row: Row, m: Int, motor: Motor) {
+  track = row.tracks[m]
+  expect track.to_velocity.abs() <= exact("{motor.speed}")
+  change = (track.to_velocity - track.from_velocity).abs()
+  expect i128(change.units) * 1_000_000_000
+    <= i128(exact("{motor.acceleration}").units) * row.duration.units
+  expect exact("{motor.low}") <= track.to <= exact("{motor.high}")
+  if track.from_velocity.units.sign() * track.to_velocity.units.sign() < 0 {
+    furthest = row.position(m, F64(track.from_velocity.abs()) / F64(change))
+    expect motor.low - row.slack(m) <= furthest <= motor.high + row.slack(m)
+  }
+}
+
+// Returns the triggers' times.
+fn expect_triggers(case: Case, rows: [Row], csv: Str) -> List<Time> {
+  lines = csv.lines()[1..]
+  expect lines.size == case.points.size
+  var times = List<Time>(), free_at: Time = 0
+  for number, point in case.points {
+    cells = lines[number].split(',').list()
+    (fired, exposure, place) = (time(cells[1]), time(cells[2]), cells[3 + case.motors.size..])
+    expect cells[0] == "{number}" and F64(exposure) == point.exposure and fired >= free_at
+    expect place[0] == point.scan and place[1] == point.index.map(i => "{i}").join(" ")
+    for axis in 0..3 {
+      expect (F64(exact(place[2 + axis])) - point.sample[axis]).abs() <= 1e-9
+    }
+
+    // The whole exposure is inside one segment, which has constant speed and has had time to
+    // settle.
+    at = rows.find_last_where(row => row.time <= fired) else panic("no segment has this trigger")
+    row = rows[at]
+    expect row.kind == "measure" and fired + exposure <= row.time + row.duration
+    if point.settle > 0.0 {
+      expect rows[at - 1].kind == "settle" and F64(rows[at - 1].duration) == point.settle
+    }
+
+    for m, motor in case.motors {
+      expect row.tracks[m].from_velocity == row.tracks[m].to_velocity
+      if point.settle > 0.0 {
+        expect rows[at - 1].tracks[m].from_velocity == row.tracks[m].from_velocity
+      }
+
+      start = F64(fired - row.time) / F64(row.duration)
+      middle = start + point.exposure / 2.0 / F64(row.duration)
+      expect (row.position(m, start) - F64(exact(cells[3 + m]))).abs() <= row.slack(m)
+      expect (row.position(m, middle) - motor.at(point.sample)).abs() <= row.slack(m)
+      expect (
+        row.position(m, start) + motor.moved_by(point.step) / 2.0 - motor.at(point.sample)
+      ).abs() <= row.slack(m)
+    }
+
+    times.push(fired)
+    free_at = fired + exposure
+  }
+
+  times
+}
+
+// Each move is passed closely enough, between the triggers that it was written between.
+fn expect_stops(case: Case, rows: [Row], times: [Time]) {
+  for stop in case.stops {
+    earliest = times.get(stop.points_before - 1) else 0
+    latest = times.get(stop.points_before)
+    between =
+      rows.filter(row => row.time + row.duration > earliest and row.time <= (latest else row.time))
+    indexes = List.filled_by(case.motors.size, m => m)
+    is_at_start = stop.points_before == 0 and stop.sample == [0.0, 0.0, 0.0]
+    expect is_at_start or between.any(row => [0.0, 0.5, 1.0].any(share => indexes.all(m => {
+      (row.position(m, share) - case.motors[m].at(stop.sample)).abs() <= stop.within + row.slack(m)
+    })))
+  }
+}

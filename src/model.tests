@@ -1,0 +1,183 @@
+// Random stages and scans, and what the spec says of them. This shares no code with the compiler.
+import random { Rng }
+
+pub data Motor { gains: List<F64>, offset: F64, low: F64, high: F64, speed: F64, acceleration: F64 }
+
+// `axes` is empty for a repeat.
+data Line { axes: List<(Int, F64, F64)>, count: Int, snakes: Bool }
+
+// A requested point, and the step that the sample takes while it's exposed.
+pub data Point {
+  scan: Text,
+  index: List<Int>,
+  sample: List<F64>,
+  step: List<F64>,
+  exposure: F64,
+  settle: F64,
+}
+
+// A move, which comes after this many points.
+pub data Stop { points_before: Int, sample: List<F64>, within: F64 }
+
+pub data Case {
+  stage_text: Text = "",
+  scan_text: Text = "",
+  motors: List<Motor> = [],
+  points: List<Point> = [],
+  stops: List<Stop> = [],
+  held: List<F64> = [0.0, 0.0, 0.0],
+}
+
+pub fn Motor.moved_by(self, step: [F64]) -> F64 { [0, 1, 2].sum(i => @gains[i] * step[i]) }
+
+pub fn Motor.at(self, sample: [F64]) -> F64 { @offset + @moved_by(sample) }
+
+// Few digits, so that ties, exact fits and repeated places are common.
+fn pick(edit rng: Rng, choices: [F64], scale: F64 = 1.0) -> F64 {
+  ((rng.choice(choices) else panic("there's a choice")) * scale * 1e9).round() / 1e9
+}
+
+const places = [-1.0, -0.7, -0.1, 0.0, 0.0, 0.001, 0.3, 0.5, 1.0]
+
+pub fn random_case(seed: Int) -> Case {
+  var rng = random.new(seed), case = Case {}
+  scale = pick(edit rng, [0.001, 1.0, 1.0, 1.0, 70.0, 100_000.0])
+  case.stage_text = "axis a0 at 0 axis a1 at 0 axis a2 at 0\n"
+  is_turned = rng.chance(0.6)
+  for m in 0..rng.between(3, 4) {
+    var gains = [0.0, 0.0, 0.0].map(_ => if is_turned {
+      pick(edit rng, [0.0, 0.0, 0.017, -0.5, 0.866, 1.0])
+    } else {
+      0.0
+    })
+
+    gains[m % 3] = pick(edit rng, [1.0, 1.0, -1.0, 0.6])
+    offset = pick(edit rng, [0.0, 0.0, 0.25], scale)
+    motor = Motor {
+      gains,
+      offset,
+      low: pick(edit rng, [-1.0, -3.0, -10.0, -10.0, -10.0], scale),
+      high: pick(edit rng, [1.0, 3.0, 10.0, 10.0, 10.0], scale),
+      speed: pick(edit rng, [0.5, 2.0, 3.0, 10.0], scale),
+      acceleration: pick(
+        edit rng,
+        [1.0, 3.0, 7.0, 10.0],
+        if rng.chance(0.3) { min(scale * 100.0, 1e5) } else { scale },
+      ),
+    }
+
+    formula = [0, 1, 2].map(i => "{if gains[i] < 0.0 { "-" } else { "+" }} {gains[i].abs()}*a{i}")
+    case.stage_text += "motor m{m} = {offset} {formula.join(" ")} travel {motor.low} to {motor.high}"
+    case.stage_text += " speed {motor.speed} acceleration {motor.acceleration}\n"
+    case.motors.push(motor)
+  }
+
+  for number in 0..rng.between(1, 5) {
+    if rng.chance(0.5) {
+      case.add_move(edit rng, scale)
+    } else {
+      case.add_scan(edit rng, scale, "s{number}")
+    }
+  }
+
+  case
+}
+
+fn Case.add_move(edit self, edit rng: Rng, scale: F64) {
+  var targets = List<Text>()
+  for axis in rng.sample([0, 1, 2], rng.between(1, 3)) {
+    @held[axis] = pick(edit rng, places, scale)
+    targets.push("a{axis} to {@held[axis]}")
+  }
+
+  within = pick(edit rng, [0.0, 0.001, 0.1, 5.0], scale)
+  @scan_text += "move {targets.join(", ")} within {within}\n"
+  @stops.push(Stop { points_before: @points.size, sample: @held, within })
+}
+
+fn Case.add_scan(edit self, edit rng: Rng, scale: F64, name: Str) {
+  @scan_text += "scan {name}\n"
+  var unused = rng.sample([0, 1, 2], 3), lines = List<Line>(), flies = false
+  while not flies and not unused.is_empty() and rng.chance(0.85) {
+    if rng.chance(0.15) and lines.size < 2 {
+      lines.push(Line { axes: [], count: 2, snakes: false })
+      @scan_text += "repeat 2\n"
+      continue
+    }
+
+    flies = rng.chance(0.45)
+    count = rng.between(if flies { 2 } else { 1 }, 4)
+    axes = unused.split_off(max(unused.size - (if rng.chance(0.2) { 2 } else { 1 }), 0))
+      .map(axis => {
+        first = pick(edit rng, places, scale)
+        (axis, first, if count == 1 { first } else { pick(edit rng, places, scale) })
+      })
+
+    snakes = rng.chance(0.6)
+    spans = axes.map(((axis, first, last)) => "a{axis} from {first} to {last}").join(", ")
+    @scan_text += "{if flies { "fly" } else { "step" }} {spans} points {count}"
+    @scan_text += if snakes { " snake\n" } else { "\n" }
+    lines.push(Line { axes, count, snakes })
+  }
+
+  exposure = pick(edit rng, [0.1, 0.25, 0.7, 1.0, 3.0, 1000.0])
+  settle = pick(edit rng, [0.0, 0.0, 0.0, 0.001, 0.2])
+  @scan_text += "exposure {exposure} settle {settle}\n"
+  origin = Point { scan: name, index: [], sample: @held, step: [0.0, 0.0, 0.0], exposure, settle }
+  @points += nest(origin, lines, flies)
+  @held = @points[@points.size - 1].sample
+}
+
+// Writes the loops out, one level at a time.
+fn nest(origin: Point, lines: [Line], flies: Bool) -> List<Point> {
+  var points: List<Point> = [origin]
+  for depth, line in lines {
+    var longer = List<Point>(), is_backward = false
+    for outer in points {
+      forward = List.filled_by(line.count, i => i)
+      for i in (if is_backward { forward.reversed() } else { forward }) {
+        var point = Point { ..outer, index: outer.index + [i] }
+        for (axis, first, last) in line.axes {
+          pitch = if line.count == 1 { 0.0 } else { (last - first) / F64(line.count - 1) }
+          point.sample[axis] = first + pitch * F64(i)
+          if flies and depth == lines.size - 1 {
+            point.step[axis] = if is_backward { -pitch } else { pitch }
+          }
+        }
+
+        longer.push(point)
+      }
+
+      if line.snakes { is_backward = not is_backward }
+    }
+
+    points = longer
+  }
+
+  points
+}
+
+// How far the case goes over its tightest limit, as a share of that limit. It fits if that's
+// below 0.
+pub fn Case.excess(self) -> F64 {
+  var shares: List<F64> = [-1.0]
+  for motor in @motors {
+    var positions = @stops.map(stop => motor.at(stop.sample))
+    for point in @points {
+      // Room for every exposure is the same as room for the first and last of each row.
+      ramp = @motors
+          .map(other => other.moved_by(point.step).abs() / point.exposure / other.acceleration)
+          .max()
+        else 0.0
+      velocity = motor.moved_by(point.step) / point.exposure
+      reach = velocity * (point.exposure + ramp) / 2.0
+      positions.push(motor.at(point.sample) - reach - velocity * point.settle)
+      positions.push(motor.at(point.sample) + reach)
+      shares.push(velocity.abs() / motor.speed - 1.0)
+    }
+
+    shares += positions.map(position => max(position / motor.low, position / motor.high) - 1.0)
+  }
+
+  shares.max() else panic("there's always one")
+}

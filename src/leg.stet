@@ -48,16 +48,36 @@ pub fn Leg.between(motors: [Motor], start: [Position], end: [Position]) -> Leg? 
   Leg { kind: :move, start, end, direction, length, top_speed }
 }
 
-// The leg between a runway's standstill and its speed, or none if it has no speed. The direction
-// comes from the velocities, since the ends of a very short runway are too coarse to give it.
-pub fn Leg.along(motors: [Motor], runway: Runway, kind: Kind) -> Leg? {
+// A run-up or a run-out, or none if the runway has no speed. It's `spare` longer than it has to be,
+// if the motors' travel allows.
+pub fn Leg.along(motors: [Motor], runway: Runway, kind: Kind, spare: F64) -> Leg? {
   if runway.states.all(state => state.velocity == 0) { return none }
+
+  // The ends of a very short runway are too coarse to give its direction.
   velocity = runway.states.map(state => F64(state.velocity.units) / 1000.0)
   speed = scaled(motors, velocity)
-  edge = runway.states.map(state => state.position)
-  (start, end) = if kind == :run_up { (runway.rest, edge) } else { (edge, runway.rest) }
   direction = velocity.map(part => part / speed)
-  Leg { kind, start, end, direction, length: speed * speed / 2.0, top_speed: speed }
+
+  shift = if kind == :run_up { -spare } else { spare }
+  (rest, extra) = match shifted(motors, runway.rest, direction, shift) {
+    some(further) => (further, spare)
+    none => (runway.rest, 0.0)
+  }
+
+  edge = runway.states.map(state => state.position)
+  (start, end) = if kind == :run_up { (rest, edge) } else { (edge, rest) }
+  Leg { kind, start, end, direction, length: speed * speed / 2.0 + extra, top_speed: speed }
+}
+
+// Returns none if that's outside a motor's travel.
+fn shifted(motors: [Motor], place: [Position], direction: [F64], distance: F64) -> List<Position>? {
+  var further = List<Position>()
+  for i, motor in motors {
+    needed = i128(place[i].units) + whole(direction[i] * distance)
+    further.push(motor.reach(needed) catch _ { return none })
+  }
+
+  further
 }
 
 // The motors' states when they're `distance` along the leg at this speed.

@@ -72,9 +72,13 @@ fn reachable(corner: Corner, neighbor: Corner, leg: Leg) -> F64 {
   min(corner.speed_squared, most)
 }
 
+fn change_of_direction(before: Leg, after: Leg) -> List<F64> {
+  List.filled_by(before.direction.size, i => after.direction[i] - before.direction[i])
+}
+
 // The corner at the highest speed that it allows, whatever comes before and after it.
 fn fastest_corner(motors: [Motor], before: Leg, after: Stretch) -> Corner {
-  change = List.filled_by(motors.size, i => after.leg.direction[i] - before.direction[i])
+  change = change_of_direction(before, after.leg)
   turn = scaled(motors, change)
   if after.leeway == 0.0 { return Corner { turn, speed_squared: 0.0 } }
 
@@ -92,6 +96,24 @@ fn leg_limit(leg: Leg, turn: F64) -> F64 {
   // A move keeps half of its length for the corner at its other end.
   if leg.kind == :move { return min(top, leg.length / turn) }
 
-  // A blend with a turn over 1 uses more of a run-up than starting from rest would.
-  if turn > 1.0 + noise { 0.0 } else { top }
+  // A blend uses (turn - 1) * s² / 2 more of a run-up than reaching its speed from rest would, and
+  // that has to come out of the run-up's spare length.
+  if turn > 1.0 + noise { min(top, (2.0 * leg.length - top) / (turn - 1.0)) } else { top }
+}
+
+// The spare length that the path's run-out and run-up would need, to blend as fast as their moves
+// allow. It's an estimate, since lengthening them also turns those moves.
+pub fn spare_wanted(motors: [Motor], path: [Stretch]) -> F64 {
+  var spare = 0.0
+  for i in 1..path.size {
+    (before, after) = (path[i - 1].leg, path[i].leg)
+    if (before.kind == :move) == (after.kind == :move) { continue }
+    (run, move) = if before.kind == :move { (after, before) } else { (before, after) }
+    turn = scaled(motors, change_of_direction(before, after))
+    if turn > 1.0 + noise {
+      spare = max(spare, (turn - 1.0) * min(run.top_speed.powi(2), leg_limit(move, turn)) / 2.0)
+    }
+  }
+
+  spare
 }

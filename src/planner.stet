@@ -1,33 +1,54 @@
 // Lays out the path from one measurement to the next.
 import ./leg { Leg, Phase }
-import ./lookahead { Stretch, follow }
+import ./lookahead { Stretch, follow, spare_wanted }
 import ./runway { Runway }
 import ./stage { Motor }
-import ./units { Number, Position }
+import ./units { Number, Position, Seconds }
 
 // A place to pass on the way. Each motor comes this near it, and they stop there if `within` is 0.
 pub data Waypoint { place: List<Position>, within: Number = 0 }
 
+// A smaller saving than this may be only the rounding of durations.
+const least_saving: Seconds = 0.000001
+
 // Runs out from one measurement, passes the waypoints, and runs up to the next.
 pub fn plan(motors: [Motor], departure: Runway, via: [Waypoint], arrival: Runway) -> List<Phase> {
-  var phases = follow(motors, lay_out(motors, departure, via, arrival))
+  shortest = lay_out(motors, departure, via, arrival, spare: 0.0)
+  var phases = follow(motors, shortest)
+
+  // The shortest run-up leaves no room to blend a sharp corner, which a snake has on any sample
+  // that isn't square with the motors. So try a longer one too.
+  spare = spare_wanted(motors, shortest)
+  if spare > 0.0 {
+    wider = follow(motors, lay_out(motors, departure, via, arrival, spare))
+    saving = phases.sum(phase => phase.duration) - wider.sum(phase => phase.duration)
+    if saving >= least_saving { phases = wider }
+  }
 
   // A measurement starts from its exact states, and not from floats that round nearly to them.
   if edit phases.last() is some(last) { last.end = arrival.states }
   phases
 }
 
-fn lay_out(motors: [Motor], departure: Runway, via: [Waypoint], arrival: Runway) -> List<Stretch> {
-  var path = Layout {}, here = departure.rest
-  path.add(Leg.along(motors, departure, :run_out))
+fn lay_out(
+  motors: [Motor],
+  departure: Runway,
+  via: [Waypoint],
+  arrival: Runway,
+  spare: F64,
+) -> List<Stretch> {
+  run_out = Leg.along(motors, departure, :run_out, spare)
+  run_up = Leg.along(motors, arrival, :run_up, spare)
+  var path = Layout {}, here = run_out?.end else departure.rest
+  path.add(run_out)
   for waypoint in via {
     path.add(Leg.between(motors, here, waypoint.place))
     path.leeway = min(path.leeway, F64(waypoint.within.units))
     here = waypoint.place
   }
 
-  path.add(Leg.between(motors, here, arrival.rest))
-  path.add(Leg.along(motors, arrival, :run_up))
+  path.add(Leg.between(motors, here, run_up?.start else arrival.rest))
+  path.add(run_up)
   path.stretches
 }
 

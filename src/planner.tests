@@ -1,5 +1,6 @@
 import ./samples { outline, xy }
-import ./timeline { TooLong }
+import ./runway { run_out, run_up }
+import ./timeline { State, TooLong }
 
 // From rest at the first place to rest at the last.
 fn trip(motors: [Motor], places: [List<Position>], within: Number = 0) -> List<Phase> {
@@ -62,4 +63,43 @@ test "less leeway makes a tighter, slower corner" {
   // Halfway through this blend, x is at 1.9375.
   phases = outline(trip(xy().motors, [[0, 0], [2, 0], [2, 0.5]], within: 0.0625))
   expect phases[1..3] == ["move 0.25: 1.75@2 0@0", "blend 0.25: 2@0 0.0625@0.5"]
+}
+
+// A snake's turn from a row that ends at (x, 0), on a sample that's turned by 45 degrees.
+fn diagonal_turn(x: Position) -> List<Text> {
+  motors = xy().motors.map(motor => Motor { ..motor, speed: 4, acceleration: 2 })
+  end = [State { position: x, velocity: 1 }, State { position: 0, velocity: 1 }]
+  start = [State { position: x - 0.125, velocity: -1 }, State { position: 0.125, velocity: -1 }]
+  outline(plan(motors, run_out(motors, end), [], run_up(motors, start, 0)))
+}
+
+test "a sharp corner gets a longer run-up, so that it can be blended" {
+  expect diagonal_turn(0) == [
+    "run_out 0.323223305: 0.21875@0.353553390593 0.21875@0.353553390593",
+    "blend 0.353553391: 0.21875@-0.353553390593 0.34375@0.353553390593",
+    "blend 0.353553391: 0.09375@-0.353553390593 0.34375@-0.353553390593",
+    "run_up 0.323223305: -0.125@-1 0.125@-1",
+  ]
+}
+
+test "with no travel to spare for that, the motors stop at the corner" {
+  expect diagonal_turn(9.75) == [
+    "run_out 0.5: 10@0 0.25@0",
+    "move 0.25: 9.9375@-0.5 0.3125@0.5",
+    "move 0.25: 9.875@0 0.375@0",
+    "run_up 0.5: 9.625@-1 0.125@-1",
+  ]
+}
+
+type Tenths = Int where -20 <= it <= 20
+
+test "blending is never slower than stopping at every corner" (corners: List<(Tenths, Tenths)>) {
+  var places: List<List<Position>> = [[0, 0]]
+  for (x, y) in corners { places.push([Position(0.1) * x, Position(0.1) * y]) }
+  blended = trip(xy().motors, places, within: 0.5)
+  stopping = trip(xy().motors, places)
+
+  // Each phase's duration is rounded to a nanosecond.
+  rounding = Seconds.units(blended.size + stopping.size)
+  expect blended.sum(phase => phase.duration) <= stopping.sum(phase => phase.duration) + rounding
 }

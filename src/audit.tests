@@ -129,7 +129,8 @@ fn expect_stops(case: Case, rows: [Row], times: [Time]) {
     between =
       rows.filter(row => row.time + row.duration > earliest and row.time <= (latest else row.time))
     indexes = List.filled_by(case.motors.size, m => m)
-    is_at_start = stop.points_before == 0 and stop.sample == [0.0, 0.0, 0.0]
+    is_at_start = stop.points_before == 0
+      and case.motors.all(motor => (motor.at(stop.sample) - motor.offset).abs() < 1e-9)
     expect is_at_start or between.any(row => [0.0, 0.5, 1.0].any(share => indexes.all(m => {
       (row.position(m, share) - case.motors[m].at(stop.sample)).abs() <= stop.within + row.slack(m)
     })))

@@ -1,6 +1,7 @@
 import ./leg { Phase }
 import ./samples { outline, xy }
 import ./script_file
+import ./stage_file
 import ./units { plain }
 
 fn events(text: Str) -> List<Event> {
@@ -147,4 +148,13 @@ test "rows in line with each other are joined without stopping" {
     "run_up 0.25: 3.5@4 0@0",
     "measure 0.5: 5.5@4 0@0",
   ]
+}
+
+test "a move that leaves every motor where it is has no segments" {
+  stage = stage_file.parse(
+    "axis x at 0 axis y at 0 motor m = x + y travel -1 to 1 speed 1 acceleration 1"
+  )
+  var count = 0
+  compile(stage, script_file.parse("move x to 5, y to -5", stage.axes), _ => count += 1)
+  expect count == 0
 }

@@ -1,3 +1,4 @@
+import random
 import ./leg { Phase }
 import ./samples { outline, xy }
 import ./script_file
@@ -157,4 +158,69 @@ test "a move that leaves every motor where it is has no segments" {
   var count = 0
   compile(stage, script_file.parse("move x to 5, y to -5", stage.axes), _ => count += 1)
   expect count == 0
+}
+
+// Fills in each # with a size, each ! with a size that an acceleration can have, and each ~ with a
+// place.
+fn with_extremes(template: Str, edit rng: random.Rng) -> Text {
+  sizes = ["0.000000001", "0.000000007", "0.001", "0.003", "1", "777.7", "333333.333333333", "1e6"]
+  var text = ""
+  for byte in template.bytes {
+    match byte {
+      '#' => text.add(sizes[rng.below(sizes.size)])
+      '!' => text.add(sizes[rng.between(2, sizes.size - 1)])
+      '~' => text.add("{if rng.chance(0.5) { "-" } else { "" }}{sizes[rng.below(sizes.size)]}")
+      else => text.push_char(Char(byte))
+    }
+  }
+
+  text
+}
+
+fn compile_extremes(seed: Int) -> Bool {
+  var rng = random.new(seed)
+  limits = "travel -1e6 to 1e6 speed # acceleration !"
+  stage_text = "axis x at 0 axis y at 0 motor a = x - #*y {limits} motor b = y {limits}"
+  stage = stage_file.parse(with_extremes(stage_text, edit rng))
+  statements = [
+    "move x to ~, y to ~ within #",
+    "move x to ~ within #",
+    "step x from ~ to ~ points 2 exposure #",
+    "fly x from ~ to ~, y from ~ to ~ points 3 exposure # settle #",
+    "step y from ~ to ~ points 2 fly x from ~ to ~ points 3 snake exposure #",
+  ]
+
+  var text = ""
+  for i in 0..rng.between(1, 4) {
+    statement = statements[rng.below(statements.size)]
+    text += if statement.starts_with("move") { "{statement}\n" } else { "scan s{i} {statement}\n" }
+  }
+
+  script = script_file.parse(with_extremes(text, edit rng), stage.axes)
+  compile(stage, script, _ => {}) catch _ { return false }
+  true
+}
+
+// The timeline panics at a segment that jumps or leaves the travel.
+test "the largest and smallest numbers are compiled or rejected, and never panic" {
+  var compiled = 0
+  for seed in 0..10_000 {
+    if compile_extremes(seed) { compiled += 1 }
+  }
+
+  expect compiled > 2_000
+}
+
+test "moves that together outlast the clock many times over are rejected" {
+  stage = stage_file.parse("""
+    axis x at 0 axis y at 0
+    motor a = x travel -9 to 9 speed 1 acceleration 1
+    motor b = y travel -9 to 9 speed 0.000000001 acceleration 1
+    """)
+  moves = "move y to 0.9 move y to 0 ".repeat(6)
+  script = script_file.parse("{moves} scan a fly x from -1 to 1 points 3 exposure 1", stage.axes)
+  expect compile(stage, script, _ => {}) fails Rejection {
+    message: "the run would take over 31 years",
+    ..,
+  }
 }

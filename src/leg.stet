@@ -73,7 +73,7 @@ pub fn Leg.along(motors: [Motor], runway: Runway, kind: Kind, spare: F64) -> Leg
 fn shifted(motors: [Motor], place: [Position], direction: [F64], distance: F64) -> List<Position>? {
   var further = List<Position>()
   for i, motor in motors {
-    needed = i128(place[i].units) + whole(direction[i] * distance)
+    needed = i128(place[i].units) + try (direction[i] * distance).round().to_int()
     further.push(motor.reach(needed) catch _ { return none })
   }
 

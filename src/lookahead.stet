@@ -26,7 +26,7 @@ pub fn follow(motors: [Motor], path: [Stretch]) -> List<Phase> {
   for i, stretch in path {
     (leg, before, after) = (stretch.leg, corners[i], corners[i + 1])
     entry = Mark { distance: before.cut(), speed: before.speed() }
-    if before.turn > noise and entry.speed > 0.0 {
+    if before.turn > 0.0 and entry.speed > 0.0 {
       end = leg.states_at(entry.distance, entry.speed)
       phases.push(Phase(:blend, before.turn * entry.speed, end))
     }
@@ -72,8 +72,12 @@ fn reachable(corner: Corner, neighbor: Corner, leg: Leg) -> F64 {
   min(corner.speed_squared, most)
 }
 
+// Rounding is judged for each motor, since a real change for a nimble one can be a tiny turn.
 fn change_of_direction(before: Leg, after: Leg) -> List<F64> {
-  List.filled_by(before.direction.size, i => after.direction[i] - before.direction[i])
+  List.filled_by(before.direction.size, i => {
+    change = after.direction[i] - before.direction[i]
+    if change.abs() > before.direction[i].abs() * noise { change } else { 0.0 }
+  })
 }
 
 // The corner at the highest speed that it allows, whatever comes before and after it.

@@ -21,14 +21,16 @@ pub fn plan(motors: [Motor], departure: Runway, via: [Waypoint], arrival: Runway
   spare = spare_wanted(motors, shortest)
   if spare > 0.0 {
     wider = follow(motors, lay_out(motors, departure, via, arrival, spare))
-    saving = phases.sum(phase => phase.duration) - wider.sum(phase => phase.duration)
-    if saving >= least_saving { phases = wider }
+    if nanoseconds(phases) - nanoseconds(wider) >= least_saving.units { phases = wider }
   }
 
   // A measurement starts from its exact states, and not from floats that round nearly to them.
   if edit phases.last() is some(last) { last.end = arrival.states }
   phases
 }
+
+// This can be far more than the timeline will accept.
+fn nanoseconds(phases: [Phase]) -> i128 { phases.sum(phase => i128(phase.duration.units)) }
 
 fn lay_out(
   motors: [Motor],

@@ -103,3 +103,17 @@ test "blending is never slower than stopping at every corner" (corners: List<(Te
   rounding = Seconds.units(blended.size + stopping.size)
   expect blended.sum(phase => phase.duration) <= stopping.sum(phase => phase.duration) + rounding
 }
+
+test "a corner that's slight for a sluggish motor is still blended for a nimble one" {
+  motors = [
+    Motor { ..xy().motors[0], acceleration: 0.001 },
+    Motor { ..xy().motors[1], acceleration: 1_000_000 },
+  ]
+  phases = trip(motors, [[0, 0], [1, 0], [10, 0.00001]], within: 1)
+  expect phases.map(phase => phase.kind) == [:move, :blend, :move, :move]
+}
+
+test "a spare length far beyond any travel is left out" {
+  runway = run_out(xy().motors, [State { position: 0, velocity: 2 }, State { position: 0 }])
+  expect Leg.along(xy().motors, runway, :run_out, spare: 1e12)?.end == runway.rest
+}

@@ -96,3 +96,20 @@ test "a random scan keeps every rule, or is rejected for a limit that it passes"
     }
   })
 }
+
+const example_stage: [u8] = embed "../examples/turned.stage"
+const example_scan: [u8] = embed "../examples/map.scan"
+
+test "the example in README.md" with scenarios {
+  scenarios.run(
+    main,
+    autostart: false,
+    files: [("stage", example_stage), ("scan", example_scan)],
+    () => {
+      expect run_command("check stage scan").stdout
+        == "6 triggers, 14 segments, 2.398322497 s in all, 1.2 s exposed\n"
+      expect run_command("triggers stage scan").stdout
+        .contains("\n3,1.349156114,0.2,2.5,1.75,map,1 2,2,0.5\n")
+    },
+  )
+}

@@ -30,6 +30,8 @@ fn read_text(file: cli.File) -> Text {
 
 // Compiles the whole script once, and keeps only the totals.
 fn rehearse(stage: Stage, script: [Statement]) -> Summary {
+  claim if succeeds { compile returned _ }
+
   var summary = Summary()
   compile(stage, script, event => summary.add(event))
   summary

@@ -13,3 +13,16 @@ SPEC.md is a short brief, so these were decided without the owner.
 3. No motor passes a travel limit. If a run-up would, my scan is rejected, and nothing is written that I could run by mistake.
 4. While the detector is exposed, the sample is on the point that the trigger names: still, or crossing it at constant speed.
 5. The motion has no jumps: each segment starts when, where and as fast as the last one ended, and the whole run starts and ends at rest.
+
+## Other rules that a user would notice
+- A number in a file has at most 9 decimal places and is at most 1,000,000 in size, and an acceleration limit is at least 0.001. Others are refused, never rounded. A count may be larger.
+- A run of over 1e9 seconds, about 31 years, is rejected.
+- A row that would need more than a motor's speed limit is rejected. It isn't slowed, since that would change the exposure.
+- Exposures in a flying row follow each other with no gap for the detector's readout. The row reaches half a step beyond its first and last points, and needs at least 2 points.
+- A run-up is in line with its row, so every motor takes as long as the slowest, rounded up to a nanosecond. It may end exactly at a travel limit.
+- Every row needs room for a run-up from rest and a run-out to rest, even if the motors end up not stopping there.
+- A run-up or run-out is lengthened if that makes a turn quicker and the travel allows. That never causes a rejection.
+- A snaking level alternates through the whole scan, and doesn't start afresh when an outer level steps or repeats.
+- The run starts at rest at the stage file's position, and ends at rest after its last statement. A last `move` stops at its place, whatever its `within`.
+- Scans in one file have different names. A scan with no levels is one exposure, with an empty index.
+- Every axis has to move some motor. Beyond that the formulas are trusted, so two sample points may map to the same motor positions.

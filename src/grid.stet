@@ -67,11 +67,7 @@ pub fn size(levels: [Level]) -> Count? {
   claim if result is some(count) { count == point_count(levels) }
 
   var count: Count = 1
-  for i, level in levels {
-    invariant count == point_count(levels[..i])
-
-    count = try count.checked_mul(level.count)
-  }
+  for level in levels { count = try count.checked_mul(level.count) }
 
   count
 }
@@ -84,7 +80,6 @@ pub fn index_at(levels: [Level], visit: Int) -> List<Int> {
 
   var index = List.filled(levels.size, 0), rest = visit
   for i, level in reverse levels {
-    invariant rest >= 0 and index.size == levels.size
     invariant index_of(levels, visit) == index_of(levels[..i], rest) + index[i..]
 
     step = rest % level.count

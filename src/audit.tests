@@ -42,7 +42,7 @@ fn Row.slack(self, m: Int) -> F64 {
 pub fn audit(case: Case, segments_csv: Str, triggers_csv: Str) {
   rows = read_segments(segments_csv)
   for m, motor in case.motors {
-    expect_no_jumps(rows, m, motor)
+    expect_no_jumps(rows, m, motor.at(case.start))
     for row in rows { expect_within_limits(row, m, motor) }
   }
 
@@ -50,8 +50,8 @@ pub fn audit(case: Case, segments_csv: Str, triggers_csv: Str) {
   expect_stops(case, rows, times)
 }
 
-fn expect_no_jumps(rows: [Row], m: Int, motor: Motor) {
-  var now: Time = 0, position = exact("{motor.offset}"), velocity: Exact = 0
+fn expect_no_jumps(rows: [Row], m: Int, start: F64) {
+  var now: Time = 0, position = exact(start.to_fixed(9)), velocity: Exact = 0
   for row in rows {
     track = row.tracks[m]
     expect row.time == now and row.duration > 0
@@ -130,7 +130,7 @@ fn expect_stops(case: Case, rows: [Row], times: [Time]) {
       rows.filter(row => row.time + row.duration > earliest and row.time <= (latest else row.time))
     indexes = List.filled_by(case.motors.size, m => m)
     is_at_start = stop.points_before == 0
-      and case.motors.all(motor => (motor.at(stop.sample) - motor.offset).abs() < 1e-9)
+      and case.motors.all(motor => (motor.at(stop.sample) - motor.at(case.start)).abs() < 1e-9)
     expect is_at_start or between.any(row => [0.0, 0.5, 1.0].any(share => indexes.all(m => {
       (row.position(m, share) - case.motors[m].at(stop.sample)).abs() <= stop.within + row.slack(m)
     })))

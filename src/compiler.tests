@@ -1,13 +1,13 @@
 import random
 import ./leg { Phase }
-import ./samples { outline, xy }
+import ./samples { outline, xy, xy_text }
 import ./script_file
 import ./stage_file
 import ./units { plain }
 
-fn events(text: Str) -> List<Event> {
+fn events(text: Str, stage: Stage = xy()) -> List<Event> {
   var all = List<Event>()
-  compile(xy(), script_file.parse(text, xy().axes), event => all.push(event))
+  compile(stage, script_file.parse(text, stage.axes), event => all.push(event))
   all
 }
 
@@ -19,8 +19,8 @@ fn segments(text: Str) -> List<Text> {
 }
 
 // Each trigger's time, scan, index and point, and then where the motors are.
-fn triggers(text: Str) -> List<Text> {
-  events(text).filter_map(event => {
+fn triggers(text: Str, stage: Stage = xy()) -> List<Text> {
+  events(text, stage).filter_map(event => {
     :trigger(trigger) = event else return none
     point = trigger.point.map(position => plain(position)).join(" ")
     positions = trigger.positions.map(position => plain(position)).join(" ")
@@ -57,6 +57,12 @@ test "a stepped snake keeps each point's index" {
 test "an axis stays where the last statement left it" {
   expect triggers("move y to 0.5 scan a step x from 0 to 0.5 points 2 exposure 1 scan b exposure 1")
     == ["1 a[0] (0 0.5) at 0 0.5", "2.5 a[1] (0.5 0.5) at 0.5 0.5", "3.5 b[] (0.5 0.5) at 0.5 0.5"]
+}
+
+test "an axis that's never named stays where the stage file put it" {
+  stage = stage_file.parse(xy_text.replace("x at 0", "x at 1").replace("y at 0", "y at -2"))
+  expect triggers("scan a exposure 1", stage) == ["0 a[] (1 -2) at 1 -2"]
+  expect triggers("move x to 0.5 scan a exposure 1", stage) == ["0.5 a[] (0.5 -2) at 0.5 -2"]
 }
 
 test "a last move is carried out" {

@@ -78,13 +78,15 @@ test "a reader that goes away ends the tool with 141" with scenarios {
   })
 }
 
-test "a random scan keeps every rule, or is rejected for a limit that it passes" (seed: Int)
-    with scenarios {
+// Returns whether the scan was accepted.
+fn audit_random_scan(seed: Int) -> Bool {
   case = model.random_case(seed)
+  var is_accepted = false
   files = [("stage", case.stage_text[..]), ("scan", case.scan_text[..])]
   scenarios.run(main, autostart: false, files: files.map(x => (x.0, x.1.bytes)), () => {
     segments = run_command("segments stage scan")
-    if segments.exit_code == 0 {
+    is_accepted = segments.exit_code == 0
+    if is_accepted {
       // Rounding decides a case that's right at a limit.
       expect case.excess() < 1e-5
       audit(case, segments.stdout, run_command("triggers stage scan").stdout)
@@ -95,6 +97,24 @@ test "a random scan keeps every rule, or is rejected for a limit that it passes"
       expect case.excess() > -1e-5
     }
   })
+
+  is_accepted
+}
+
+test "a random scan keeps every rule, or is rejected for a limit that it passes" (seed: Int)
+    with scenarios {
+  _ = audit_random_scan(seed)
+}
+
+// A quick run gives the test above only a few seeds, and it would pass if all were rejected.
+test "so do the first 1,000, of which many are accepted and many rejected" with scenarios {
+  set_time_limit(120s)
+  var accepted = 0
+  for seed in 0..1_000 {
+    if audit_random_scan(seed) { accepted += 1 }
+  }
+
+  expect 500 < accepted < 900
 }
 
 const example_stage: [u8] = embed "../examples/turned.stage"

@@ -25,7 +25,8 @@ pub data Case {
   motors: List<Motor> = [],
   points: List<Point> = [],
   stops: List<Stop> = [],
-  held: List<F64> = [0.0, 0.0, 0.0],
+  start: List<F64>,
+  held: List<F64>,
 }
 
 pub fn Motor.moved_by(self, step: [F64]) -> F64 { [0, 1, 2].sum(i => @gains[i] * step[i]) }
@@ -40,9 +41,11 @@ fn pick(edit rng: Rng, choices: [F64], scale: F64 = 1.0) -> F64 {
 const places = [-1.0, -0.7, -0.1, 0.0, 0.0, 0.001, 0.3, 0.5, 1.0]
 
 pub fn random_case(seed: Int) -> Case {
-  var rng = random.new(seed), case = Case {}
+  var rng = random.new(seed)
   scale = pick(edit rng, [0.001, 1.0, 1.0, 1.0, 70.0, 100_000.0])
-  case.stage_text = "axis a0 at 0 axis a1 at 0 axis a2 at 0\n"
+  start = List.filled_by(3, _ => pick(edit rng, [-0.1, 0.0, 0.0, 0.001, 0.3], scale))
+  var case = Case { start, held: start }
+  for axis, place in start { case.stage_text += "axis a{axis} at {place}\n" }
   is_turned = rng.chance(0.6)
   for m in 0..rng.between(3, 4) {
     var gains = [0.0, 0.0, 0.0].map(_ => if is_turned {
@@ -163,6 +166,7 @@ pub fn Case.excess(self) -> F64 {
   var shares: List<F64> = [-1.0]
   for motor in @motors {
     var positions = @stops.map(stop => motor.at(stop.sample))
+    positions.push(motor.at(@start))
     for point in @points {
       // Room for every exposure is the same as room for the first and last of each row.
       ramp = @motors

@@ -121,18 +121,93 @@ fn expect_triggers(case: Case, rows: [Row], csv: Str) -> List<Time> {
   times
 }
 
-// Each move is passed closely enough, between the triggers that it was written between.
+// Where the motors are at one moment, and how far rounding may have put each from there.
+data Snapshot { positions: List<F64>, slack: List<F64>, is_still: Bool }
+
+fn Row.halfway(self) -> Snapshot {
+  Snapshot {
+    positions: List.filled_by(@tracks.size, m => @position(m, 0.5)),
+    slack: List.filled_by(@tracks.size, m => @slack(m)),
+    is_still: false,
+  }
+}
+
+fn Row.end(self) -> Snapshot {
+  Snapshot {
+    positions: @tracks.map(track => F64(track.to)),
+    slack: @tracks.map(_ => 2e-8),
+    is_still: @tracks.all(track => track.to_velocity == 0),
+  }
+}
+
+fn Snapshot.is_near(self, case: Case, sample: [F64], within: F64) -> Bool {
+  every m, motor in case.motors {
+    (@positions[m] - motor.at(sample)).abs() <= within + @slack[m]
+  }
+}
+
+// The motion from the end of this many exposures to the start of the next, or the end of the run.
+// A blend is nearest to its corner halfway through.
+fn trip_after(case: Case, rows: [Row], times: [Time], points: Int) -> List<Snapshot> {
+  start = times.get(points - 1).map(fired => fired + time("{case.points[points - 1].exposure}"))
+  var trip: List<Snapshot> = [
+    match rows.first_where(row => row.time + row.duration == start) {
+      some(row) => row.end()
+      none => Snapshot {
+        positions: case.motors.map(motor => motor.at(case.start)),
+        slack: case.motors.map(_ => 1e-9),
+        is_still: true,
+      }
+    },
+  ]
+
+  for row in rows {
+    end = row.time + row.duration
+    if row.time >= (start else 0) and end <= (times.get(points) else end) {
+      trip += [row.halfway(), row.end()]
+    }
+  }
+
+  trip
+}
+
+// The moves are carried out in order, between the exposures that they were written between. Each is
+// passed closely enough, or stopped at if it has no leeway or ends the run.
 fn expect_stops(case: Case, rows: [Row], times: [Time]) {
-  for stop in case.stops {
-    earliest = times.get(stop.points_before - 1) else 0
-    latest = times.get(stop.points_before)
-    between =
-      rows.filter(row => row.time + row.duration > earliest and row.time <= (latest else row.time))
-    indexes = List.filled_by(case.motors.size, m => m)
-    is_at_start = stop.points_before == 0
-      and case.motors.all(motor => (motor.at(stop.sample) - motor.at(case.start)).abs() < 1e-9)
-    expect is_at_start or between.any(row => [0.0, 0.5, 1.0].any(share => indexes.all(m => {
-      (row.position(m, share) - case.motors[m].at(stop.sample)).abs() <= stop.within + row.slack(m)
-    })))
+  for stops in case.stops.chunks_by(stop => stop.points_before) {
+    points = stops[0].points_before
+    trip = trip_after(case, rows, times, points)
+
+    // A trip may pass a place several times, so keep every moment at which a move could be done.
+    var done: List<Int> = [0], has_stopped = trip[0].is_still
+    for i, stop in stops {
+      ends_run = points == case.points.size and i == stops.size - 1
+      must_stop = stop.within == 0.0 or ends_run
+      done = List.filled_by(trip.size, at => at).filter(at => {
+        trip[at].is_near(case, stop.sample, if must_stop { 0.0 } else { stop.within })
+          and (trip[at].is_still or not must_stop)
+          and done.any(
+            from => from <= at and (not (has_stopped and must_stop) or is_straight(trip[from..=at]))
+          )
+      })
+
+      expect not done.is_empty()
+      if ends_run { expect done.has(trip.size - 1) }
+      has_stopped = must_stop
+    }
+  }
+}
+
+// Whether the motors have always covered the same share of their distances, and never go back.
+fn is_straight(trip: [Snapshot]) -> Bool {
+  (first, last) = (trip[0].positions, trip[trip.size - 1].positions)
+  distances = List.filled_by(first.size, m => last[m] - first[m])
+  longest = distances.find_max_by(distance => distance.abs()) else panic("there's a motor")
+  shares = trip.map(snapshot => (snapshot.positions[longest] - first[longest]) / distances[longest])
+  every at in 1..trip.size {
+    shares[at] > shares[at - 1] and every m, position in trip[at].positions {
+      (first[m] + distances[m] * shares[at] - position).abs()
+        <= trip[at].slack[m] + trip[at].slack[longest]
+    }
   }
 }

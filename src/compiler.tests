@@ -69,6 +69,31 @@ test "a last move is carried out" {
   expect segments("move x to 0.5") == ["move 0.25: 0.25@2 0@0", "move 0.25: 0.5@0 0@0"]
 }
 
+// Each place where the motors come to rest.
+fn stops(text: Str) -> List<Text> {
+  events(text).filter_map(event => {
+    :segment(segment) = event else return none
+    if segment.after.any(state => state.velocity != 0) { return none }
+    segment.after.map(state => plain(state.position)).join(" ")
+  })
+}
+
+test "moves are carried out in order" {
+  expect stops("move x to 1 move y to 2 move x to 3 move y to 4") == ["1 0", "1 2", "3 2", "3 4"]
+}
+
+test "of several moves to one place, the one with the least leeway counts" {
+  expect stops("move x to 1 within 0.5 move y to 1") == ["1 1"]
+  expect stops("move x to 1 move x to 1 within 0.5 move y to 1") == ["1 0", "1 1"]
+  expect stops("move x to 1 within 0.5 move x to 1 move y to 1") == ["1 0", "1 1"]
+  expect segments("move x to 1 within 0.01 move x to 1 within 0.5 move y to 1")
+    == segments("move x to 1 within 0.01 move y to 1")
+}
+
+test "a last move stops at its place, whatever its leeway" {
+  expect stops("move x to 1 within 5 move y to 1 within 5") == ["1 1"]
+}
+
 test "an empty script does nothing" { expect events("# nothing").is_empty() }
 
 test "points may be at the travel limits, but not beyond" {

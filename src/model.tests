@@ -77,7 +77,9 @@ pub fn random_case(seed: Int) -> Case {
 
   for number in 0..rng.between(1, 5) {
     if rng.chance(0.5) {
-      case.add_move(edit rng, scale)
+      for _ in 0..(if rng.chance(0.3) { rng.between(2, 5) } else { 1 }) {
+        case.add_move(edit rng, scale)
+      }
     } else {
       case.add_scan(edit rng, scale, "s{number}")
     }
@@ -88,12 +90,13 @@ pub fn random_case(seed: Int) -> Case {
 
 fn Case.add_move(edit self, edit rng: Rng, scale: F64) {
   var targets = List<Text>()
+  stays = rng.chance(0.2)  // Several moves to one place have to agree on one corner.
   for axis in rng.sample([0, 1, 2], rng.between(1, 3)) {
-    @held[axis] = pick(edit rng, places, scale)
+    @held[axis] = if stays { pick(edit rng, [@held[axis]]) } else { pick(edit rng, places, scale) }
     targets.push("a{axis} to {@held[axis]}")
   }
 
-  within = pick(edit rng, [0.0, 0.001, 0.1, 5.0], scale)
+  within = pick(edit rng, [0.0, 0.0, 0.001, 0.1, 5.0], scale)
   @scan_text += "move {targets.join(", ")} within {within}\n"
   @stops.push(Stop { points_before: @points.size, sample: @held, within })
 }

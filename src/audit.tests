@@ -39,7 +39,7 @@ fn Row.slack(self, m: Int) -> F64 {
   2e-8 + speed * 3e-9 + F64(@duration) * 1e-12
 }
 
-pub fn audit(case: Case, segments_csv: Str, triggers_csv: Str) {
+pub fn audit(case: Case, segments_csv: Str, triggers_csv: Str, totals: Str) {
   rows = read_segments(segments_csv)
   for m, motor in case.motors {
     expect_no_jumps(rows, m, motor.at(case.start))
@@ -48,6 +48,18 @@ pub fn audit(case: Case, segments_csv: Str, triggers_csv: Str) {
 
   times = expect_triggers(case, rows, triggers_csv)
   expect_stops(case, rows, times)
+  expect_totals(case, rows, totals)
+}
+
+// What `check` prints agrees with the request, and with the segments.
+fn expect_totals(case: Case, rows: [Row], totals: Str) {
+  exposed = case.points.sum(point => time("{point.exposure}"))
+  expect exposed == rows.filter(row => row.kind == "measure").sum(row => row.duration)
+
+  words = totals.words().list()
+  expect words[0] == "{case.points.size}" and words[2] == "{rows.size}"
+  expect time(words[4]) == (rows.last().map(row => row.time + row.duration) else 0)
+  expect time(words[8]) == exposed
 }
 
 fn expect_no_jumps(rows: [Row], m: Int, start: F64) {

@@ -18,6 +18,14 @@ test "check prints the totals" with scenarios {
   })
 }
 
+test "check adds up scans whose exposures differ, and doesn't count settling as exposed"
+    with scenarios {
+  with_scan("scan a repeat 2 exposure 1 scan b repeat 3 exposure 0.25 settle 0.5", () => {
+    expect run_command("check stage scan").stdout
+      == "5 triggers, 8 segments, 4.25 s in all, 2.75 s exposed\n"
+  })
+}
+
 test "segments prints each motor's motion" with scenarios {
   expected = """
     segment,kind,time,duration,sx.from,sx.to,sx.from_velocity,sx.to_velocity,sy.from,sy.to,sy.from_velocity,sy.to_velocity
@@ -85,15 +93,18 @@ fn audit_random_scan(seed: Int) -> Bool {
   files = [("stage", case.stage_text[..]), ("scan", case.scan_text[..])]
   scenarios.run(main, autostart: false, files: files.map(x => (x.0, x.1.bytes)), () => {
     segments = run_command("segments stage scan")
+    (triggers, totals) = (run_command("triggers stage scan"), run_command("check stage scan"))
+    expect triggers.exit_code == segments.exit_code and totals.exit_code == segments.exit_code
     is_accepted = segments.exit_code == 0
     if is_accepted {
       // Rounding decides a case that's right at a limit.
       expect case.excess() < 1e-5
-      audit(case, segments.stdout, run_command("triggers stage scan").stdout)
+      audit(case, segments.stdout, triggers.stdout, totals.stdout)
     } else {
       expect segments.exit_code == 1
         and segments.stdout == ""
         and segments.stderr.contains("limit of")
+      expect triggers == segments and totals == segments
       expect case.excess() > -1e-5
     }
   })

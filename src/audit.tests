@@ -40,6 +40,7 @@ fn Row.slack(self, m: Int) -> F64 {
 }
 
 pub fn audit(case: Case, segments_csv: Str, triggers_csv: Str, totals: Str) {
+  expect_labels(case, segments_csv, triggers_csv)
   rows = read_segments(segments_csv)
   for m, motor in case.motors {
     expect_no_jumps(rows, m, motor.at(case.start))
@@ -49,6 +50,26 @@ pub fn audit(case: Case, segments_csv: Str, triggers_csv: Str, totals: Str) {
   times = expect_triggers(case, rows, triggers_csv)
   expect_stops(case, rows, times)
   expect_totals(case, rows, totals)
+}
+
+// Each cell is under its own heading, and the rows are numbered from 0.
+fn expect_labels(case: Case, segments_csv: Str, triggers_csv: Str) {
+  var tracks = "", motors = ""
+  for m in 0..case.motors.size {
+    tracks += ",m{m}.from,m{m}.to,m{m}.from_velocity,m{m}.to_velocity"
+    motors += ",motor.m{m}"
+  }
+
+  expect segments_csv.starts_with("segment,kind,time,duration{tracks}\n")
+  expect triggers_csv.starts_with(
+    "trigger,time,exposure{motors},scan,index,sample.a0,sample.a1,sample.a2\n"
+  )
+  for csv in [segments_csv, triggers_csv] {
+    lines = csv.lines()
+    for number, line in lines[1..] {
+      expect line.starts_with("{number},") and line.count(",") == lines[0].count(",")
+    }
+  }
 }
 
 // What `check` prints agrees with the request, and with the segments.

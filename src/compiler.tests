@@ -90,6 +90,14 @@ test "of several moves to one place, the one with the least leeway counts" {
     == segments("move x to 1 within 0.01 move y to 1")
 }
 
+test "a move's leeway is only for its own corner" {
+  expect stops("move x to 1 move y to 1 within 0.5 move x to 2") == ["1 0", "2 1"]
+}
+
+test "the least leeway is still enough to pass by" {
+  expect stops("move x to 1 within 0.000000001 move x to 2") == ["2 0"]
+}
+
 test "a last move stops at its place, whatever its leeway" {
   expect stops("move x to 1 within 5 move y to 1 within 5") == ["1 1"]
 }

@@ -20,6 +20,11 @@ test "standing still needs no room" {
   expect run_up(xy().motors, still.states, 1) == still
 }
 
+test "a run-up that passes a travel limit by less than a last digit is refused too" {
+  edge = [State { position: -10, velocity: 0.00001 }, State { position: 0 }]
+  expect run_up(xy().motors, edge, 0) fails Overtravel { needed: -10_000_000_001, .. }
+}
+
 test "a run-up may touch a travel limit, but not pass it" {
   motors = xy().motors
   expect run_up(motors, moving(-9.5, 9.75), 0).rest == [-10, 10]

@@ -48,12 +48,16 @@ test "says what's wrong, and on which line" {
   expect mistake_in("scan a fly {x} 2\nrepeat 2")
     == "2: expected 'exposure', since 'fly' is the innermost level, but found 'repeat'"
   expect mistake_in("scan a step {x} 2\nfly {x} 2") == "2: axis x is named twice"
+  expect mistake_in("scan a step {x} 2 repeat 2\nstep {x} 2") == "2: axis x is named twice"
+  expect mistake_in("scan a step x from 0 to 1, {x} 2") == "1: axis x is named twice"
   expect mistake_in("move x to 1, x to 2") == "1: axis x is named twice"
   expect mistake_in("move x to 1 within -1") == "1: within can't be negative"
   expect mistake_in("move w to 1") == "1: the stage has no axis named w"
   expect mistake_in("scan a step {x} 0") == "1: '0' isn't a count of 1 or more"
   expect mistake_in("scan a step {x} 2.5") == "1: '2.5' isn't a count of 1 or more"
   expect mistake_in("scan a step {x} 1") == "1: 1 point can't be at both ends of a line"
+  expect mistake_in("scan a step y from 1 to 1, {x} 1")
+    == "1: 1 point can't be at both ends of a line"
   expect mistake_in("scan a fly {x} 1") == "1: 'fly' needs at least 2 points, to set its speed"
   expect mistake_in("scan a exposure 0") == "1: exposure must be above 0"
   expect mistake_in("scan a exposure 1 settle -1") == "1: settle can't be negative"
@@ -64,4 +68,8 @@ test "a scan that would never end is refused at once" {
   repeats = each("repeat 1000000001", "repeat 9999999999 repeat 9999999999")
   expect mistake_in("scan a {repeats} exposure 1")
     == "1: the exposures alone would take over 31 years"
+}
+
+test "the exposures may take exactly as long as the longest run" {
+  expect mistake_in("scan a repeat 1000000000 exposure 1") == "accepted"
 }

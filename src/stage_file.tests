@@ -53,6 +53,16 @@ test "says what's wrong, and on which line" {
     == "2: acceleration must be at least 0.001"
 }
 
+test "every motor has to reach the starting position" {
+  text = "axis x at 0 axis y at 2\nmotor m = x {limits}\nmotor n = y {limits}"
+  expect mistake_in(text)
+    == "3: the starting position needs motor n at 2, past its travel limit of 1"
+}
+
+test "a motor's travel may be a single place" {
+  expect mistake_in("axis x at 1 motor m = x travel 1 to 1 speed 1 acceleration 1") == "accepted"
+}
+
 test "a number is never rounded or cut short" {
   number = each("5mm", "1e7", "1000000.1", "0.0000000001", "1.2.3")
   expect mistake_in("axis x at {number}")

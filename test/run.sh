@@ -23,6 +23,12 @@ echo 'scan line step x from 0 to 0.5 points 2 exposure 1' > scan
 expect_exit 0 "$PROGRAM" check stage scan
 expect_text out '2 triggers, 4 segments, 2.5 s in all, 2 s exposed'
 
+# Half a list of segments mustn't look like a whole one.
+if [ -w /dev/full ]; then
+  expect_exit 3 sh -c '"$PROGRAM" segments stage scan > /dev/full'
+  expect_text err 'the output is incomplete'
+fi
+
 echo 'move x to 2' >> scan
 expect_exit 1 "$PROGRAM" segments stage scan
 expect_text err 'past its travel limit of 1'

@@ -1,5 +1,5 @@
 // The motors, their limits, and the conversion from the sample's coordinates to theirs.
-import ./units { Number, Position, billion, billionths_text, nearest, plain }
+import ./units { Number, Position, billion, billionths_text, is_nearest, nearest, plain }
 
 pub type SpeedLimit = Number where it > 0
 
@@ -38,12 +38,50 @@ pub fn Motor.reach(self, needed: i128) -> Position {
   Position.units(Int(needed))
 }
 
+// Each gain times its coordinate, in units of 1e-18.
+pub spec fn weighted_sum(gains: [Number], sample: [Position]) -> Int {
+  gain = gains.last() else return 0
+  axis = gains.size - 1
+  weighted_sum(gains[..axis], sample) + gain.units * (sample.get(axis) else 0).units
+}
+
+// The exact value of the motor's formula, in units of 1e-18.
+pub spec fn Motor.formula(self, sample: [Position]) -> Int {
+  @offset.units * billion + weighted_sum(@gains, sample)
+}
+
+pub spec fn Motor.is_in_travel(self, position: Position) -> Bool {
+  @low.units <= position.units <= @high.units
+}
+
+// Whether the position is the motor's formula, to the nearest billionth, and is within its travel.
+pub spec fn Motor.is_on(self, sample: [Position], position: Position) -> Bool {
+  is_nearest(position.units, @formula(sample), billion) and @is_in_travel(position)
+}
+
+pub spec fn Stage.is_on(self, sample: [Position], positions: [Position]) -> Bool {
+  positions.size == @motors.size
+    and every m in 0..@motors.size { @motors[m].is_on(sample, positions[m]) }
+}
+
 // Converts a place on the sample to a position for each motor, and fails if one is out of reach.
 pub fn Stage.locate(self, sample: [Position]) -> List<Position> {
+  claim if succeeds { @is_on(sample, result) }
+  claim if fails {
+    any motor in @motors {
+      not (motor.low.units * billion <= motor.formula(sample) <= motor.high.units * billion)
+    }
+  }
+
   var positions = List<Position>()
   for motor in @motors {
     var total = i128(motor.offset.units) * billion
-    for axis, gain in motor.gains { total += i128(gain.units) * sample[axis].units }
+    for axis, gain in motor.gains {
+      invariant total == motor.offset.units * billion + weighted_sum(motor.gains[..axis], sample)
+
+      total += i128(gain.units) * sample[axis].units
+    }
+
     positions.push(motor.reach(nearest(total, billion)))
   }
 

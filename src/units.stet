@@ -21,9 +21,15 @@ pub const billion = 1_000_000_000
 // A velocity's units times a time's units, divided by this, are a position's units.
 pub const trillion = 1_000_000_000_000
 
+// Whether no whole number is nearer to the fraction than `value` is.
+pub spec fn is_nearest(value: Int, numerator: Int, denominator: Int) -> Bool {
+  -denominator <= 2 * (value * denominator - numerator) <= denominator
+}
+
 // Divides, and rounds to the nearest whole number.
 pub fn nearest(numerator: i128, denominator: i128) -> i128 {
   require denominator >= 1
+  claim is_nearest(result, numerator, denominator)
 
   numerator.div_round(denominator, :half_even) else never
 }

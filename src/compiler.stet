@@ -5,7 +5,7 @@
 import ./grid
 import ./planner { Waypoint }
 import ./runway { Runway }
-import ./script { Move, Scan, Statement }
+import ./script { Action, Move, Scan, Statement, are_left_at }
 import ./stage { Stage }
 import ./sweep { Sweep }
 import ./timeline { Segment, Timeline, TooLong }
@@ -36,6 +36,17 @@ type Compiler {
 }
 
 pub fn compile<E>(stage: Stage, script: [Statement], emit: fn(Event) fails E) {
+  // Each statement is carried out once and in order, from where the earlier ones left the axes.
+  claim before Compiler.scan(compiler, scan, _) {
+    compiler.is_due(stage, script, :scan(scan))
+  } except [emit]
+
+  claim before Compiler.move(compiler, move) {
+    compiler.is_due(stage, script, :move(move))
+  } except [emit]
+
+  claim if succeeds { statements_begun() == script.size } except [emit]
+
   start = stage.locate(stage.start()) catch _ { panic("a stage file's start is within its travel") }
   var compiler = Compiler {
     stage,
@@ -45,7 +56,10 @@ pub fn compile<E>(stage: Stage, script: [Statement], emit: fn(Event) fails E) {
   }
 
   {
-    for statement in script {
+    for done, statement in script {
+      invariant statements_begun() == done and compiler.stage == stage
+      invariant are_left_at(stage.axes, script[..done], compiler.held)
+
       compiler.line = statement.line
       match statement.action {
         :scan(scan) => compiler.scan(scan, emit)
@@ -60,7 +74,27 @@ pub fn compile<E>(stage: Stage, script: [Statement], emit: fn(Event) fails E) {
   }
 }
 
+spec fn statements_begun() -> Int { Compiler.scan.calls.size + Compiler.move.calls.size }
+
+spec fn Compiler.is_due(self, stage: Stage, script: [Statement], action: Action) -> Bool {
+  done = statements_begun()
+  done < script.size
+    and script[done].action == action
+    and @stage == stage
+    and are_left_at(stage.axes, script[..done], @held)
+}
+
 fn Compiler.move(edit self, move: Move) {
+  claim @stage == old @stage and move.asks_for(old @held, @held)
+
+  // It joins the end of the queue, so that moves stay in order.
+  claim if succeeds {
+    @via.last() is some(waypoint)
+      and @via == old @via + [waypoint]
+      and @stage.is_on(@held, waypoint.place)
+      and waypoint.within == move.within
+  }
+
   @held = move.point(@held)
   place = @stage.locate(@held) catch overtravel {
     fail Rejection { line: @line, message: "the move needs {overtravel.message()}" }
@@ -77,16 +111,34 @@ fn Compiler.scan<E>(edit self, scan: Scan, emit: fn(Event) fails E) {
 
   claim if succeeds { fire.calls.size == grid.point_count(scan.levels) } except [emit]
 
+  // Each one carries the point that the scan asks for at its index.
+  claim before fire(trigger, _) {
+    scan.asks_for(old @held, trigger.index, trigger.point)
+      and trigger.scan == scan.name
+      and trigger.exposure == scan.exposure
+  } except [emit]
+
+  claim @stage == old @stage
+  claim if succeeds { scan.asks_for(old @held, scan.last_index(), @held) }
+
   size = grid.size(scan.levels) else panic("a scan file's grids can be counted")
   count = scan.points_per_sweep()
   for sweeps_done in 0..size / count {
     invariant fire.calls.size == sweeps_done * count
+    invariant scan.leaves(old @held, @held)
+    invariant if sweeps_done > 0 {
+      scan.asks_for(old @held, grid.index_of(scan.levels, sweeps_done * count - 1), @held)
+    }
 
     first = sweeps_done * count
     sweep = @sweep(scan, grid.index_at(scan.levels, first))
     time = @measure(sweep, scan.settle, emit)
     for step in 0..count {
       invariant fire.calls.size == first + step
+      invariant scan.leaves(old @held, @held)
+      invariant if step > 0 {
+        scan.asks_for(old @held, grid.index_of(scan.levels, first + step - 1), @held)
+      }
 
       index = grid.index_at(scan.levels, first + step)
       @held = scan.point(@held, index)

@@ -7,7 +7,7 @@ import ./planner { Waypoint }
 import ./runway { Runway }
 import ./script { Action, Move, Scan, Statement, are_left_at }
 import ./stage { Stage }
-import ./sweep { Sweep }
+import ./sweep { Sweep, has_runways, is_steady }
 import ./timeline { Segment, Timeline, TooLong }
 import ./units { Position, Seconds }
 
@@ -34,6 +34,7 @@ type Compiler {
   departure: Runway,         // how to stop after the last measurement
   via: List<Waypoint> = [],  // the moves since then, which wait for what comes next
 }
+  claim @timeline.motors == @stage.motors
 
 pub fn compile<E>(stage: Stage, script: [Statement], emit: fn(Event) fails E) {
   // Each statement is carried out once and in order, from where the earlier ones left the axes.
@@ -118,6 +119,15 @@ fn Compiler.scan<E>(edit self, scan: Scan, emit: fn(Event) fails E) {
       and trigger.exposure == scan.exposure
   } except [emit]
 
+  // It fires in the latest segment, whose velocity is constant and had room for its runways.
+  claim before fire(_, _) {
+    last drive(row, _) returned _
+      and row.kind == :measure
+      and is_steady(old @stage.motors, row.before, row.after, row.duration)
+      and has_runways(old @stage.motors, row.before, row.after, scan.settle)
+      and has_settled(row, scan.settle)
+  } except [emit]
+
   claim @stage == old @stage
   claim if succeeds { scan.asks_for(old @held, scan.last_index(), @held) }
 
@@ -159,8 +169,29 @@ fn Compiler.scan<E>(edit self, scan: Scan, emit: fn(Event) fails E) {
 // Every trigger goes through here, so that claims can count them.
 fn fire<E>(take trigger: Trigger, emit: fn(Event) fails E) { emit(:trigger(trigger)) }
 
+// And every segment goes through here.
+fn drive<E>(take segment: Segment, emit: fn(Event) fails E) { emit(:segment(segment)) }
+
+// Whether the motors have held the row's velocity for this long when it starts.
+spec fn has_settled(row: Segment, settle: Seconds) -> Bool {
+  settle == 0 or any drive(hold, _) returned _ {
+    hold.duration == settle
+      and hold.start.units + settle.units == row.start.units
+      and hold.after == row.before
+      and hold.before.size == row.before.size
+      and every m, state in hold.before { state.velocity == row.before[m].velocity }
+  }
+}
+
 // The sweep that begins with the point at this index.
 fn Compiler.sweep(self, scan: Scan, index: [Int]) -> Sweep {
+  claim if succeeds {
+    result.duration == scan.exposure * scan.points_per_sweep()
+      and result.is_led_into(scan.settle)
+      and is_steady(@stage.motors, result.start, result.run_out.states, result.duration)
+      and has_runways(@stage.motors, result.start, result.run_out.states, scan.settle)
+  }
+
   (start, end) = scan.sweep_ends(@held, index)
   Sweep(@stage, start, end, scan.exposure * scan.points_per_sweep(), scan.settle) catch obstacle {
     place = if scan.flies { "the row that starts at point" } else { "point" }
@@ -178,21 +209,37 @@ fn Compiler.measure<E>(
   settle: Seconds,
   emit: fn(Event) fails E,
 ) -> Seconds {
+  proved require settle >= 0 and sweep.is_led_into(settle)
+  proved require is_steady(@stage.motors, sweep.start, sweep.run_out.states, sweep.duration)
+  claim @stage == old @stage and @held == old @held
+  claim if succeeds {
+    last drive(row, _) returned _
+      and row.kind == :measure
+      and row.start == result
+      and row.duration == sweep.duration
+      and row.before == sweep.start
+      and row.after == sweep.run_out.states
+      and has_settled(row, settle)
+  } except [emit]
+
   @go_to(sweep.run_up, emit)
-  if settle > 0 {
-    emit(:segment(@timeline.advance(:settle, settle, sweep.start)))
-  }
+  if settle > 0 { drive(@timeline.advance(:settle, settle, sweep.start), emit) }
 
   time = @timeline.now
-  emit(:segment(@timeline.advance(:measure, sweep.duration, sweep.run_out.states)))
+  drive(@timeline.advance(:measure, sweep.duration, sweep.run_out.states), emit)
   @departure = sweep.run_out
   time
 }
 
 fn Compiler.go_to<E>(edit self, arrival: Runway, emit: fn(Event) fails E) {
+  claim @stage == old @stage and @held == old @held
+  claim if succeeds { @timeline.states == arrival.states and @via.is_empty() }
+
   for phase in planner.plan(@stage.motors, @departure, @via, arrival) {
-    emit(:segment(@timeline.advance(phase.kind, phase.duration, phase.end)))
+    drive(@timeline.advance(phase.kind, phase.duration, phase.end), emit)
   }
 
+  // The planner works in floats, so this is checked and not proved.
+  if @timeline.states != arrival.states { panic("a planned path doesn't reach its end") }
   @via.clear()
 }

@@ -29,6 +29,40 @@ pub spec fn has_room_behind(
     >= velocity * velocity * 1_000_000
 }
 
+// The nanoseconds that the slowest of the motors takes to reach its velocity from rest.
+pub spec fn slowest_ramp(motors: [Motor], edge: [State]) -> Int {
+  claim result >= 0
+
+  motor = motors.last() else return 0
+  m = motors.size - 1
+  speed = (edge.get(m)?.velocity else 0).units.abs()
+  max(slowest_ramp(motors[..m], edge), (speed * 1_000_000).ceil_div(motor.acceleration.units))
+}
+
+// Whether the motor is within its travel after going on from this state for this many half
+// nanoseconds. A steady ramp to or from rest covers as much as half its time at full speed does.
+pub spec fn can_coast(motor: Motor, state: State, half_nanoseconds: Int) -> Bool {
+  doubled = 2 * trillion * state.position.units + state.velocity.units * half_nanoseconds
+  2 * trillion * motor.low.units <= doubled <= 2 * trillion * motor.high.units
+}
+
+// Whether a run-up that's in line with these states, and then settles, starts within the travel.
+pub spec fn run_up_fits(motors: [Motor], edge: [State], settle: Seconds) -> Bool {
+  edge.size == motors.size and every i in 0..motors.size {
+    can_coast(motors[i], edge[i], -slowest_ramp(motors, edge) - 2 * settle.units)
+  }
+}
+
+pub spec fn run_out_fits(motors: [Motor], edge: [State]) -> Bool {
+  edge.size == motors.size
+    and every i in 0..motors.size { can_coast(motors[i], edge[i], slowest_ramp(motors, edge)) }
+}
+
+pub spec fn are_in_travel(motors: [Motor], states: [State]) -> Bool {
+  states.size == motors.size
+    and every i in 0..motors.size { motors[i].is_in_travel(states[i].position) }
+}
+
 // The run-up to the states in `edge`, which ends `settle` early. Fails if it passes a travel limit.
 pub fn run_up(motors: [Motor], edge: [State], settle: Seconds) -> Runway {
   require edge.size == motors.size, settle >= 0
@@ -36,6 +70,13 @@ pub fn run_up(motors: [Motor], edge: [State], settle: Seconds) -> Runway {
     every i in 0..motors.size {
       has_room_behind(motors[i], edge[i].position, edge[i].velocity.units, settle)
     }
+  }
+
+  claim if are_in_travel(motors, edge) { succeeds == run_up_fits(motors, edge, settle) }
+  claim if succeeds {
+    result.states.size == edge.size
+      and every i in 0..edge.size { result.states[i].velocity == edge[i].velocity }
+      and (settle > 0 or result.states == edge)
   }
 
   rest = starting_places(motors, edge, settle)
@@ -56,7 +97,14 @@ pub fn run_out(motors: [Motor], edge: [State]) -> Runway {
     }
   }
 
+  claim if are_in_travel(motors, edge) { succeeds == run_out_fits(motors, edge) }
+  claim if succeeds { result.states == edge }
+
   backward = edge.map(state => State { ..state, velocity: -state.velocity })
+  prove every n in 0..=motors.size {
+    slowest_ramp(motors[..n], backward) == slowest_ramp(motors[..n], edge)
+  }
+
   Runway { rest: starting_places(motors, backward, 0), states: edge }
 }
 
@@ -68,9 +116,15 @@ fn starting_places(motors: [Motor], edge: [State], settle: Seconds) -> List<Posi
     }
   }
 
+  claim if are_in_travel(motors, edge) { succeeds == run_up_fits(motors, edge, settle) }
+
   // All take as long as the slowest, so that the run-up is in line with the row.
   var ramp: Seconds = 0
-  for i, motor in motors { ramp = max(ramp, ramp_time(motor, edge[i].velocity)) }
+  for i, motor in motors {
+    invariant ramp.units == slowest_ramp(motors[..i], edge)
+
+    ramp = max(ramp, ramp_time(motor, edge[i].velocity))
+  }
 
   var places = List<Position>()
   for i, motor in motors { places.push(starting_place(motor, edge[i], ramp, settle)) }

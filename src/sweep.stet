@@ -1,8 +1,10 @@
 // One measurement at constant velocity: a flying row, or a single point, whose velocity is zero.
-import ./runway { Runway, run_out, run_up }
+import ./runway { Runway, has_room_behind, run_out, run_out_fits, run_up, run_up_fits }
 import ./stage { Motor, Overtravel, Stage }
-import ./timeline { State, top_speed }
-import ./units { Number, Position, Seconds, Velocity, billionths_text, nearest, plain, trillion }
+import ./timeline { State, keeps_speed, top_speed }
+import ./units {
+  Number, Position, Seconds, Velocity, billionths_text, is_nearest, nearest, plain, trillion,
+}
 
 // The exposures go from the states in `start` to those in `run_out`.
 pub data Sweep { run_up: Runway, start: List<State>, duration: Seconds, run_out: Runway }
@@ -23,6 +25,32 @@ pub fn Obstacle.message(self) -> Text {
   }
 }
 
+// Whether the motors can go from `start` to `end` at one velocity, which is within their limits.
+pub spec fn is_steady(motors: [Motor], start: [State], end: [State], duration: Seconds) -> Bool {
+  start.size == motors.size and end.size == motors.size and every m in 0..motors.size {
+    distance = end[m].position.units - start[m].position.units
+    end[m].velocity == start[m].velocity
+      and is_nearest(start[m].velocity.units, distance * trillion, duration.units)
+      and keeps_speed(motors[m], start[m].velocity)
+  }
+}
+
+// Whether the motors have room to run up to `start` and settle, and to run out from `end`. That's
+// said both of the runways that are in line with the row, and of each motor's own acceleration.
+pub spec fn has_runways(motors: [Motor], start: [State], end: [State], settle: Seconds) -> Bool {
+  run_up_fits(motors, start, settle) and run_out_fits(motors, end) and every m in 0..motors.size {
+    has_room_behind(motors[m], start[m].position, start[m].velocity.units, settle)
+      and has_room_behind(motors[m], end[m].position, -end[m].velocity.units, 0)
+  }
+}
+
+// Whether the run-up ends at the sweep's velocity, and at its start if there's no settling.
+pub spec fn Sweep.is_led_into(self, settle: Seconds) -> Bool {
+  @run_up.states.size == @start.size
+    and every m in 0..@start.size { @run_up.states[m].velocity == @start[m].velocity }
+    and (settle > 0 or @run_up.states == @start)
+}
+
 // The ends are in the sample's coordinates.
 pub fn Sweep.new(
   stage: Stage,
@@ -31,6 +59,14 @@ pub fn Sweep.new(
   duration: Seconds,
   settle: Seconds,
 ) -> Sweep {
+  require duration > 0, settle >= 0
+  claim if succeeds {
+    result.duration == duration
+      and result.is_led_into(settle)
+      and is_steady(stage.motors, result.start, result.run_out.states, duration)
+      and has_runways(stage.motors, result.start, result.run_out.states, settle)
+  }
+
   (first, last) = (stage.locate(sample_start), stage.locate(sample_end)) catch overtravel {
     fail Obstacle.out_of_reach(overtravel)
   }
@@ -51,6 +87,12 @@ pub fn Sweep.new(
 }
 
 fn steady_velocity(motor: Motor, distance: Position, duration: Seconds) -> Velocity {
+  require duration > 0
+  claim if succeeds {
+    is_nearest(result.units, distance.units * trillion, duration.units)
+      and keeps_speed(motor, result)
+  }
+
   velocity = nearest(i128(distance.units) * trillion, duration.units)
   if velocity.abs() > top_speed(motor).units {
     // This rounds up, so that the message never shows the limit itself.

@@ -81,6 +81,17 @@ pub fn Timeline.advance(edit self, kind: Kind, duration: Seconds, aim: [State]) 
     }
   }
 
+  // What's within the limits is carried out exactly.
+  claim if succeeds {
+    result.kind == kind and every i in 0..@motors.size {
+      not keeps_speed(@motors[i], aim[i].velocity) or result.after[i] == aim[i]
+    }
+  }
+
+  claim if succeeds and (every i in 0..aim.size { aim[i].velocity == (old @states)[i].velocity }) {
+    result.duration == duration
+  }
+
   after = List.filled_by(aim.size, i => within_speed(@motors[i], aim[i]))
   var needed = duration
   for i, motor in @motors {

@@ -2,13 +2,14 @@
 //
 // They're handed over as they're made, in order of time, so a long scan needs no more memory than a
 // short one. A rejection can therefore come after some have been handed over.
+import ./exposure { exposes_its_point, step_exposes_its_point }
 import ./grid
 import ./planner { Waypoint }
 import ./runway { Runway }
 import ./script { Action, Move, Scan, Statement, are_left_at }
 import ./stage { Stage }
 import ./sweep { Sweep, has_runways, is_steady }
-import ./timeline { Segment, Timeline, TooLong }
+import ./timeline { Segment, State, Timeline, TooLong }
 import ./units { Position, Seconds }
 
 // The start of one exposure, and the requested point that it measures.
@@ -128,6 +129,31 @@ fn Compiler.scan<E>(edit self, scan: Scan, emit: fn(Event) fails E) {
       and has_settled(row, scan.settle)
   } except [emit]
 
+  // The exposures follow each other through that segment, and each is centered on its point.
+  claim before fire(trigger, _) {
+    count = scan.points_per_sweep()
+    last drive(row, _) returned _
+      and row.duration.units == scan.exposure.units * count
+      and trigger.time.units == row.start.units + scan.exposure.units * (fire.calls.size % count)
+      and exposes_its_point(
+        trigger,
+        old @stage.motors,
+        row.start,
+        row.duration,
+        row.before,
+        row.after,
+      )
+  } except [emit]
+
+  // At a stepped point the motors stand still, at their formulas' values.
+  claim before fire(trigger, _) {
+    scan.flies
+      or (last drive(row, _) returned _
+        and row.before == row.after
+        and row.before == trigger.positions.map(position => State { position })
+        and (old @stage).is_on(trigger.point, trigger.positions))
+  } except [emit]
+
   claim @stage == old @stage
   claim if succeeds { scan.asks_for(old @held, scan.last_index(), @held) }
 
@@ -141,10 +167,15 @@ fn Compiler.scan<E>(edit self, scan: Scan, emit: fn(Event) fails E) {
     }
 
     first = sweeps_done * count
-    sweep = @sweep(scan, grid.index_at(scan.levels, first))
+    first_index = grid.index_at(scan.levels, first)
+    spec held_before = @held
+    (start, end) = scan.sweep_ends(@held, first_index)
+    prove scan.sweeps(old @held, first_index, start, end)
+    sweep = @sweep(scan, first_index, start, end)
     time = @measure(sweep, scan.settle, emit)
     for step in 0..count {
       invariant fire.calls.size == first + step
+      invariant step > 0 or @held == held_before
       invariant scan.leaves(old @held, @held)
       invariant if step > 0 {
         scan.asks_for(old @held, grid.index_of(scan.levels, first + step - 1), @held)
@@ -161,6 +192,22 @@ fn Compiler.scan<E>(edit self, scan: Scan, emit: fn(Event) fails E) {
         point: copy @held,
       }
 
+      proof step_exposes_its_point(
+        @stage,
+        scan,
+        old @held,
+        sweeps_done,
+        start,
+        end,
+        sweep,
+        time,
+        step,
+        trigger,
+      )
+      prove scan.flies or trigger.index == first_index
+      prove scan.flies or trigger.point == start
+      prove scan.flies or trigger.positions == sweep.start.map(state => state.position)
+      prove scan.flies or @stage.is_on(trigger.point, trigger.positions)
       fire(trigger, emit)
     }
   }
@@ -183,16 +230,17 @@ spec fn has_settled(row: Segment, settle: Seconds) -> Bool {
   }
 }
 
-// The sweep that begins with the point at this index.
-fn Compiler.sweep(self, scan: Scan, index: [Int]) -> Sweep {
+// The sweep between two places on the sample, which begins with the point at this index.
+fn Compiler.sweep(self, scan: Scan, index: [Int], start: [Position], end: [Position]) -> Sweep {
   claim if succeeds {
     result.duration == scan.exposure * scan.points_per_sweep()
+      and result.joins(@stage, start, end)
+      and (start != end or result.is_still())
       and result.is_led_into(scan.settle)
       and is_steady(@stage.motors, result.start, result.run_out.states, result.duration)
       and has_runways(@stage.motors, result.start, result.run_out.states, scan.settle)
   }
 
-  (start, end) = scan.sweep_ends(@held, index)
   Sweep(@stage, start, end, scan.exposure * scan.points_per_sweep(), scan.settle) catch obstacle {
     place = if scan.flies { "the row that starts at point" } else { "point" }
     fail Rejection {

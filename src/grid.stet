@@ -62,6 +62,17 @@ pub proof fn every_point_is_visited(levels: [Level], index: [Int]) {
   }
 }
 
+// A pass of the innermost level goes from one end to the other, while the outer levels stand still.
+pub proof fn pass_is_a_row(levels: [Level], count: Int, pass: Int, step: Int) {
+  require levels.size > 0, count == levels[levels.size - 1].count, pass >= 0, 0 <= step < count
+
+  spec inner = levels.size - 1
+  spec first = index_of(levels, pass * count)
+  spec index = index_of(levels, pass * count + step)
+  claim every i in 0..inner { index[i] == first[i] }
+  claim index[inner] == if first[inner] == 0 { step } else { count - 1 - step }
+}
+
 // Returns none if there are more points than an Int can count.
 pub fn size(levels: [Level]) -> Count? {
   claim if result is some(count) { count == point_count(levels) }

@@ -76,6 +76,35 @@ pub spec fn Scan.asks_for(self, held: [Position], index: [Int], place: [Position
     and every i in 0..@levels.size { @is_along(i, 2 * index[i], place) }
 }
 
+// Whether the place is this many half steps along the flying row that has this index.
+spec fn Scan.is_in_row(
+  self,
+  held: [Position],
+  index: [Int],
+  half_steps: Int,
+  place: [Position],
+) -> Bool {
+  @leaves(held, place) and index.size == @levels.size and every i in 0..@levels.size {
+    @is_along(i, if i == @levels.size - 1 { half_steps } else { 2 * index[i] }, place)
+  }
+}
+
+// Whether the places are where the exposures begin and end, for the sweep that starts at this
+// index. A flying row reaches half a step beyond its first and last points.
+pub spec fn Scan.sweeps(
+  self,
+  held: [Position],
+  index: [Int],
+  start: [Position],
+  end: [Position],
+) -> Bool {
+  if not @flies { return start == end and @asks_for(held, index, start) }
+  far = 2 * @points_per_sweep() - 1
+  is_forward = index.last() == 0
+  @is_in_row(held, index, if is_forward { -1 } else { far }, start)
+    and @is_in_row(held, index, if is_forward { far } else { -1 }, end)
+}
+
 pub spec fn Move.names(self, axis: Int) -> Bool {
   any target in @targets { target.axis == axis }
 }
@@ -154,6 +183,9 @@ pub fn Scan.points_per_sweep(self) -> Count {
 
 // Where the exposures begin and end, for the sweep whose first point has this index.
 pub fn Scan.sweep_ends(self, held: [Position], index: [Int]) -> (List<Position>, List<Position>) {
+  claim @sweeps(held, index, result.0, result.1)
+  claim @flies or result.0 == @point(held, index)
+
   var start = @point(held, index)
   if not @flies { return (start, start) }
 

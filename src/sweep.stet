@@ -1,4 +1,5 @@
 // One measurement at constant velocity: a flying row, or a single point, whose velocity is zero.
+import ./exposure { mix }
 import ./runway { Runway, has_room_behind, run_out, run_out_fits, run_up, run_up_fits }
 import ./stage { Motor, Overtravel, Stage }
 import ./timeline { State, keeps_speed, top_speed }
@@ -51,6 +52,19 @@ pub spec fn Sweep.is_led_into(self, settle: Seconds) -> Bool {
     and (settle > 0 or @run_up.states == @start)
 }
 
+// Whether the exposures go from one place on the sample to another.
+pub spec fn Sweep.joins(self, stage: Stage, start: [Position], end: [Position]) -> Bool {
+  @start.size == stage.motors.size
+    and @run_out.states.size == stage.motors.size
+    and every m, motor in stage.motors {
+      motor.is_on(start, @start[m].position) and motor.is_on(end, @run_out.states[m].position)
+    }
+}
+
+pub spec fn Sweep.is_still(self) -> Bool {
+  @start == @run_out.states and every state in @start { state.velocity == 0 }
+}
+
 // The ends are in the sample's coordinates.
 pub fn Sweep.new(
   stage: Stage,
@@ -66,6 +80,9 @@ pub fn Sweep.new(
       and is_steady(stage.motors, result.start, result.run_out.states, duration)
       and has_runways(stage.motors, result.start, result.run_out.states, settle)
   }
+
+  claim if succeeds { result.joins(stage, sample_start, sample_end) }
+  claim if succeeds and sample_start == sample_end { result.is_still() }
 
   (first, last) = (stage.locate(sample_start), stage.locate(sample_end)) catch overtravel {
     fail Obstacle.out_of_reach(overtravel)
@@ -102,8 +119,20 @@ fn steady_velocity(motor: Motor, distance: Position, duration: Seconds) -> Veloc
   Velocity.units(Int(velocity))
 }
 
+pub spec fn Sweep.is_at(self, step: Int, count: Int, positions: [Position]) -> Bool {
+  positions.size == @start.size
+    and positions.size == @run_out.states.size
+    and every m, position in positions {
+      exact = mix(@start[m].position, @run_out.states[m].position, step, count)
+      is_nearest(position.units, exact, count)
+    }
+}
+
 // Where the motors are after `step` of the sweep's `count` exposures.
 pub fn Sweep.positions_at(self, step: Int, count: Int) -> List<Position> {
+  require count >= 1, @run_out.states.size == @start.size
+  claim @is_at(step, count, result)
+
   List.filled_by(@start.size, i => {
     distance = @run_out.states[i].position - @start[i].position
     @start[i].position + Position.units(Int(nearest(i128(distance.units) * step, count)))

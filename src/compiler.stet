@@ -9,7 +9,7 @@ import ./runway { Runway }
 import ./script { Action, Move, Scan, Statement, are_left_at }
 import ./stage { Stage }
 import ./sweep { Sweep, has_runways, is_steady }
-import ./timeline { Segment, State, Timeline, TooLong }
+import ./timeline { Segment, State, Timeline, TooLong, are_still }
 import ./units { Position, Seconds }
 
 // The start of one exposure, and the requested point that it measures.
@@ -48,6 +48,30 @@ pub fn compile<E>(stage: Stage, script: [Statement], emit: fn(Event) fails E) {
   } except [emit]
 
   claim if succeeds { statements_begun() == script.size } except [emit]
+  claim never uses fire except [Compiler.scan, emit]
+
+  // The segments start at rest at the stage file's position, join up, and end at rest.
+  claim before drive(segment, _) {
+    if drive called {
+      last drive(previous, _) returned _
+        and segment.before == previous.after
+        and segment.start.units == previous.start.units + previous.duration.units
+    } else {
+      segment.start == 0
+        and are_still(segment.before)
+        and stage.is_on(
+          stage.axes.map(axis => axis.start),
+          segment.before.map(state => state.position),
+        )
+    }
+  } except [emit]
+
+  claim if succeeds and drive called {
+    last drive(segment, _) returned _ and are_still(segment.after)
+  } except [emit]
+
+  // Each keeps the limits in the stage file.
+  claim before drive(segment, _) { segment.keeps_limits(stage.motors) } except [emit]
 
   start = stage.locate(stage.start()) catch _ { panic("a stage file's start is within its travel") }
   var compiler = Compiler {
@@ -57,8 +81,10 @@ pub fn compile<E>(stage: Stage, script: [Statement], emit: fn(Event) fails E) {
     departure: Runway.still(start),
   }
 
+  spec at_start = compiler.timeline
   {
     for done, statement in script {
+      invariant comes_next(at_start, compiler.timeline.now, compiler.timeline.states)
       invariant statements_begun() == done and compiler.stage == stage
       invariant are_left_at(stage.axes, script[..done], compiler.held)
 
@@ -154,6 +180,11 @@ fn Compiler.scan<E>(edit self, scan: Scan, emit: fn(Event) fails E) {
         and (old @stage).is_on(trigger.point, trigger.positions))
   } except [emit]
 
+  claim before drive(segment, _) {
+    comes_next(old @timeline, segment.start, segment.before)
+  } except [emit]
+
+  claim if succeeds { comes_next(old @timeline, @timeline.now, @timeline.states) } except [emit]
   claim @stage == old @stage
   claim if succeeds { scan.asks_for(old @held, scan.last_index(), @held) }
 
@@ -161,6 +192,7 @@ fn Compiler.scan<E>(edit self, scan: Scan, emit: fn(Event) fails E) {
   count = scan.points_per_sweep()
   for sweeps_done in 0..size / count {
     invariant fire.calls.size == sweeps_done * count
+    invariant comes_next(old @timeline, @timeline.now, @timeline.states)
     invariant scan.leaves(old @held, @held)
     invariant if sweeps_done > 0 {
       scan.asks_for(old @held, grid.index_of(scan.levels, sweeps_done * count - 1), @held)
@@ -219,6 +251,18 @@ fn fire<E>(take trigger: Trigger, emit: fn(Event) fails E) { emit(:trigger(trigg
 // And every segment goes through here.
 fn drive<E>(take segment: Segment, emit: fn(Event) fails E) { emit(:segment(segment)) }
 
+// Whether this is when and how the latest segment ended, or how `earlier` does if there's been
+// none.
+spec fn comes_next(earlier: Timeline, time: Seconds, states: [State]) -> Bool {
+  if drive called {
+    last drive(segment, _) returned _
+      and time.units == segment.start.units + segment.duration.units
+      and states == segment.after
+  } else {
+    time == earlier.now and states == earlier.states
+  }
+}
+
 // Whether the motors have held the row's velocity for this long when it starts.
 spec fn has_settled(row: Segment, settle: Seconds) -> Bool {
   settle == 0 or any drive(hold, _) returned _ {
@@ -260,6 +304,11 @@ fn Compiler.measure<E>(
   proved require settle >= 0 and sweep.is_led_into(settle)
   proved require is_steady(@stage.motors, sweep.start, sweep.run_out.states, sweep.duration)
   claim @stage == old @stage and @held == old @held
+  claim before drive(segment, _) {
+    comes_next(old @timeline, segment.start, segment.before)
+  } except [emit]
+
+  claim if succeeds { comes_next(old @timeline, @timeline.now, @timeline.states) } except [emit]
   claim if succeeds {
     last drive(row, _) returned _
       and row.kind == :measure
@@ -281,9 +330,16 @@ fn Compiler.measure<E>(
 
 fn Compiler.go_to<E>(edit self, arrival: Runway, emit: fn(Event) fails E) {
   claim @stage == old @stage and @held == old @held
+  claim before drive(segment, _) {
+    comes_next(old @timeline, segment.start, segment.before)
+  } except [emit]
+
+  claim if succeeds { comes_next(old @timeline, @timeline.now, @timeline.states) } except [emit]
   claim if succeeds { @timeline.states == arrival.states and @via.is_empty() }
 
   for phase in planner.plan(@stage.motors, @departure, @via, arrival) {
+    invariant comes_next(old @timeline, @timeline.now, @timeline.states)
+
     drive(@timeline.advance(phase.kind, phase.duration, phase.end), emit)
   }
 

@@ -30,7 +30,7 @@ fn read_text(file: cli.File) -> Text {
 
 // Compiles the whole script once, and keeps only the totals.
 fn rehearse(stage: Stage, script: [Statement]) -> Summary {
-  claim if succeeds { compile returned _ }
+  claim if succeeds { compile(stage, script, _) returned _ }
 
   var summary = Summary()
   compile(stage, script, event => summary.add(event))
@@ -59,6 +59,10 @@ fn run(command: Command) {
   // A scan that's rejected on its last row mustn't leave its first rows where they could be run.
   claim before io.with_stdout(_) { rehearse returned _ }
   claim never uses Stdout except [io.with_stdout]
+
+  // What's printed is compiled from the very stage and script that were rehearsed.
+  claim before print_segments(stage, script, _) { rehearse(stage, script) returned _ }
+  claim before print_triggers(stage, script, _) { rehearse(stage, script) returned _ }
 
   (stage_name, scan_name) = match command {
     :check(stage, scan) | :segments(stage, scan) | :triggers(stage, scan) => (stage, scan)

@@ -2,7 +2,7 @@
 import ./exposure { mix }
 import ./runway { Runway, has_room_behind, run_out, run_out_fits, run_up, run_up_fits }
 import ./stage { Motor, Overtravel, Stage }
-import ./timeline { State, keeps_speed, top_speed }
+import ./timeline { State, are_still, keeps_speed, top_speed }
 import ./units {
   Number, Position, Seconds, Velocity, billionths_text, is_nearest, nearest, plain, trillion,
 }
@@ -61,9 +61,7 @@ pub spec fn Sweep.joins(self, stage: Stage, start: [Position], end: [Position]) 
     }
 }
 
-pub spec fn Sweep.is_still(self) -> Bool {
-  @start == @run_out.states and every state in @start { state.velocity == 0 }
-}
+pub spec fn Sweep.is_still(self) -> Bool { @start == @run_out.states and are_still(@start) }
 
 // The ends are in the sample's coordinates.
 pub fn Sweep.new(

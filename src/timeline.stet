@@ -36,6 +36,45 @@ pub spec fn keeps_acceleration(motor: Motor, change: Int, duration: Seconds) -> 
   -most <= change * 1_000_000 <= most
 }
 
+// README.md's rounding allowance, in units of 1e-21.
+spec fn allowance(before: State, after: State, duration: Seconds) -> Int {
+  fastest = max(before.velocity.units.abs(), after.velocity.units.abs())
+  20_000_000_000_000 + 3 * fastest + duration.units
+}
+
+// Whether both ends are within the travel, and, give or take the allowance, the velocities lead
+// from one to the other and the motor doesn't overshoot a limit on the way, as `stays_in_travel`
+// shows.
+spec fn keeps_travel(motor: Motor, before: State, after: State, duration: Seconds) -> Bool {
+  // These are doubled, and in units of 1e-21.
+  margin = 2 * allowance(before, after, duration)
+  moved = 2 * trillion * (after.position.units - before.position.units)
+  expected = (before.velocity.units + after.velocity.units) * duration.units
+  turn = 2 * trillion * before.position.units + before.velocity.units * duration.units
+
+  motor.is_in_travel(before.position)
+    and motor.is_in_travel(after.position)
+    and -margin <= moved - expected <= margin
+    and 2 * trillion * motor.low.units - margin <= turn <= 2 * trillion * motor.high.units + margin
+}
+
+pub spec fn Segment.keeps_limits(self, motors: [Motor]) -> Bool {
+  @duration > 0
+    and @before.size == motors.size
+    and @after.size == motors.size
+    and every i, motor in motors {
+      (before, after) = (@before[i], @after[i])
+      keeps_speed(motor, before.velocity)
+        and keeps_speed(motor, after.velocity)
+        and keeps_acceleration(motor, after.velocity.units - before.velocity.units, @duration)
+        and keeps_travel(motor, before, after, @duration)
+    }
+}
+
+pub spec fn are_still(states: [State]) -> Bool {
+  every state in states { state.velocity == 0 }
+}
+
 // Starts at rest, at time 0.
 pub fn Timeline.new(take motors: List<Motor>, positions: [Position]) -> Timeline {
   require positions.size == motors.size
@@ -57,29 +96,7 @@ pub fn Timeline.advance(edit self, kind: Kind, duration: Seconds, aim: [State]) 
     @now == result.start + result.duration and @states == result.after
   }
 
-  claim if succeeds {
-    result.duration >= duration and result.after.size == @motors.size
-  }
-
-  claim if succeeds {
-    every i in 0..@motors.size {
-      keeps_speed(@motors[i], result.before[i].velocity)
-        and keeps_speed(@motors[i], result.after[i].velocity)
-    }
-  }
-
-  claim if succeeds {
-    every i in 0..@motors.size {
-      change = result.after[i].velocity.units - result.before[i].velocity.units
-      keeps_acceleration(@motors[i], change, result.duration)
-    }
-  }
-
-  claim if succeeds {
-    every i in 0..@motors.size {
-      is_on_track(@motors[i], result.before[i], result.after[i], result.duration)
-    }
-  }
+  claim if succeeds { result.duration >= duration and result.keeps_limits(@motors) }
 
   // What's within the limits is carried out exactly.
   claim if succeeds {
@@ -95,6 +112,10 @@ pub fn Timeline.advance(edit self, kind: Kind, duration: Seconds, aim: [State]) 
   after = List.filled_by(aim.size, i => within_speed(@motors[i], aim[i]))
   var needed = duration
   for i, motor in @motors {
+    invariant needed >= duration and every k in 0..i {
+      keeps_acceleration(@motors[k], after[k].velocity.units - @states[k].velocity.units, needed)
+    }
+
     needed = max(needed, ramp_time(motor, after[i].velocity - @states[i].velocity))
   }
 
@@ -135,6 +156,8 @@ fn slack(before: State, after: State, duration: Seconds) -> i128 {
 
 // Whether the velocities lead to the end position, without leaving the motor's travel on the way.
 pub fn is_on_track(motor: Motor, before: State, after: State, duration: Seconds) -> Bool {
+  claim result == keeps_travel(motor, before, after, duration)
+
   // These are doubled, to avoid halves. The motor stays between `start`, `corner` and `end`.
   start = doubled(before.position)
   corner = start + i128(before.velocity.units) * duration.units
@@ -149,16 +172,17 @@ pub fn is_on_track(motor: Motor, before: State, after: State, duration: Seconds)
 
 fn doubled(position: Position) -> i128 { i128(position.units) * 2 * trillion }
 
-// A motor that turns round within a segment doesn't overshoot its travel by more than the slack. At
-// `t` nanoseconds into a segment of `d`, it's at p + v t + (w - v) t² / 2d, here multiplied by 2d².
+// A motor that turns round within a segment doesn't overshoot its travel by more than the
+// allowance. At `t` nanoseconds into a segment of `d`, it's at p + v t + (w - v) t² / 2d, here
+// multiplied by 2d².
 pub proof fn stays_in_travel(motor: Motor, before: State, after: State, duration: Seconds, t: Int) {
-  require 0 <= t <= duration.units, is_on_track(motor, before, after, duration)
+  require 0 <= t <= duration.units, keeps_travel(motor, before, after, duration)
 
   spec d = duration.units
   spec v = before.velocity.units
   spec w = after.velocity.units
-  spec low = 2 * (motor.low.units * trillion - slack(before, after, duration))
-  spec high = 2 * (motor.high.units * trillion + slack(before, after, duration))
+  spec low = 2 * (motor.low.units * trillion - allowance(before, after, duration))
+  spec high = 2 * (motor.high.units * trillion + allowance(before, after, duration))
   spec p = before.position.units * trillion
   claim low * d * d <= 2 * p * d * d + 2 * v * t * d * d + (w - v) * t * t * d <= high * d * d
 

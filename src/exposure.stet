@@ -214,14 +214,7 @@ proof fn span_is_between(
     at_error = (at.units - span.first.units) * halves - length * at_half
     miss = mix(from, to, part, whole) - at.units * whole
     prove miss * halves == from_error * (whole - part) + to_error * part - at_error * whole
-    errors_add_up(from_error, to_error, at_error, count - 1, part, whole)
-    prove -whole * halves <= miss * halves <= whole * halves
   }
-}
-
-proof fn errors_add_up(a: Int, b: Int, c: Int, most: Int, part: Int, whole: Int) {
-  require 0 <= part <= whole, -most <= a <= most, -most <= b <= most, -most <= c <= most
-  claim -2 * most * whole <= a * (whole - part) + b * part - c * whole <= 2 * most * whole
 }
 
 // The formulas are linear, so what's between two places on the sample is between them for a motor.
@@ -244,7 +237,6 @@ proof fn sum_is_between(
     axis = gains.size - 1
     sum_is_between(gains[..axis], start, end, part, whole, point)
     if axis < point.size {
-      prove is_near_mix(start[axis], end[axis], part, whole, point[axis])
       error = mix(start[axis], end[axis], part, whole) - point[axis].units * whole
       gain_scales(gain.units, error, whole)
     }

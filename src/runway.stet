@@ -101,10 +101,6 @@ pub fn run_out(motors: [Motor], edge: [State]) -> Runway {
   claim if succeeds { result.states == edge }
 
   backward = edge.map(state => State { ..state, velocity: -state.velocity })
-  prove every n in 0..=motors.size {
-    slowest_ramp(motors[..n], backward) == slowest_ramp(motors[..n], edge)
-  }
-
   Runway { rest: starting_places(motors, backward, 0), states: edge }
 }
 

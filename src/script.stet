@@ -154,7 +154,6 @@ pub fn Scan.point(self, held: [Position], index: [Int]) -> List<Position> {
 
   var sample = copy held
   for i in 0..@levels.size {
-    invariant @leaves(held, sample)
     invariant every k in 0..i { @is_along(k, 2 * index[k], sample) }
 
     @set_level(edit sample, i, 2 * index[i])

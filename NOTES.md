@@ -24,5 +24,6 @@ SPEC.md is a short brief, so these were decided without the owner.
 - A run-up or run-out is lengthened if that makes a turn quicker and the travel allows. That never causes a rejection.
 - A snaking level alternates through the whole scan, and doesn't start afresh when an outer level steps or repeats.
 - The run starts at rest at the stage file's position, and ends at rest after its last statement. A last `move` stops at its place, whatever its `within`.
+- If several moves in a row go to one place, the least `within` counts, so the motors stop there if any of them has none.
 - Scans in one file have different names. A scan with no levels is one exposure, with an empty index.
 - Every axis has to move some motor. Beyond that the formulas are trusted, so two sample points may map to the same motor positions.

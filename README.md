@@ -62,17 +62,25 @@ Times and positions have 9 decimal places, and velocities 12. So a segment's end
 
 ## What's proved, checked and tested
 
+The proofs start from the stage and the statements as they were read, and end where the compiler hands over each segment and trigger. Reading the files, passing those on and writing the text are only tested.
+
 **Proved**
-- A scan fires as many triggers as it has points, and their indexes are the grid's indexes, each exactly once, whichever levels snake. That a trigger's time and position go with its index is only tested.
+- Scans and moves are taken up once each, in order. An axis that one doesn't name is at its last requested point, or else at the stage file's `at`.
+- A scan fires as many triggers as it has points, and their indexes are the grid's indexes, each exactly once, whichever levels snake. Each trigger has its scan's name and exposure, and the point that's asked for at its index, to the nearest 1e-9.
+- Each exposure lies within one `measure` segment, whose velocity is constant, and a row's exposures follow each other with no gap. The trigger's motor positions are on the line between that segment's ends, at the trigger's time, to the nearest 1e-9.
+- At a stepped point the motors stand still, at their formulas' values for that point, to the nearest 1e-9. In a flying row they pass those values halfway through the exposure, to within 0.5e-9 plus what 1e-9 on each of the sample's axes comes to.
+- Before each row or stepped point, the motors have held its velocity for the scan's `settle`.
+- Every row that's measured has room within the travel to run up to its own velocity and settle, and to run out to rest. A run-up or run-out is refused only if it doesn't fit. That a whole scan which fits is accepted is only tested.
 - No segment has a velocity over a motor's speed limit, or a change of velocity over its acceleration limit. This is exact, with no allowance.
-- Each segment starts at the time, positions and velocities at which the last one ended. That they all reach the output is only tested.
-- A run-up is only accepted if each motor has room within its travel to reach its speed from rest and settle, and a run-out only if it has room to stop. That rows are given these, and that one that fits is accepted, is only tested.
+- The first segment starts at time 0, at rest, at the stage file's position. Each later one starts at the time, positions and velocities at which the last one ended.
 - No results are printed until the whole scan file has compiled.
 
-**Checked on every segment, at run time.** Its ends are within the travel limits. To within the rounding allowance, its velocities lead to its end, and it doesn't overshoot a limit in between. A failure would be a bug, and stops the program before it prints anything.
+**Checked at run time.** A failure would be a bug, and stops the program before it prints anything.
+- Every segment's ends are within the travel limits. To within the rounding allowance, its velocities lead to its end, and it doesn't overshoot a limit in between. It's proved that no segment skips this check, and that it allows no more than that.
+- Every planned path ends where and as fast as the next measurement needs, and the last one ends at rest. The proofs about exposures and settling rely on this.
 
-**Only tested.** Reading the files, converting coordinates, the look-ahead and its blends, passing near a `move`, ending at rest, and writing the CSV. Random scans are run through the command, and its output is audited against a separate model, which also says whether the scan should have been rejected. The motion is quick, but isn't always the quickest possible.
+**Only tested.** Besides the reading and writing, that's the path between measurements: the look-ahead and its blends, and that the motors reach each `move` in order, in a straight line, and stop there or pass near enough. It's also the totals that `check` prints, and the exit codes. Over a thousand random scans are run through all three commands, and their output is audited against a separate model, which also says whether the scan should have been rejected. The motion is quick, but isn't always the quickest possible.
 
 ## The code
 
-`stage_file` and `script_file` read the input. `compiler` walks each `grid`, makes a `sweep` with its `runway`s for each row or point, and has `planner` lay out `leg`s from one to the next. `lookahead` makes the forward and backward passes, `timeline` enforces the limits, and `report` writes the text.
+`stage_file` and `script_file` read the input. `compiler` walks each `grid`, makes a `sweep` with its `runway`s for each row or point, and has `planner` lay out `leg`s from one to the next. `lookahead` makes the forward and backward passes, `timeline` enforces the limits, and `report` writes the text. The main claims are on `compile` and `Compiler.scan`, and `exposure` has the proof that an exposure is centered on its point.

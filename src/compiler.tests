@@ -263,3 +263,14 @@ test "moves that together outlast the clock many times over are rejected" {
     ..,
   }
 }
+
+test "a very slow row can come before or after a fast one" {
+  stage = stage_file.parse("""
+    axis x at 0 axis y at 0
+    motor sx = x travel -100 to 100 speed 4 acceleration 1
+    motor sy = y travel -100 to 100 speed 4 acceleration 1
+    """)
+  fast = "scan fast fly x from 0 to 4, y from 0 to 4 points 2 exposure 1"
+  slow = "scan slow fly x from 50 to 50.001, y from -30 to -30 points 2 exposure 1000000"
+  expect triggers(each("{fast} {slow}", "{slow} {fast}"), stage).size == 4
+}

@@ -1,6 +1,8 @@
+import random { Rng }
 import ./samples { outline, xy }
 import ./runway { run_out, run_up }
 import ./timeline { State, TooLong }
+import ./units { Velocity }
 
 // From rest at the first place to rest at the last.
 fn trip(motors: [Motor], places: [List<Position>], within: Number = 0) -> List<Phase> {
@@ -116,4 +118,73 @@ test "a corner that's slight for a sluggish motor is still blended for a nimble 
 test "a spare length far beyond any travel is left out" {
   runway = run_out(xy().motors, [State { position: 0, velocity: 2 }, State { position: 0 }])
   expect Leg.along(xy().motors, runway, :run_out, spare: 1e12)?.end == runway.rest
+}
+
+// The seconds that a straight move takes from rest to rest.
+fn time_to_move(motors: [Motor], from: [Position], to: [Position]) -> F64 {
+  // The whole move counts as a distance of 1, so these are 1 / speed and 1 / acceleration.
+  var slowness = 0.0, inertia = 0.0
+  for m, motor in motors {
+    distance = F64(to[m] - from[m]).abs()
+    slowness = max(slowness, distance / F64(motor.speed))
+    inertia = max(inertia, distance / F64(motor.acceleration))
+  }
+
+  if slowness.powi(2) > inertia { slowness + inertia / slowness } else { 2.0 * inertia.sqrt() }
+}
+
+// The seconds that it takes to run out, stop at every waypoint, and run up from rest.
+fn time_with_stops(motors: [Motor], departure: Runway, via: [Waypoint], arrival: Runway) -> F64 {
+  places = [departure.rest] + via.map(waypoint => waypoint.place) + [arrival.rest]
+  var seconds = 0.0
+  for i in 1..places.size { seconds += time_to_move(motors, places[i - 1], places[i]) }
+  for runway in [departure, arrival] {
+    var ramp = 0.0
+    for m, motor in motors {
+      ramp = max(ramp, F64(runway.states[m].velocity).abs() / F64(motor.acceleration))
+    }
+
+    seconds += ramp
+  }
+
+  seconds
+}
+
+fn pick<T: Copy>(edit rng: Rng, choices: [T]) -> T { choices[rng.below(choices.size)] }
+
+fn random_place(edit rng: Rng) -> List<Position> {
+  List.filled_by(2, _ => pick<Position>(edit rng, [-30, -1, 0, 0, 0.001, 0.5, 50]))
+}
+
+// The end of a row, at anything from the least velocity to the speed limit.
+fn random_edge(edit rng: Rng) -> List<State> {
+  random_place(edit rng).map(position => {
+    speed = pick<Velocity>(edit rng, [0, 0, 0.000000000001, 0.000000001, 0.001, 0.3, 1])
+    State { position, velocity: if rng.chance(0.5) { speed } else { -speed } }
+  })
+}
+
+test "any two measurements are joined, at least as quickly as by stopping at every corner" {
+  for seed in 0..10_000 {
+    var rng = random.new(seed)
+    motors = xy().motors.map(motor => Motor {
+      ..motor,
+      low: -1000,
+      high: 1000,
+      speed: pick<Number>(edit rng, [1, 4, 1000]),
+      acceleration: pick<Number>(edit rng, [0.001, 1, 8, 1_000_000]),
+    })
+
+    departure = run_out(motors, random_edge(edit rng))
+    arrival = run_up(motors, random_edge(edit rng), 0)
+    via = List.filled_by(rng.below(3), _ => Waypoint {
+      place: random_place(edit rng),
+      within: pick<Number>(edit rng, [0, 0.001, 5]),
+    })
+
+    // Each phase's duration is rounded to a nanosecond.
+    phases = plan(motors, departure, via, arrival)
+    expect F64(phases.sum(phase => phase.duration) - Seconds.units(phases.size))
+      <= time_with_stops(motors, departure, via, arrival)
+  }
 }

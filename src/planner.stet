@@ -3,6 +3,7 @@ import ./leg { Leg, Phase }
 import ./lookahead { Stretch, follow, spare_wanted }
 import ./runway { Runway }
 import ./stage { Motor }
+import ./timeline { TooLong }
 import ./units { Number, Position, Seconds }
 
 // A place to pass on the way. Each motor comes this near it, and they stop there if `within` is 0.
@@ -20,7 +21,11 @@ pub fn plan(motors: [Motor], departure: Runway, via: [Waypoint], arrival: Runway
   // that isn't square with the motors. So try a longer one too.
   spare = spare_wanted(motors, shortest)
   if spare > 0.0 {
-    wider = follow(motors, lay_out(motors, departure, via, arrival, spare))
+    // A very slow row could take centuries to cover a length that a fast one wanted.
+    wider = follow(motors, lay_out(motors, departure, via, arrival, spare)) catch TooLong(_) {
+      phases
+    }
+
     if nanoseconds(phases) - nanoseconds(wider) >= least_saving.units { phases = wider }
   }
 

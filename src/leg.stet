@@ -95,7 +95,9 @@ fn whole(number: F64) -> Int {
 }
 
 pub fn Phase.new(kind: Kind, seconds: F64, take end: List<State>) -> Phase {
-  nanoseconds = (seconds * 1e9).round().to_int(0, longest_run.units) else fail TooLong {}
+  if seconds > F64(longest_run) { fail TooLong {} }
+  nanoseconds = (seconds * 1e9).round().to_int(0, longest_run.units)
+    else panic("a planned duration is a number, and isn't negative")
   Phase { kind, duration: Seconds.units(max(nanoseconds, 1)), end }
 }
 

@@ -188,3 +188,8 @@ test "any two measurements are joined, at least as quickly as by stopping at eve
       <= time_with_stops(motors, departure, via, arrival)
   }
 }
+
+test "a phase may be exactly as long as the longest run" {
+  expect Phase(:move, 1e9, []).duration == 1_000_000_000
+  expect Phase(:move, 1e9 + 0.000001, []) fails TooLong {}
+}

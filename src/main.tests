@@ -69,6 +69,13 @@ test "a mistake names its file" with scenarios {
   })
 }
 
+test "a comment ends at a line break that's only a carriage return" with scenarios {
+  with_scan("scan a exposure 1 # dark\rscan b exposure 2\r", () => {
+    expect run_command("check stage scan")
+      == CommandResult { stdout: "2 triggers, 2 segments, 3 s in all, 3 s exposed\n" }
+  })
+}
+
 test "a missing file or operand exits with 2" with scenarios {
   with_scan(two_points, () => {
     expect run_command("check stage x")

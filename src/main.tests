@@ -1,4 +1,5 @@
 // These tests run the real main on a simulated machine.
+import random { Rng }
 import server/scenarios { CommandResult, run_command, start_command }
 import ./audit { audit }
 import ./model
@@ -133,6 +134,40 @@ test "so do the first 1,000, of which many are accepted and many rejected" with 
   }
 
   expect 500 < accepted < 900
+}
+
+// The same words on the same lines, with any spaces, comments and kinds of line break.
+fn laid_out_again(text: Str, edit rng: Rng) -> Text {
+  spaces = [" ", "  ", "\t"]
+  comments = ["", "#", "# move a0 to 0", "# 5 µm # or so"]
+  breaks = ["\n", "\r\n", "\r"]
+  var again = if rng.chance(0.2) { "\u{feff}" } else { "" }
+  for line in text.lines() {
+    for word in line.words() { again.add("{spaces[rng.below(spaces.size)]}{word}") }
+    again.add("{comments[rng.below(comments.size)]}{breaks[rng.below(breaks.size)]}")
+  }
+
+  again
+}
+
+fn outputs(stage_text: Str, scan_text: Str) -> List<CommandResult> {
+  var results = List<CommandResult>()
+  scenarios.run(main, autostart: false, files: [("stage", stage_text), ("scan", scan_text)], () => {
+    results = ["segments", "triggers"].map(command => run_command("{command} stage scan"))
+  })
+
+  results
+}
+
+test "spaces, comments and line breaks change neither the output nor a rejection's line"
+    with scenarios {
+  for seed in 0..100 {
+    var rng = random.new(seed)
+    case = model.random_case(seed)
+    stage_text = laid_out_again(case.stage_text, edit rng)
+    scan_text = laid_out_again(case.scan_text, edit rng)
+    expect outputs(stage_text, scan_text) == outputs(case.stage_text, case.scan_text)
+  }
 }
 
 const example_stage: [u8] = embed "../examples/turned.stage"

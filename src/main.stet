@@ -24,8 +24,10 @@ fn rejected(file: cli.File, line: Int, message: Str) -> Failure {
   :rejected("{file.text()}:{line}: {message}")
 }
 
+// Every kind of line break becomes LF, which is the only one that ends a comment or is counted.
 fn read_text(file: cli.File) -> Text {
-  io.read_text(file.path()) catch e { fail Failure.read_failed("{e}") }
+  text = io.read_text(file.path()) catch e { fail Failure.read_failed("{e}") }
+  text.replace("\r\n", "\n").replace("\r", "\n")
 }
 
 // Compiles the whole script once, and keeps only the totals.

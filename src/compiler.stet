@@ -50,6 +50,9 @@ pub fn compile<E>(stage: Stage, script: [Statement], emit: fn(Event) fails E) {
   claim if succeeds { statements_begun() == script.size } except [emit]
   claim never uses fire except [Compiler.scan, emit]
 
+  // One that's rejected is never skipped, or left half done.
+  claim if succeeds { Compiler.scan never failed and Compiler.move never failed } except [emit]
+
   // The segments start at rest at the stage file's position, join up, and end at rest.
   claim before drive(segment, _) {
     if drive called {

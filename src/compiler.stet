@@ -53,6 +53,9 @@ pub fn compile<E>(stage: Stage, script: [Statement], emit: fn(Event) fails E) {
   // One that's rejected is never skipped, or left half done.
   claim if succeeds { Compiler.scan never failed and Compiler.move never failed } except [emit]
 
+  // No exposure starts until the one before has ended, even if that was in another row or scan.
+  claim before fire(trigger, _) { is_detector_free(trigger.time) } except [emit]
+
   // The segments start at rest at the stage file's position, join up, and end at rest.
   claim before drive(segment, _) {
     if drive called {
@@ -88,6 +91,7 @@ pub fn compile<E>(stage: Stage, script: [Statement], emit: fn(Event) fails E) {
   {
     for done, statement in script {
       invariant comes_next(at_start, compiler.timeline.now, compiler.timeline.states)
+      invariant is_detector_free(compiler.timeline.now)
       invariant statements_begun() == done and compiler.stage == stage
       invariant are_left_at(stage.axes, script[..done], compiler.held)
 
@@ -188,6 +192,11 @@ fn Compiler.scan<E>(edit self, scan: Scan, emit: fn(Event) fails E) {
   } except [emit]
 
   claim if succeeds { comes_next(old @timeline, @timeline.now, @timeline.states) } except [emit]
+  claim before fire(trigger, _) {
+    trigger.time >= old @timeline.now and is_detector_free(trigger.time)
+  } except [emit]
+
+  claim if succeeds { is_detector_free(@timeline.now) } except [emit]
   claim @stage == old @stage
   claim if succeeds { scan.asks_for(old @held, scan.last_index(), @held) }
 
@@ -195,6 +204,8 @@ fn Compiler.scan<E>(edit self, scan: Scan, emit: fn(Event) fails E) {
   count = scan.points_per_sweep()
   for sweeps_done in 0..size / count {
     invariant fire.calls.size == sweeps_done * count
+    invariant @timeline.now >= old @timeline.now
+    invariant is_detector_free(@timeline.now)
     invariant comes_next(old @timeline, @timeline.now, @timeline.states)
     invariant scan.leaves(old @held, @held)
     invariant if sweeps_done > 0 {
@@ -210,6 +221,7 @@ fn Compiler.scan<E>(edit self, scan: Scan, emit: fn(Event) fails E) {
     time = @measure(sweep, scan.settle, emit)
     for step in 0..count {
       invariant fire.calls.size == first + step
+      invariant is_detector_free(time + scan.exposure * step)
       invariant step > 0 or @held == held_before
       invariant scan.leaves(old @held, @held)
       invariant if step > 0 {
@@ -266,6 +278,13 @@ spec fn comes_next(earlier: Timeline, time: Seconds, states: [State]) -> Bool {
   }
 }
 
+// Whether the latest exposure, if there's been one, has ended by this time.
+spec fn is_detector_free(time: Seconds) -> Bool {
+  not fire called
+    or (last fire(trigger, _) returned _
+      and trigger.time.units + trigger.exposure.units <= time.units)
+}
+
 // Whether the motors have held the row's velocity for this long when it starts.
 spec fn has_settled(row: Segment, settle: Seconds) -> Bool {
   settle == 0 or any drive(hold, _) returned _ {
@@ -316,6 +335,7 @@ fn Compiler.measure<E>(
     last drive(row, _) returned _
       and row.kind == :measure
       and row.start == result
+      and result >= old @timeline.now
       and row.duration == sweep.duration
       and row.before == sweep.start
       and row.after == sweep.run_out.states
@@ -338,6 +358,7 @@ fn Compiler.go_to<E>(edit self, arrival: Runway, emit: fn(Event) fails E) {
   } except [emit]
 
   claim if succeeds { comes_next(old @timeline, @timeline.now, @timeline.states) } except [emit]
+  claim @timeline.now >= old @timeline.now
   claim if succeeds { @timeline.states == arrival.states and @via.is_empty() }
 
   for phase in planner.plan(@stage.motors, @departure, @via, arrival) {

@@ -274,3 +274,16 @@ test "a very slow row can come before or after a fast one" {
   slow = "scan slow fly x from 50 to 50.001, y from -30 to -30 points 2 exposure 1000000"
   expect triggers(each("{fast} {slow}", "{slow} {fast}"), stage).size == 4
 }
+
+test "a row may use all of a geared motor's speed and travel" {
+  limits = each("travel -1 to 4 speed 11", "travel -9 to 9 speed 10")
+  stage = stage_file.parse("axis x at 0 motor m = 3*x {limits} acceleration 100")
+  expect triggers("scan a fly x from 0 to 1 points 4 exposure 0.1", stage).size == 4
+}
+
+test "a trigger is half a step early, even if that's finer than the sample's last digit" {
+  stage = stage_file.parse("axis x at 0 motor m = 1e6*x travel -1 to 1 speed 1 acceleration 1")
+  fired = triggers("scan a fly x from 0 to 1e-8 points 11 exposure 1", stage)
+  expect fired[0].ends_with("a[0] (0) at -0.0005")
+  expect fired[10].ends_with("a[10] (0.00000001) at 0.0095")
+}

@@ -2,8 +2,9 @@ import random
 import ./leg { Phase }
 import ./samples { outline, xy, xy_text }
 import ./script_file
+import ./stage { Axis, Motor }
 import ./stage_file
-import ./units { plain }
+import ./units { Number, billion, plain }
 
 fn events(text: Str, stage: Stage = xy()) -> List<Event> {
   var all = List<Event>()
@@ -286,4 +287,47 @@ test "a trigger is half a step early, even if that's finer than the sample's las
   fired = triggers("scan a fly x from 0 to 1e-8 points 11 exposure 1", stage)
   expect fired[0].ends_with("a[0] (0) at -0.0005")
   expect fired[10].ends_with("a[10] (0.00000001) at 0.0095")
+}
+
+test "a row crosses one step for each exposure, and needs no more of the motor than that takes" {
+  gain: Number = each(1, -1, 0.6, 3, -7, 1000, 1_000_000)
+  first: Number = each(0, -0.3, 0.000000005)
+  length: Number = each(0.1, 0.000021, 0.000001, 0.00000001)
+  steps = each(1..=10)
+
+  // These are in the motor's billionths. Other rows have no exact limits that a file could give.
+  from = Int(i128(gain.units) * first.units / billion)
+  distance = Int(i128(gain.units) * length.units / billion)
+  pitch = distance.abs() / steps
+  if distance % steps != 0 or pitch > billion { return }
+
+  // It reaches its speed in the time of one exposure, so each runway is another half step.
+  room = pitch.round_up(2)
+  motor = Motor {
+    name: "m",
+    gains: [gain],
+    offset: 0,
+    low: Position.units(min(from, from + distance) - room),
+    high: Position.units(max(from, from + distance) + room),
+    speed: Position.units(pitch * 1000),
+    acceleration: Position.units(pitch * 1_000_000),
+  }
+
+  axes: List<Axis> = [Axis { name: "x", start: first }]
+  row = "fly x from {first} to {first + length} points {steps + 1} snake"
+  text = "scan a repeat 2 {row} exposure 0.001"
+  for event in events(text, Stage { axes, motors: [motor] }) {
+    if event is :segment(segment) and segment.kind == :measure {
+      expect segment.after[0].velocity.units.abs() == pitch * 1_000_000
+    }
+  }
+
+  last_digit: Number = 0.000000001
+  for lesser in [
+    Motor { ..motor, low: motor.low + last_digit * (1 + room - pitch) },
+    Motor { ..motor, high: motor.high - last_digit * (1 + room - pitch) },
+    Motor { ..motor, speed: motor.speed - last_digit },
+  ] {
+    expect events(text, Stage { axes, motors: [lesser] }) fails Rejection { .. }
+  }
 }

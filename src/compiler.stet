@@ -215,8 +215,8 @@ fn Compiler.scan<E>(edit self, scan: Scan, emit: fn(Event) fails E) {
     first = sweeps_done * count
     first_index = grid.index_at(scan.levels, first)
     spec held_before = @held
-    (start, end) = scan.sweep_ends(@held, first_index)
-    prove scan.sweeps(old @held, first_index, start, end)
+    start = scan.point(@held, first_index)
+    end = scan.point(@held, grid.index_at(scan.levels, first + count - 1))
     sweep = @sweep(scan, first_index, start, end)
     time = @measure(sweep, scan.settle, emit)
     for step in 0..count {
@@ -296,18 +296,19 @@ spec fn has_settled(row: Segment, settle: Seconds) -> Bool {
   }
 }
 
-// The sweep between two places on the sample, which begins with the point at this index.
+// The sweep whose first point is `start`, which has this index, and whose last is `end`.
 fn Compiler.sweep(self, scan: Scan, index: [Int], start: [Position], end: [Position]) -> Sweep {
   claim if succeeds {
     result.duration == scan.exposure * scan.points_per_sweep()
-      and result.joins(@stage, start, end)
+      and result.covers(@stage, start, end, scan.points_per_sweep())
       and (start != end or result.is_still())
       and result.is_led_into(scan.settle)
       and is_steady(@stage.motors, result.start, result.run_out.states, result.duration)
       and has_runways(@stage.motors, result.start, result.run_out.states, scan.settle)
   }
 
-  Sweep(@stage, start, end, scan.exposure * scan.points_per_sweep(), scan.settle) catch obstacle {
+  count = scan.points_per_sweep()
+  Sweep(@stage, start, end, count, scan.exposure * count, scan.settle) catch obstacle {
     place = if scan.flies { "the row that starts at point" } else { "point" }
     fail Rejection {
       line: @line,

@@ -1,7 +1,7 @@
 // What it means for a trigger to expose its point, and why it does. None of this is built.
 //
-// A sweep's ends and its points are each rounded to a billionth of the sample's units, and the
-// motors' positions at its ends to a billionth of theirs. The rest is exact.
+// A sweep's points are rounded to a billionth of the sample's units, and the motors' positions at
+// its ends to a billionth of theirs. The rest is exact.
 import ./compiler { Trigger }
 import ./grid
 import ./script { Scan, Span }
@@ -41,7 +41,8 @@ pub spec fn mix(from: Position, to: Position, part: Int, whole: Int) -> Int {
 }
 
 // Whether the motor's formula for the point is met part / whole of the way between two positions.
-// It may be out by half a billionth, plus what a billionth on each of the sample's axes comes to.
+// It may be out by what a row's ends may, plus what half a billionth on each of the sample's axes
+// comes to.
 spec fn crosses(
   motor: Motor,
   from: Position,
@@ -51,8 +52,8 @@ spec fn crosses(
   point: [Position],
 ) -> Bool {
   miss = mix(from, to, part, whole) * billion - motor.formula(point) * whole
-  most = (billion / 2 + total_gain(motor.gains)) * whole
-  -most <= miss <= most
+  most = (billion + 1 + total_gain(motor.gains)) * whole
+  -most <= 2 * miss <= most
 }
 
 spec fn total_gain(gains: [Number]) -> Int {
@@ -76,8 +77,10 @@ pub proof fn step_exposes_its_point(
   spec count = scan.points_per_sweep()
 
   require pass >= 0, 0 <= step < count
-  require scan.sweeps(held, grid.index_of(scan.levels, pass * count), start, end)
-  require sweep.joins(stage, start, end), sweep.duration.units == scan.exposure.units * count
+  require scan.asks_for(held, grid.index_of(scan.levels, pass * count), start)
+  require scan.asks_for(held, grid.index_of(scan.levels, pass * count + count - 1), end)
+  require sweep.covers(stage, start, end, count)
+  require sweep.duration.units == scan.exposure.units * count
   require scan.asks_for(held, grid.index_of(scan.levels, pass * count + step), trigger.point)
   require trigger.exposure == scan.exposure
   require trigger.time.units == time.units + scan.exposure.units * step
@@ -87,7 +90,7 @@ pub proof fn step_exposes_its_point(
     trigger, stage.motors, time, sweep.duration, sweep.start, sweep.run_out.states,
   )
 
-  points_are_centered(scan, held, start, end, pass, step, trigger.point)
+  points_are_even(scan, held, start, end, pass, step, trigger.point)
   fired = trigger.time.units - time.units
   duration = sweep.duration.units
   prove every m, motor in stage.motors {
@@ -96,7 +99,7 @@ pub proof fn step_exposes_its_point(
       and crosses(motor, from, to, 2 * fired + trigger.exposure.units, 2 * duration, trigger.point)
   } by {
     (first, last) = (sweep.start[m].position, sweep.run_out.states[m].position)
-    motor_crosses(motor, start, end, first, last, 2 * step + 1, 2 * count, trigger.point)
+    motor_crosses(motor, start, end, first, last, step, count, trigger.point)
     steps_as_time(
       motor,
       first,
@@ -130,7 +133,7 @@ proof fn steps_as_time(
   claim crosses(motor, from, to, 2 * fired + exposure, 2 * duration, point)
 }
 
-// Whether the point is part / whole of the way between two places, to a billionth on each axis.
+// Whether the point is part / whole of the way between two places, to the nearest billionth.
 spec fn is_between(
   start: [Position],
   end: [Position],
@@ -145,11 +148,11 @@ spec fn is_between(
 
 spec fn is_near_mix(from: Position, to: Position, part: Int, whole: Int, point: Position) -> Bool {
   opaque
-  -whole <= mix(from, to, part, whole) - point.units * whole <= whole
+  is_nearest(point.units, mix(from, to, part, whole), whole)
 }
 
-// A sweep's points are at the middles of its equal parts, in the order that they're visited.
-proof fn points_are_centered(
+// A sweep's points are evenly spaced, in the order that they're visited.
+proof fn points_are_even(
   scan: Scan,
   held: [Position],
   start: [Position],
@@ -161,60 +164,74 @@ proof fn points_are_centered(
   spec count = scan.points_per_sweep()
 
   require pass >= 0, 0 <= step < count
-  require scan.sweeps(held, grid.index_of(scan.levels, pass * count), start, end)
+  require scan.asks_for(held, grid.index_of(scan.levels, pass * count), start)
+  require scan.asks_for(held, grid.index_of(scan.levels, pass * count + count - 1), end)
   require scan.asks_for(held, grid.index_of(scan.levels, pass * count + step), point)
 
-  claim is_between(start, end, 2 * step + 1, 2 * count, point)
+  spec steps = max(count - 1, 1)
+  claim is_between(start, end, step, steps, point)
 
   first = grid.index_of(scan.levels, pass * count)
   index = grid.index_of(scan.levels, pass * count + step)
-  (part, whole) = (2 * step + 1, 2 * count)
-  if scan.flies { grid.pass_is_a_row(scan.levels, count, pass, step) }
+  if scan.flies {
+    grid.pass_is_a_row(scan.levels, count, pass, step)
+    grid.pass_is_a_row(scan.levels, count, pass, count - 1)
+  }
+
   prove every i, level in scan.levels {
     every span in scan.spans[i] {
-      is_near_mix(start[span.axis], end[span.axis], part, whole, point[span.axis])
+      is_near_mix(start[span.axis], end[span.axis], step, steps, point[span.axis])
     }
   } by {
     (from, to, at) = (start[span.axis], end[span.axis], point[span.axis])
-    halves = if not scan.flies or i < scan.levels.size - 1 {
-      (2 * index[i], 2 * index[i])
-    } else if first[i] == 0 {
-      (-1, whole - 1)
+    if scan.flies and i == scan.levels.size - 1 {
+      span_is_crossed(span, count, first[i] == 0, step, from, to, at)
     } else {
-      (whole - 1, -1)
+      span_stays(span, level.count, index[i], from, to, at, step, steps)
     }
-
-    span_is_between(span, level.count, halves.0, halves.1, 2 * index[i], from, to, at, part, whole)
   }
 }
 
-// Half steps are evenly spaced, so only rounding puts `at` off the line from `from` to `to`.
-proof fn span_is_between(
+// A row's first and last points are its span's own ends, so only `at` is rounded.
+proof fn span_is_crossed(
   span: Span,
   count: Int,
-  from_half: Int,
-  to_half: Int,
-  at_half: Int,
+  is_forward: Bool,
+  step: Int,
+  from: Position,
+  to: Position,
+  at: Position,
+) {
+  spec steps = count - 1
+
+  require steps >= 1
+  require span.is_at(if is_forward { 0 } else { steps }, count, from)
+  require span.is_at(if is_forward { steps } else { 0 }, count, to)
+  require span.is_at(if is_forward { step } else { steps - step }, count, at)
+
+  claim is_near_mix(from, to, step, steps, at)
+
+  prove from == if is_forward { span.first } else { span.last }
+  prove to == if is_forward { span.last } else { span.first }
+}
+
+// Any other level is at the same place throughout a sweep.
+proof fn span_stays(
+  span: Span,
+  count: Int,
+  index: Int,
   from: Position,
   to: Position,
   at: Position,
   part: Int,
   whole: Int,
 ) {
-  require 0 <= part <= whole, from_half * (whole - part) + to_half * part == at_half * whole
-  require span.is_at(from_half, count, from), span.is_at(to_half, count, to)
-  require span.is_at(at_half, count, at)
+  require whole >= 0
+  require span.is_at(index, count, from), span.is_at(index, count, to), span.is_at(index, count, at)
   claim is_near_mix(from, to, part, whole, at)
 
-  if count > 1 {
-    halves = 2 * (count - 1)
-    length = span.last.units - span.first.units
-    from_error = (from.units - span.first.units) * halves - length * from_half
-    to_error = (to.units - span.first.units) * halves - length * to_half
-    at_error = (at.units - span.first.units) * halves - length * at_half
-    miss = mix(from, to, part, whole) - at.units * whole
-    prove miss * halves == from_error * (whole - part) + to_error * part - at_error * whole
-  }
+  prove from == at
+  prove to == at
 }
 
 // The formulas are linear, so what's between two places on the sample is between them for a motor.
@@ -231,36 +248,59 @@ proof fn sum_is_between(
   spec miss = weighted_sum(gains, start) * (whole - part)
     + weighted_sum(gains, end) * part
     - weighted_sum(gains, point) * whole
-  claim -total_gain(gains) * whole <= miss <= total_gain(gains) * whole
+  claim -total_gain(gains) * whole <= 2 * miss <= total_gain(gains) * whole
 
   if gains.last() is some(gain) {
     axis = gains.size - 1
     sum_is_between(gains[..axis], start, end, part, whole, point)
     if axis < point.size {
       error = mix(start[axis], end[axis], part, whole) - point[axis].units * whole
-      gain_scales(gain.units, error, whole)
+      error_scales(gain.units, 2 * error, whole)
     }
   }
 }
 
-proof fn gain_scales(gain: Int, error: Int, most: Int) {
+proof fn error_scales(factor: Int, error: Int, most: Int) {
   require -most <= error <= most
-  claim -gain.abs() * most <= gain * error <= gain.abs() * most
+  claim -factor.abs() * most <= factor * error <= factor.abs() * most
 }
 
+proof fn factor_cancels(factor: Int, error: Int, most: Int) {
+  require factor > 0, -factor * most <= factor * error <= factor * most
+  claim -most <= error <= most
+}
+
+// A row's ends are half a step beyond its points, so those are at the middles of its equal parts.
 proof fn motor_crosses(
   motor: Motor,
   start: [Position],
   end: [Position],
   from: Position,
   to: Position,
-  part: Int,
-  whole: Int,
+  step: Int,
+  count: Int,
   point: [Position],
 ) {
-  require 0 <= part <= whole, is_between(start, end, part, whole, point)
-  require motor.is_on(start, from), motor.is_on(end, to)
-  claim crosses(motor, from, to, part, whole, point)
+  spec steps = max(count - 1, 1)
 
-  sum_is_between(motor.gains, start, end, part, whole, point)
+  require 0 <= step < count, is_between(start, end, step, steps, point)
+  require motor.is_at_edge(start, end, count, from), motor.is_at_edge(end, start, count, to)
+  require count > 1 or start == end
+
+  claim crosses(motor, from, to, 2 * step + 1, 2 * count, point)
+
+  sum_is_between(motor.gains, start, end, step, steps, point)
+  if count > 1 {
+    (first, last, at) = (motor.formula(start), motor.formula(end), motor.formula(point))
+    (part, whole) = (2 * step + 1, 2 * count)
+    from_error = (from.units * billion - first) * 2 * steps + last - first
+    to_error = (to.units * billion - last) * 2 * steps + first - last
+    at_error = first * (steps - step) + last * step - at * steps
+    miss = mix(from, to, part, whole) * billion - at * whole
+    prove miss * 2 * steps == from_error * (whole - part) + to_error * part + 2 * at_error * whole
+    error_scales(whole - part, from_error, (billion + 1) * steps)
+    error_scales(part, to_error, (billion + 1) * steps)
+    error_scales(whole, 2 * at_error, total_gain(motor.gains) * steps)
+    factor_cancels(steps, 2 * miss, (billion + 1 + total_gain(motor.gains)) * whole)
+  }
 }

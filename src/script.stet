@@ -1,7 +1,7 @@
 // What the scientist asks for, in the sample's own coordinates.
 import ./grid { Count, Level }
 import ./stage { Axis }
-import ./units { Number, Position, Seconds, is_nearest, nearest }
+import ./units { Number, Position, Seconds, is_rounded, nearest }
 
 // An axis, by its place in the stage file, and where its first and last points are.
 pub data Span { axis: Int, first: Number, last: Number }
@@ -42,12 +42,11 @@ pub type Action = scan(Scan) | move(Move)
 
 pub data Statement { line: Int, action: Action }
 
-// Whether the position is this many half steps from the first of `count` evenly spaced points, to
-// the nearest billionth. A flying exposure starts half a step from its point.
-pub spec fn Span.is_at(self, half_steps: Int, count: Int, position: Position) -> Bool {
+// Whether the position is this many steps from the first of `count` evenly spaced points, to the
+// nearest billionth.
+pub spec fn Span.is_at(self, steps: Int, count: Int, position: Position) -> Bool {
   if count <= 1 { return position == @first }
-  whole = 2 * (count - 1)
-  is_nearest(position.units, @first.units * (whole - half_steps) + @last.units * half_steps, whole)
+  is_rounded(position.units - @first.units, (@last.units - @first.units) * steps, count - 1)
 }
 
 pub spec fn Scan.names(self, axis: Int) -> Bool {
@@ -62,10 +61,10 @@ pub spec fn Scan.leaves(self, held: [Position], place: [Position]) -> Bool {
     and every axis in 0..held.size { @names(axis) or place[axis] == held[axis] }
 }
 
-// Whether the axes that this level moves are this many half steps along it.
-pub spec fn Scan.is_along(self, level: Int, half_steps: Int, place: [Position]) -> Bool {
+// Whether the axes that this level moves are this many steps along it.
+pub spec fn Scan.is_along(self, level: Int, steps: Int, place: [Position]) -> Bool {
   0 <= level < @levels.size and every span in @spans[level] {
-    0 <= span.axis < place.size and span.is_at(half_steps, @levels[level].count, place[span.axis])
+    0 <= span.axis < place.size and span.is_at(steps, @levels[level].count, place[span.axis])
   }
 }
 
@@ -73,36 +72,7 @@ pub spec fn Scan.is_along(self, level: Int, half_steps: Int, place: [Position]) 
 pub spec fn Scan.asks_for(self, held: [Position], index: [Int], place: [Position]) -> Bool {
   @leaves(held, place)
     and index.size == @levels.size
-    and every i in 0..@levels.size { @is_along(i, 2 * index[i], place) }
-}
-
-// Whether the place is this many half steps along the flying row that has this index.
-spec fn Scan.is_in_row(
-  self,
-  held: [Position],
-  index: [Int],
-  half_steps: Int,
-  place: [Position],
-) -> Bool {
-  @leaves(held, place) and index.size == @levels.size and every i in 0..@levels.size {
-    @is_along(i, if i == @levels.size - 1 { half_steps } else { 2 * index[i] }, place)
-  }
-}
-
-// Whether the places are where the exposures begin and end, for the sweep that starts at this
-// index. A flying row reaches half a step beyond its first and last points.
-pub spec fn Scan.sweeps(
-  self,
-  held: [Position],
-  index: [Int],
-  start: [Position],
-  end: [Position],
-) -> Bool {
-  if not @flies { return start == end and @asks_for(held, index, start) }
-  far = 2 * @points_per_sweep() - 1
-  is_forward = index.last() == 0
-  @is_in_row(held, index, if is_forward { -1 } else { far }, start)
-    and @is_in_row(held, index, if is_forward { far } else { -1 }, end)
+    and every i in 0..@levels.size { @is_along(i, index[i], place) }
 }
 
 pub spec fn Move.names(self, axis: Int) -> Bool {
@@ -126,7 +96,7 @@ spec fn is_left_at(start: Position, done: [Statement], axis: Int, position: Posi
   match statement.action {
     :scan(scan) => (scan.names(axis) or is_as_before) and every i, level in scan.levels {
       every span in scan.spans[i] {
-        span.axis != axis or span.is_at(2 * scan.last_index()[i], level.count, position)
+        span.axis != axis or span.is_at(scan.last_index()[i], level.count, position)
       }
     }
     :move(move) => (move.names(axis) or is_as_before)
@@ -139,11 +109,11 @@ pub spec fn are_left_at(axes: [Axis], done: [Statement], place: [Position]) -> B
     and every axis in 0..axes.size { is_left_at(axes[axis].start, done, axis, place[axis]) }
 }
 
-fn Span.at(self, half_steps: Int, count: Count) -> Position {
-  claim @is_at(half_steps, count, result)
+fn Span.at(self, steps: Int, count: Count) -> Position {
+  claim @is_at(steps, count, result)
 
   if count == 1 { return @first }
-  offset = nearest(i128((@last - @first).units) * half_steps, 2 * (count - 1))
+  offset = nearest(i128((@last - @first).units) * steps, count - 1)
   @first + Position.units(Int(offset))
 }
 
@@ -154,46 +124,28 @@ pub fn Scan.point(self, held: [Position], index: [Int]) -> List<Position> {
 
   var sample = copy held
   for i in 0..@levels.size {
-    invariant every k in 0..i { @is_along(k, 2 * index[k], sample) }
+    invariant every k in 0..i { @is_along(k, index[k], sample) }
 
-    @set_level(edit sample, i, 2 * index[i])
+    @set_level(edit sample, i, index[i])
   }
 
   sample
 }
 
-// Puts the axes that one level moves this many half steps along it.
-fn Scan.set_level(self, edit sample: List<Position>, level: Int, half_steps: Int) {
+// Puts the axes that one level moves this many steps along it.
+fn Scan.set_level(self, edit sample: List<Position>, level: Int, steps: Int) {
   require 0 <= level < @levels.size
-  claim @is_along(level, half_steps, sample) and sample.size == old sample.size
+  claim @is_along(level, steps, sample) and sample.size == old sample.size
   claim every axis in 0..sample.size {
     sample[axis] == (old sample)[axis] or any span in @spans[level] { span.axis == axis }
   }
 
-  for span in @spans[level] {
-    sample[span.axis] = span.at(half_steps, @levels[level].count)
-  }
+  for span in @spans[level] { sample[span.axis] = span.at(steps, @levels[level].count) }
 }
 
 // How many points are measured in one go: a whole row if the scan flies, and otherwise one.
 pub fn Scan.points_per_sweep(self) -> Count {
   if @flies and @levels.last() is some(row) { row.count } else { 1 }
-}
-
-// Where the exposures begin and end, for the sweep whose first point has this index.
-pub fn Scan.sweep_ends(self, held: [Position], index: [Int]) -> (List<Position>, List<Position>) {
-  claim @sweeps(held, index, result.0, result.1)
-  claim @flies or result.0 == @point(held, index)
-
-  var start = @point(held, index)
-  if not @flies { return (start, start) }
-
-  var end = start
-  inner = @levels.size - 1
-  count = @levels[inner].count
-  @set_level(edit start, inner, -1)
-  @set_level(edit end, inner, 2 * count - 1)
-  if index[inner] == 0 { (start, end) } else { (end, start) }
 }
 
 pub fn Move.point(self, held: [Position]) -> List<Position> {

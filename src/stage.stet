@@ -1,4 +1,5 @@
 // The motors, their limits, and the conversion from the sample's coordinates to theirs.
+import ./grid { Count }
 import ./units { Number, Position, billion, billionths_text, is_nearest, nearest, plain }
 
 pub type SpeedLimit = Number where it > 0
@@ -64,6 +65,34 @@ pub spec fn Stage.is_on(self, sample: [Position], positions: [Position]) -> Bool
     and every m in 0..@motors.size { @motors[m].is_on(sample, positions[m]) }
 }
 
+// Whether the position is where a sweep of `count` points from `near` to `far` begins, and is
+// within the travel. For a row, that's half a step before `near`, to within 0.5e-9 + 0.5e-18.
+pub spec fn Motor.is_at_edge(
+  self,
+  near: [Position],
+  far: [Position],
+  count: Int,
+  position: Position,
+) -> Bool {
+  if count <= 1 { return @is_on(near, position) }
+  steps = count - 1
+  miss = (position.units * billion - @formula(near)) * 2 * steps + @formula(far) - @formula(near)
+  -(billion + 1) * steps <= miss <= (billion + 1) * steps and @is_in_travel(position)
+}
+
+fn Motor.exact_position(self, sample: [Position]) -> i128 {
+  claim result == @formula(sample)
+
+  var total = i128(@offset.units) * billion
+  for axis, gain in @gains {
+    invariant total == @offset.units * billion + weighted_sum(@gains[..axis], sample)
+
+    total += i128(gain.units) * sample[axis].units
+  }
+
+  total
+}
+
 // Converts a place on the sample to a position for each motor, and fails if one is out of reach.
 pub fn Stage.locate(self, sample: [Position]) -> List<Position> {
   claim if succeeds { @is_on(sample, result) }
@@ -75,17 +104,35 @@ pub fn Stage.locate(self, sample: [Position]) -> List<Position> {
 
   var positions = List<Position>()
   for motor in @motors {
-    var total = i128(motor.offset.units) * billion
-    for axis, gain in motor.gains {
-      invariant total == motor.offset.units * billion + weighted_sum(motor.gains[..axis], sample)
-
-      total += i128(gain.units) * sample[axis].units
-    }
-
-    positions.push(motor.reach(nearest(total, billion)))
+    positions.push(motor.reach(nearest(motor.exact_position(sample), billion)))
   }
 
   positions
+}
+
+// Where the motors begin a sweep of `count` points from `near` to `far`, or end the reverse one.
+pub fn Stage.locate_edge(self, near: [Position], far: [Position], count: Count) -> List<Position> {
+  claim if succeeds {
+    result.size == @motors.size
+      and every m, motor in @motors { motor.is_at_edge(near, far, count, result[m]) }
+  }
+
+  if count == 1 { return @locate(near) }
+  var positions = List<Position>()
+  for motor in @motors { positions.push(motor.row_edge(near, far, count)) }
+  positions
+}
+
+// The half step is taken after the conversion, or the gains would multiply its rounding.
+fn Motor.row_edge(self, near: [Position], far: [Position], count: Count) -> Position {
+  require count >= 2
+  claim if succeeds { @is_at_edge(near, far, count, result) }
+
+  point = @exact_position(near)
+  half_step = nearest(@exact_position(far) - point, 2 * (count - 1))
+
+  // A tie always goes up. If a row's ends went different ways, that would change its speed.
+  @reach((point - half_step + billion / 2).div_round(billion, :floor) else never)
 }
 
 pub fn Stage.start(self) -> List<Position> { @axes.map(axis => axis.start) }

@@ -1,5 +1,6 @@
 // One measurement at constant velocity: a flying row, or a single point, whose velocity is zero.
 import ./exposure { mix }
+import ./grid { Count }
 import ./runway { Runway, has_room_behind, run_out, run_out_fits, run_up, run_up_fits }
 import ./stage { Motor, Overtravel, Stage }
 import ./timeline { State, are_still, keeps_speed, top_speed }
@@ -52,22 +53,24 @@ pub spec fn Sweep.is_led_into(self, settle: Seconds) -> Bool {
     and (settle > 0 or @run_up.states == @start)
 }
 
-// Whether the exposures go from one place on the sample to another.
-pub spec fn Sweep.joins(self, stage: Stage, start: [Position], end: [Position]) -> Bool {
+// Whether the exposures cover `count` points, from one place on the sample to another.
+pub spec fn Sweep.covers(self, stage: Stage, from: [Position], to: [Position], count: Int) -> Bool {
   @start.size == stage.motors.size
     and @run_out.states.size == stage.motors.size
     and every m, motor in stage.motors {
-      motor.is_on(start, @start[m].position) and motor.is_on(end, @run_out.states[m].position)
+      motor.is_at_edge(from, to, count, @start[m].position)
+        and motor.is_at_edge(to, from, count, @run_out.states[m].position)
     }
 }
 
 pub spec fn Sweep.is_still(self) -> Bool { @start == @run_out.states and are_still(@start) }
 
-// The ends are in the sample's coordinates.
+// The first and last of its `count` points are `from` and `to`, in the sample's coordinates.
 pub fn Sweep.new(
   stage: Stage,
-  sample_start: [Position],
-  sample_end: [Position],
+  from: [Position],
+  to: [Position],
+  count: Count,
   duration: Seconds,
   settle: Seconds,
 ) -> Sweep {
@@ -79,10 +82,13 @@ pub fn Sweep.new(
       and has_runways(stage.motors, result.start, result.run_out.states, settle)
   }
 
-  claim if succeeds { result.joins(stage, sample_start, sample_end) }
-  claim if succeeds and sample_start == sample_end { result.is_still() }
+  claim if succeeds { result.covers(stage, from, to, count) }
+  claim if succeeds and from == to { result.is_still() }
 
-  (first, last) = (stage.locate(sample_start), stage.locate(sample_end)) catch overtravel {
+  (first, last) = (
+    stage.locate_edge(from, to, count),
+    stage.locate_edge(to, from, count),
+  ) catch overtravel {
     fail Obstacle.out_of_reach(overtravel)
   }
 

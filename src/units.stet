@@ -26,10 +26,16 @@ pub spec fn is_nearest(value: Int, numerator: Int, denominator: Int) -> Bool {
   -denominator <= 2 * (value * denominator - numerator) <= denominator
 }
 
+// Whether it's also the even one, if two are as near. Only one value can be.
+pub spec fn is_rounded(value: Int, numerator: Int, denominator: Int) -> Bool {
+  is_nearest(value, numerator, denominator)
+    and (value % 2 == 0 or -denominator < 2 * (value * denominator - numerator) < denominator)
+}
+
 // Divides, and rounds to the nearest whole number.
 pub fn nearest(numerator: i128, denominator: i128) -> i128 {
   require denominator >= 1
-  claim is_nearest(result, numerator, denominator)
+  claim is_rounded(result, numerator, denominator)
 
   numerator.div_round(denominator, :half_even) else never
 }

@@ -173,6 +173,8 @@ proof fn points_are_even(
 
   first = grid.index_of(scan.levels, pass * count)
   index = grid.index_of(scan.levels, pass * count + step)
+
+  // Only the innermost level moves, and it goes from one of its ends to the other.
   if scan.flies {
     grid.pass_is_a_row(scan.levels, count, pass, step)
     grid.pass_is_a_row(scan.levels, count, pass, count - 1)
@@ -229,9 +231,6 @@ proof fn span_stays(
   require whole >= 0
   require span.is_at(index, count, from), span.is_at(index, count, to), span.is_at(index, count, at)
   claim is_near_mix(from, to, part, whole, at)
-
-  prove from == at
-  prove to == at
 }
 
 // The formulas are linear, so what's between two places on the sample is between them for a motor.

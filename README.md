@@ -7,7 +7,7 @@ Compiles scans of a sample (lines, grids and back-and-forth snakes) into timed m
     tmp/main triggers examples/turned.stage examples/map.scan
     tmp/main segments examples/turned.stage examples/map.scan
 
-`check` prints the counts and the total time, and the other two print CSV. The exit code is 1 if a file has a mistake or the scan is rejected, and then nothing goes to standard output. It's 2 for a wrong command line or a file that can't be read, 3 if output was lost, and 141 if its reader went away.
+`check` prints the counts and the total time, and the other two print CSV. The exit code is 1 if a file has a mistake or the scan is rejected, and then nothing goes to standard output. It's 2 for a wrong command line or a file that can't be read, 3 if output was lost, 101 if a run-time check finds a bug, and 141 if its reader went away.
 
 ## The stage file
 
@@ -58,20 +58,20 @@ In each segment, every motor goes from one position and velocity to another at c
     8,blend,1.149156114,0.2,2.8125,2.5,-1.125,-2,1.75,1.75,1.5,-1.5
     9,measure,1.349156114,0.6,2.5,1.3,-2,-2,1.75,0.85,-1.5,-1.5
 
-Times and positions have 9 decimal places, and velocities 12. So a segment's end can differ from where its velocities lead by a *rounding allowance*: 2e-8, plus 3 ns of travel, plus 1e-12 for each second. That's about 0.035 nm at 5 mm/s. Follow the positions, which don't drift.
+Times and positions have 9 decimal places, and velocities 12. So a segment's end can differ from where its velocities lead by a *rounding allowance*: 2e-8, plus 3 ns of travel, plus 1e-12 for each second. That's about 0.035 nm at 5 mm/s. Follow the positions, which don't drift, but don't work out velocities from them: a segment can be as short as 1 ns, and then its change of position may be all rounding.
 
 ## What's proved, checked and tested
 
-The proofs start from the stage and the statements as they were read, and end where the compiler hands over each segment and trigger. Reading the files, passing those on and writing the text are only tested.
+The proofs start from the stage and the statements as they were read, and end at the calls of `drive` and `fire`, by which the compiler hands over each segment and trigger. Reading the files, passing on just those, and writing the text are only tested.
 
 **Proved**
-- Scans and moves are taken up once each, in order. An axis that one doesn't name is at its last requested point, or else at the stage file's `at`.
+- Scans and moves are taken up once each, in order, and if one is rejected, so is the whole run. An axis that one doesn't name is at its last requested point, or else at the stage file's `at`.
 - A scan fires as many triggers as it has points, and their indexes are the grid's indexes, each exactly once, whichever levels snake. Each trigger has its scan's name and exposure, and the point that's asked for at its index, to the nearest 1e-9.
-- Each exposure lies within one `measure` segment, whose velocity is constant, and a row's exposures follow each other with no gap. The trigger's motor positions are on the line between that segment's ends, at the trigger's time, to the nearest 1e-9.
-- At a stepped point the motors stand still, at their formulas' values for that point, to the nearest 1e-9. In a flying row they pass those values halfway through the exposure, to within 0.5e-9 plus what 1e-9 on each of the sample's axes comes to.
+- Each exposure lies within one `measure` segment, whose velocity is constant, and a row's exposures follow each other with no gap. No two exposures overlap, in the whole run. The trigger's motor positions are on the line between that segment's ends, at the trigger's time, to the nearest 1e-9.
+- At a stepped point the motors stand still, at their formulas' values for that point, to the nearest 1e-9. In a flying row they pass those values halfway through the exposure, to within 0.5e-9 + 0.5e-18, plus what the point's own rounding can come to, which is 0.5e-9 on each of the sample's axes.
 - Before each row or stepped point, the motors have held its velocity for the scan's `settle`.
-- Every row that's measured has room within the travel to run up to its own velocity and settle, and to run out to rest. A run-up or run-out is refused only if it doesn't fit. That a whole scan which fits is accepted is only tested.
-- No segment has a velocity over a motor's speed limit, or a change of velocity over its acceleration limit. This is exact, with no allowance.
+- Every row that's measured has room within the travel to run up to its own velocity and settle, and to run out to rest. A run-up or run-out is refused only if it doesn't fit, once the row's ends and velocity have been rounded. That a whole scan which fits is accepted is only tested.
+- No segment has a velocity over a motor's speed limit, or a change of velocity over its acceleration limit. This is exact, with no allowance. It's about the segments' velocities, and not what their rounded positions would imply.
 - The first segment starts at time 0, at rest, at the stage file's position. Each later one starts at the time, positions and velocities at which the last one ended.
 - No results are printed until the whole scan file has compiled.
 
@@ -79,7 +79,7 @@ The proofs start from the stage and the statements as they were read, and end wh
 - Every segment's ends are within the travel limits. To within the rounding allowance, its velocities lead to its end, and it doesn't overshoot a limit in between. It's proved that no segment skips this check, and that it allows no more than that.
 - Every planned path ends where and as fast as the next measurement needs, and the last one ends at rest. The proofs about exposures and settling rely on this.
 
-**Only tested.** Besides the reading and writing, that's the path between measurements: the look-ahead and its blends, and that the motors reach each `move` in order, in a straight line, and stop there or pass near enough. It's also the totals that `check` prints, and the exit codes. Over a thousand random scans are run through all three commands, and their output is audited against a separate model, which also says whether the scan should have been rejected. The motion is quick, but isn't always the quickest possible.
+**Only tested.** Besides the reading and writing, that's the path between measurements: the look-ahead and its blends, and that the motors reach each `move` in order, in a straight line, and stop there or pass near enough. It's also the totals that `check` prints, and the exit codes. Over a thousand random scans are run through all three commands, and their output is audited against a separate model, which also says whether the scan should have been rejected, unless it's within 0.001% of a limit. Another test has rows that fit their limits to the last digit. The motion is tested to be no slower than stopping at every corner, but isn't always the quickest possible.
 
 ## The code
 

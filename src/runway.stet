@@ -1,7 +1,7 @@
 // The room that the motors need to reach a constant speed, or to stop from it.
 import ./stage { Motor }
 import ./timeline { State, ramp_time }
-import ./units { Position, Seconds, nearest, trillion }
+import ./units { Position, Seconds, Tick, is_nearest, nanosecond, nearest, trillion, whole_ticks }
 
 // A straight stretch between standing still at `rest` and moving as in `states`. It has no length
 // if those are still too.
@@ -39,6 +39,21 @@ pub spec fn slowest_ramp(motors: [Motor], edge: [State]) -> Int {
   max(slowest_ramp(motors[..m], edge), (speed * 1_000_000).ceil_div(motor.acceleration.units))
 }
 
+// The nanoseconds that the shortest run-up or run-out takes.
+spec fn runway_time(motors: [Motor], edge: [State], tick: Tick) -> Int {
+  slowest_ramp(motors, edge).ceil_div(tick.units) * tick.units
+}
+
+// Whether holding their velocities for this long takes the motors from one set of states to the
+// other, to the nearest billionth.
+pub spec fn coasts(from: [State], to: [State], time: Seconds) -> Bool {
+  to.size == from.size and every m in 0..from.size {
+    distance = to[m].position.units - from[m].position.units
+    to[m].velocity == from[m].velocity
+      and is_nearest(distance, from[m].velocity.units * time.units, trillion)
+  }
+}
+
 // Whether the motor is within its travel after going on from this state for this many half
 // nanoseconds. A steady ramp to or from rest covers as much as half its time at full speed does.
 pub spec fn can_coast(motor: Motor, state: State, half_nanoseconds: Int) -> Bool {
@@ -47,15 +62,17 @@ pub spec fn can_coast(motor: Motor, state: State, half_nanoseconds: Int) -> Bool
 }
 
 // Whether a run-up that's in line with these states, and then settles, starts within the travel.
-pub spec fn run_up_fits(motors: [Motor], edge: [State], settle: Seconds) -> Bool {
+pub spec fn run_up_fits(motors: [Motor], edge: [State], settle: Seconds, tick: Tick) -> Bool {
   edge.size == motors.size and every i in 0..motors.size {
-    can_coast(motors[i], edge[i], -slowest_ramp(motors, edge) - 2 * settle.units)
+    can_coast(motors[i], edge[i], -runway_time(motors, edge, tick) - 2 * settle.units)
   }
 }
 
-pub spec fn run_out_fits(motors: [Motor], edge: [State]) -> Bool {
-  edge.size == motors.size
-    and every i in 0..motors.size { can_coast(motors[i], edge[i], slowest_ramp(motors, edge)) }
+// Whether the motors can carry on for `overrun`, and then run out in line, within the travel.
+pub spec fn run_out_fits(motors: [Motor], edge: [State], overrun: Seconds, tick: Tick) -> Bool {
+  edge.size == motors.size and every i in 0..motors.size {
+    can_coast(motors[i], edge[i], runway_time(motors, edge, tick) + 2 * overrun.units)
+  }
 }
 
 pub spec fn are_in_travel(motors: [Motor], states: [State]) -> Bool {
@@ -64,7 +81,7 @@ pub spec fn are_in_travel(motors: [Motor], states: [State]) -> Bool {
 }
 
 // The run-up to the states in `edge`, which ends `settle` early. Fails if it passes a travel limit.
-pub fn run_up(motors: [Motor], edge: [State], settle: Seconds) -> Runway {
+pub fn run_up(motors: [Motor], edge: [State], settle: Seconds, tick: Tick = nanosecond) -> Runway {
   require edge.size == motors.size, settle >= 0
   claim if succeeds {
     every i in 0..motors.size {
@@ -72,39 +89,48 @@ pub fn run_up(motors: [Motor], edge: [State], settle: Seconds) -> Runway {
     }
   }
 
-  claim if are_in_travel(motors, edge) { succeeds == run_up_fits(motors, edge, settle) }
+  claim if are_in_travel(motors, edge) { succeeds == run_up_fits(motors, edge, settle, tick) }
   claim if succeeds {
     result.states.size == edge.size
       and every i in 0..edge.size { result.states[i].velocity == edge[i].velocity }
       and (settle > 0 or result.states == edge)
   }
 
-  rest = starting_places(motors, edge, settle)
-  states = edge.map(state => {
-    settling = nearest(i128(state.velocity.units) * settle.units, trillion)
-    State { ..state, position: state.position - Position.units(Int(settling)) }
-  })
-
-  Runway { rest, states }
+  Runway { rest: starting_places(motors, edge, settle, tick), states: coast(edge, -settle) }
 }
 
-// A run-out is a run-up played backward.
-pub fn run_out(motors: [Motor], edge: [State]) -> Runway {
-  require edge.size == motors.size
+// A run-out is a run-up played backward. It starts `overrun` after the states in `edge`.
+pub fn run_out(
+  motors: [Motor],
+  edge: [State],
+  overrun: Seconds = 0,
+  tick: Tick = nanosecond,
+) -> Runway {
+  require edge.size == motors.size, overrun >= 0
   claim if succeeds {
     every i in 0..motors.size {
-      has_room_behind(motors[i], edge[i].position, -edge[i].velocity.units, 0)
+      has_room_behind(motors[i], edge[i].position, -edge[i].velocity.units, overrun)
     }
   }
 
-  claim if are_in_travel(motors, edge) { succeeds == run_out_fits(motors, edge) }
-  claim if succeeds { result.states == edge }
+  claim if are_in_travel(motors, edge) { succeeds == run_out_fits(motors, edge, overrun, tick) }
+  claim if succeeds { coasts(edge, result.states, overrun) }
 
   backward = edge.map(state => State { ..state, velocity: -state.velocity })
-  Runway { rest: starting_places(motors, backward, 0), states: edge }
+  Runway { rest: starting_places(motors, backward, overrun, tick), states: coast(edge, overrun) }
 }
 
-fn starting_places(motors: [Motor], edge: [State], settle: Seconds) -> List<Position> {
+fn coast(states: [State], time: Seconds) -> List<State> {
+  claim coasts(states, result, time)
+
+  if time == 0 { return states }
+  states.map(state => {
+    distance = nearest(i128(state.velocity.units) * time.units, trillion)
+    State { ..state, position: state.position + Position.units(Int(distance)) }
+  })
+}
+
+fn starting_places(motors: [Motor], edge: [State], settle: Seconds, tick: Tick) -> List<Position> {
   require edge.size == motors.size, settle >= 0
   claim if succeeds {
     every i in 0..motors.size {
@@ -112,7 +138,7 @@ fn starting_places(motors: [Motor], edge: [State], settle: Seconds) -> List<Posi
     }
   }
 
-  claim if are_in_travel(motors, edge) { succeeds == run_up_fits(motors, edge, settle) }
+  claim if are_in_travel(motors, edge) { succeeds == run_up_fits(motors, edge, settle, tick) }
 
   // All take as long as the slowest, so that the run-up is in line with the row.
   var ramp: Seconds = 0
@@ -122,6 +148,7 @@ fn starting_places(motors: [Motor], edge: [State], settle: Seconds) -> List<Posi
     ramp = max(ramp, ramp_time(motor, edge[i].velocity))
   }
 
+  ramp = whole_ticks(ramp, tick)
   var places = List<Position>()
   for i, motor in motors { places.push(starting_place(motor, edge[i], ramp, settle)) }
   places

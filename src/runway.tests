@@ -34,3 +34,18 @@ test "a run-up may touch a travel limit, but not pass it" {
   expect run_out(motors, moving(9.5, -9.75)).rest == [10, -10]
   expect run_out(motors, moving(9.500000001, 0)) fails Overtravel { motor: "sx", .. }
 }
+
+test "with a clock, a runway lasts the slower motor's time, rounded up to whole ticks" {
+  expect run_up(xy().motors, moving(0, 0), 0, tick: 0.25).rest == [-0.5, 0.25]
+  expect run_up(xy().motors, moving(0, 0), 0, tick: 0.2).rest == [-0.6, 0.3]
+  expect run_out(xy().motors, moving(0, 0), tick: 3).rest == [3, -1.5]
+}
+
+test "a run-out starts after the overrun, and needs room for both" {
+  expect run_out(xy().motors, moving(9.2, 0), overrun: 0.1, tick: 0.2)
+    == Runway { rest: [10, -0.4], states: moving(9.4, -0.1) }
+  expect run_out(xy().motors, moving(9.200000001, 0), overrun: 0.1, tick: 0.2) fails Overtravel {
+    needed: 10_000_000_001,
+    ..,
+  }
+}

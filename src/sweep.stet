@@ -5,7 +5,8 @@ import ./runway { Runway, has_room_behind, run_out, run_out_fits, run_up, run_up
 import ./stage { Motor, Overtravel, Stage }
 import ./timeline { State, are_still, keeps_speed, top_speed }
 import ./units {
-  Number, Position, Seconds, Velocity, billionths_text, is_nearest, nearest, plain, trillion,
+  Number, Position, Seconds, Velocity, billionths_text, is_nearest, nanosecond, nearest, plain,
+  trillion,
 }
 
 // The exposures go from the states in `start` to those in `run_out`.
@@ -40,10 +41,12 @@ pub spec fn is_steady(motors: [Motor], start: [State], end: [State], duration: S
 // Whether the motors have room to run up to `start` and settle, and to run out from `end`. That's
 // said both of the runways that are in line with the row, and of each motor's own acceleration.
 pub spec fn has_runways(motors: [Motor], start: [State], end: [State], settle: Seconds) -> Bool {
-  run_up_fits(motors, start, settle) and run_out_fits(motors, end) and every m in 0..motors.size {
-    has_room_behind(motors[m], start[m].position, start[m].velocity.units, settle)
-      and has_room_behind(motors[m], end[m].position, -end[m].velocity.units, 0)
-  }
+  run_up_fits(motors, start, settle, nanosecond)
+    and run_out_fits(motors, end, 0, nanosecond)
+    and every m in 0..motors.size {
+      has_room_behind(motors[m], start[m].position, start[m].velocity.units, settle)
+        and has_room_behind(motors[m], end[m].position, -end[m].velocity.units, 0)
+    }
 }
 
 // Whether the run-up ends at the sweep's velocity, and at its start if there's no settling.

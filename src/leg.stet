@@ -3,10 +3,10 @@
 // Distances are scaled so that the hardest-working motor's acceleration limit is 1. A speed is then
 // the seconds that it takes to stop, and stopping from speed s takes a distance of s² / 2,
 // whichever motors are moving.
-import ./runway { Runway }
+import ./runway { Runway, shortest_ramp }
 import ./stage { Motor }
 import ./timeline { Kind, State, TooLong }
-import ./units { Position, Seconds, Velocity, longest_run }
+import ./units { Position, Seconds, Tick, Velocity, longest_run }
 
 // A segment that's been planned, but isn't on the timeline yet.
 pub data Phase { kind: Kind, duration: Seconds, end: List<State> }
@@ -18,6 +18,7 @@ pub data Leg {
   direction: List<F64>,  // each motor's billionths for each unit of length
   length: F64,
   top_speed: F64,
+  ramp: Seconds = 0,  // with a clock, how long a run-up or run-out takes as one segment
 }
 
 // A difference this small, relative to the numbers that it came from, is only float rounding.
@@ -50,7 +51,13 @@ pub fn Leg.between(motors: [Motor], start: [Position], end: [Position]) -> Leg? 
 
 // A run-up or a run-out, or none if the runway has no speed. It's `spare` longer than it has to be,
 // if the motors' travel allows.
-pub fn Leg.along(motors: [Motor], runway: Runway, kind: Kind, spare: F64) -> Leg? {
+pub fn Leg.along(
+  motors: [Motor],
+  runway: Runway,
+  kind: Kind,
+  spare: F64,
+  clock: Tick? = none,
+) -> Leg? {
   if runway.states.all(state => state.velocity == 0) { return none }
 
   // The ends of a very short runway are too coarse to give its direction.
@@ -66,7 +73,9 @@ pub fn Leg.along(motors: [Motor], runway: Runway, kind: Kind, spare: F64) -> Leg
 
   edge = runway.states.map(state => state.position)
   (start, end) = if kind == :run_up { (rest, edge) } else { (edge, rest) }
-  Leg { kind, start, end, direction, length: speed * speed / 2.0 + extra, top_speed: speed }
+  ramp = clock.map(tick => shortest_ramp(motors, runway.states, tick))
+  length = if ramp is some(time) { speed * F64(time) / 2.0 } else { speed * speed / 2.0 + extra }
+  Leg { kind, start, end, direction, length, top_speed: speed, ramp: ramp else 0 }
 }
 
 // Returns none if that's outside a motor's travel.

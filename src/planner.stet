@@ -3,8 +3,9 @@ import ./leg { Leg, Phase }
 import ./lookahead { Stretch, follow, spare_wanted }
 import ./runway { Runway }
 import ./stage { Motor }
+import ./stopping
 import ./timeline { TooLong }
-import ./units { Number, Position, Seconds }
+import ./units { Number, Position, Seconds, Tick }
 
 // A place to pass on the way. Each motor comes this near it, and they stop there if `within` is 0.
 pub data Waypoint { place: List<Position>, within: Number = 0 }
@@ -13,16 +14,28 @@ pub data Waypoint { place: List<Position>, within: Number = 0 }
 const least_saving: Seconds = 0.000001
 
 // Runs out from one measurement, passes the waypoints, and runs up to the next.
-pub fn plan(motors: [Motor], departure: Runway, via: [Waypoint], arrival: Runway) -> List<Phase> {
-  shortest = lay_out(motors, departure, via, arrival, spare: 0.0)
-  var phases = follow(motors, shortest)
+pub fn plan(
+  motors: [Motor],
+  departure: Runway,
+  via: [Waypoint],
+  arrival: Runway,
+  clock: Tick? = none,
+) -> List<Phase> {
+  shortest = lay_out(motors, departure, via, arrival, spare: 0.0, clock: clock)
+  var phases = match clock {
+    some(tick) => shortest.flat_map(stretch => stopping.phases(motors, stretch.leg, tick))
+    none => follow(motors, shortest)
+  }
 
   // The shortest run-up leaves no room to blend a sharp corner, which a snake has on any sample
   // that isn't square with the motors. So try a longer one too.
   spare = spare_wanted(motors, shortest)
-  if spare > 0.0 {
+  if spare > 0.0 and clock is none {
     // A very slow row could take centuries to cover a length that a fast one wanted.
-    wider = follow(motors, lay_out(motors, departure, via, arrival, spare)) catch TooLong(_) {
+    wider = follow(
+      motors,
+      lay_out(motors, departure, via, arrival, spare, clock),
+    ) catch TooLong(_) {
       phases
     }
 
@@ -43,9 +56,10 @@ fn lay_out(
   via: [Waypoint],
   arrival: Runway,
   spare: F64,
+  clock: Tick?,
 ) -> List<Stretch> {
-  run_out = Leg.along(motors, departure, :run_out, spare)
-  run_up = Leg.along(motors, arrival, :run_up, spare)
+  run_out = Leg.along(motors, departure, :run_out, spare, clock)
+  run_up = Leg.along(motors, arrival, :run_up, spare, clock)
   var path = Layout {}, here = run_out?.end else departure.rest
   path.add(run_out)
   for waypoint in via {

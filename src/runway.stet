@@ -140,7 +140,17 @@ fn starting_places(motors: [Motor], edge: [State], settle: Seconds, tick: Tick) 
 
   claim if are_in_travel(motors, edge) { succeeds == run_up_fits(motors, edge, settle, tick) }
 
-  // All take as long as the slowest, so that the run-up is in line with the row.
+  ramp = shortest_ramp(motors, edge, tick)
+  var places = List<Position>()
+  for i, motor in motors { places.push(starting_place(motor, edge[i], ramp, settle)) }
+  places
+}
+
+// All take as long as the slowest, so that the runway is in line with the row.
+pub fn shortest_ramp(motors: [Motor], edge: [State], tick: Tick) -> Seconds {
+  require edge.size == motors.size
+  claim result.units == runway_time(motors, edge, tick)
+
   var ramp: Seconds = 0
   for i, motor in motors {
     invariant ramp.units == slowest_ramp(motors[..i], edge)
@@ -148,10 +158,7 @@ fn starting_places(motors: [Motor], edge: [State], settle: Seconds, tick: Tick) 
     ramp = max(ramp, ramp_time(motor, edge[i].velocity))
   }
 
-  ramp = whole_ticks(ramp, tick)
-  var places = List<Position>()
-  for i, motor in motors { places.push(starting_place(motor, edge[i], ramp, settle)) }
-  places
+  whole_ticks(ramp, tick)
 }
 
 fn starting_place(motor: Motor, edge: State, ramp: Seconds, settle: Seconds) -> Position {

@@ -8,9 +8,9 @@ import ./planner { Waypoint }
 import ./runway { Runway }
 import ./script { Action, Move, Scan, Statement, are_left_at }
 import ./stage { Stage }
-import ./sweep { Sweep, has_runways, is_steady }
+import ./sweep { Sweep, is_steady }
 import ./timeline { Segment, State, Timeline, TooLong, are_still }
-import ./units { Position, Seconds }
+import ./units { Position, Seconds, is_on_tick, whole_ticks }
 
 // The start of one exposure, and the requested point that it measures.
 pub data Trigger {
@@ -35,7 +35,7 @@ type Compiler {
   departure: Runway,         // how to stop after the last measurement
   via: List<Waypoint> = [],  // the moves since then, which wait for what comes next
 }
-  claim @timeline.motors == @stage.motors
+  claim @timeline.motors == @stage.motors and @timeline.tick == @stage.tick()
 
 pub fn compile<E>(stage: Stage, script: [Statement], emit: fn(Event) fails E) {
   // Each statement is carried out once and in order, from where the earlier ones left the axes.
@@ -79,10 +79,17 @@ pub fn compile<E>(stage: Stage, script: [Statement], emit: fn(Event) fails E) {
   // Each keeps the limits in the stage file.
   claim before drive(segment, _) { segment.keeps_limits(stage.motors) } except [emit]
 
+  // Each starts and ends on a tick of its clock.
+  claim before drive(segment, _) {
+    if stage.clock is some(tick) {
+      is_on_tick(segment.start, tick) and is_on_tick(segment.duration, tick)
+    }
+  } except [emit]
+
   start = stage.locate(stage.start()) catch _ { panic("a stage file's start is within its travel") }
   var compiler = Compiler {
     stage,
-    timeline: Timeline(stage.motors, start),
+    timeline: Timeline(stage.motors, start, stage.tick()),
     held: stage.start(),
     departure: Runway.still(start),
   }
@@ -153,28 +160,34 @@ fn Compiler.scan<E>(edit self, scan: Scan, emit: fn(Event) fails E) {
       and trigger.exposure == scan.exposure
   } except [emit]
 
-  // It fires in the latest segment, whose velocity is constant and had room for its runways.
+  spec settling = whole_ticks(scan.settle, (old @stage).tick())
+
+  // It fires in the latest segment, whose velocity is constant and had room for its runways. That
+  // segment is a sweep, carried on to the next tick.
   claim before fire(_, _) {
     last drive(row, _) returned _
-      and row.kind == :measure
-      and is_steady(old @stage.motors, row.before, row.after, row.duration)
-      and has_runways(old @stage.motors, row.before, row.after, scan.settle)
-      and has_settled(row, scan.settle)
+      and last Compiler.sweep returned sweep
+      and carries_out(row, sweep)
+      and sweep.ends_on_tick((old @stage).tick())
+      and is_steady(old @stage.motors, sweep.start, sweep.end, sweep.duration)
+      and sweep.has_runways(old @stage, settling)
+      and has_settled(row, settling)
   } except [emit]
 
-  // The exposures follow each other through that segment, and each is centered on its point.
+  // The exposures follow each other through that sweep, and each is centered on its point.
   claim before fire(trigger, _) {
     count = scan.points_per_sweep()
     last drive(row, _) returned _
-      and row.duration.units == scan.exposure.units * count
+      and last Compiler.sweep returned sweep
+      and sweep.duration.units == scan.exposure.units * count
       and trigger.time.units == row.start.units + scan.exposure.units * (fire.calls.size % count)
       and exposes_its_point(
         trigger,
         old @stage.motors,
         row.start,
-        row.duration,
-        row.before,
-        row.after,
+        sweep.duration,
+        sweep.start,
+        sweep.end,
       )
   } except [emit]
 
@@ -202,6 +215,7 @@ fn Compiler.scan<E>(edit self, scan: Scan, emit: fn(Event) fails E) {
 
   size = grid.size(scan.levels) else panic("a scan file's grids can be counted")
   count = scan.points_per_sweep()
+  settle = whole_ticks(scan.settle, @stage.tick())
   for sweeps_done in 0..size / count {
     invariant fire.calls.size == sweeps_done * count
     invariant @timeline.now >= old @timeline.now
@@ -217,8 +231,8 @@ fn Compiler.scan<E>(edit self, scan: Scan, emit: fn(Event) fails E) {
     spec held_before = @held
     start = scan.point(@held, first_index)
     end = scan.point(@held, grid.index_at(scan.levels, first + count - 1))
-    sweep = @sweep(scan, first_index, start, end)
-    time = @measure(sweep, scan.settle, emit)
+    sweep = @sweep(scan, first_index, start, end, settle)
+    time = @measure(sweep, settle, emit)
     for step in 0..count {
       invariant fire.calls.size == first + step
       invariant is_detector_free(time + scan.exposure * step)
@@ -285,6 +299,13 @@ spec fn is_detector_free(time: Seconds) -> Bool {
       and trigger.time.units + trigger.exposure.units <= time.units)
 }
 
+spec fn carries_out(row: Segment, sweep: Sweep) -> Bool {
+  row.kind == :measure
+    and row.duration.units == sweep.duration.units + sweep.overrun.units
+    and row.before == sweep.start
+    and row.after == sweep.run_out.states
+}
+
 // Whether the motors have held the row's velocity for this long when it starts.
 spec fn has_settled(row: Segment, settle: Seconds) -> Bool {
   settle == 0 or any drive(hold, _) returned _ {
@@ -297,18 +318,26 @@ spec fn has_settled(row: Segment, settle: Seconds) -> Bool {
 }
 
 // The sweep whose first point is `start`, which has this index, and whose last is `end`.
-fn Compiler.sweep(self, scan: Scan, index: [Int], start: [Position], end: [Position]) -> Sweep {
+fn Compiler.sweep(
+  self,
+  scan: Scan,
+  index: [Int],
+  start: [Position],
+  end: [Position],
+  settle: Seconds,
+) -> Sweep {
   claim if succeeds {
     result.duration == scan.exposure * scan.points_per_sweep()
       and result.covers(@stage, start, end, scan.points_per_sweep())
       and (start != end or result.is_still())
-      and result.is_led_into(scan.settle)
-      and is_steady(@stage.motors, result.start, result.run_out.states, result.duration)
-      and has_runways(@stage.motors, result.start, result.run_out.states, scan.settle)
+      and result.is_led_into(settle)
+      and is_steady(@stage.motors, result.start, result.end, result.duration)
+      and result.has_runways(@stage, settle)
+      and result.ends_on_tick(@stage.tick())
   }
 
   count = scan.points_per_sweep()
-  Sweep(@stage, start, end, count, scan.exposure * count, scan.settle) catch obstacle {
+  Sweep(@stage, start, end, count, scan.exposure * count, settle) catch obstacle {
     place = if scan.flies { "the row that starts at point" } else { "point" }
     fail Rejection {
       line: @line,
@@ -325,7 +354,8 @@ fn Compiler.measure<E>(
   emit: fn(Event) fails E,
 ) -> Seconds {
   proved require settle >= 0 and sweep.is_led_into(settle)
-  proved require is_steady(@stage.motors, sweep.start, sweep.run_out.states, sweep.duration)
+  proved require is_steady(@stage.motors, sweep.start, sweep.end, sweep.duration)
+  proved require is_on_tick(settle, @stage.tick()) and sweep.ends_on_tick(@stage.tick())
   claim @stage == old @stage and @held == old @held
   claim before drive(segment, _) {
     comes_next(old @timeline, segment.start, segment.before)
@@ -334,12 +364,9 @@ fn Compiler.measure<E>(
   claim if succeeds { comes_next(old @timeline, @timeline.now, @timeline.states) } except [emit]
   claim if succeeds {
     last drive(row, _) returned _
-      and row.kind == :measure
+      and carries_out(row, sweep)
       and row.start == result
       and result >= old @timeline.now
-      and row.duration == sweep.duration
-      and row.before == sweep.start
-      and row.after == sweep.run_out.states
       and has_settled(row, settle)
   } except [emit]
 
@@ -347,7 +374,7 @@ fn Compiler.measure<E>(
   if settle > 0 { drive(@timeline.advance(:settle, settle, sweep.start), emit) }
 
   time = @timeline.now
-  drive(@timeline.advance(:measure, sweep.duration, sweep.run_out.states), emit)
+  drive(@timeline.advance(:measure, sweep.duration + sweep.overrun, sweep.run_out.states), emit)
   @departure = sweep.run_out
   time
 }
@@ -362,7 +389,7 @@ fn Compiler.go_to<E>(edit self, arrival: Runway, emit: fn(Event) fails E) {
   claim @timeline.now >= old @timeline.now
   claim if succeeds { @timeline.states == arrival.states and @via.is_empty() }
 
-  for phase in planner.plan(@stage.motors, @departure, @via, arrival) {
+  for phase in planner.plan(@stage.motors, @departure, @via, arrival, @stage.clock) {
     invariant comes_next(old @timeline, @timeline.now, @timeline.states)
 
     drive(@timeline.advance(phase.kind, phase.duration, phase.end), emit)

@@ -86,19 +86,17 @@ pub proof fn step_exposes_its_point(
   require trigger.time.units == time.units + scan.exposure.units * step
   require sweep.is_at(step, count, trigger.positions)
 
-  claim exposes_its_point(
-    trigger, stage.motors, time, sweep.duration, sweep.start, sweep.run_out.states,
-  )
+  claim exposes_its_point(trigger, stage.motors, time, sweep.duration, sweep.start, sweep.end)
 
   points_are_even(scan, held, start, end, pass, step, trigger.point)
   fired = trigger.time.units - time.units
   duration = sweep.duration.units
   prove every m, motor in stage.motors {
-    (from, to) = (sweep.start[m].position, sweep.run_out.states[m].position)
+    (from, to) = (sweep.start[m].position, sweep.end[m].position)
     is_nearest(trigger.positions[m].units, mix(from, to, fired, duration), duration)
       and crosses(motor, from, to, 2 * fired + trigger.exposure.units, 2 * duration, trigger.point)
   } by {
-    (first, last) = (sweep.start[m].position, sweep.run_out.states[m].position)
+    (first, last) = (sweep.start[m].position, sweep.end[m].position)
     motor_crosses(motor, start, end, first, last, step, count, trigger.point)
     steps_as_time(
       motor,

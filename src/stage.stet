@@ -1,6 +1,8 @@
 // The motors, their limits, and the conversion from the sample's coordinates to theirs.
 import ./grid { Count }
-import ./units { Number, Position, billion, billionths_text, is_nearest, nearest, plain }
+import ./units {
+  Number, Position, Tick, billion, billionths_text, is_nearest, nanosecond, nearest, plain,
+}
 
 pub type SpeedLimit = Number where it > 0
 
@@ -20,7 +22,10 @@ pub data Motor {
   acceleration: AccelerationLimit,
 }
 
-pub data Stage { axes: List<Axis>, motors: List<Motor> }
+pub data Stage { axes: List<Axis>, motors: List<Motor>, clock: Tick? = none }
+
+// Every segment lasts a whole number of these.
+pub fn Stage.tick(self) -> Tick { @clock else nanosecond }
 
 // A motor would have to go to `needed`, in billionths, which is outside its travel.
 pub data Overtravel { motor: Text, needed: i128, limit: Number }

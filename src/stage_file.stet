@@ -2,8 +2,9 @@
 //
 //     axis x at 0
 //     motor sx = 0.5*x + 1  travel -10 to 10  speed 5  acceleration 50
+//     clock 0.001
 import ./stage { AccelerationLimit, Axis, Motor, SpeedLimit, Stage }
-import ./units { Number }
+import ./units { Number, Seconds, Tick }
 import ./words { Mistake, Words }
 
 pub fn parse(text: Str) -> Stage {
@@ -26,6 +27,8 @@ pub fn parse(text: Str) -> Stage {
     _ = stage.locate(stage.start()) catch overtravel {
       fail Mistake { line, message: "the starting position needs {overtravel.message()}" }
     }
+
+    if words.eat("clock") { stage.clock = read_clock(edit words) }
   }
 
   // A scan along such an axis would measure the same place again and again.
@@ -70,6 +73,13 @@ fn read_motor(edit words: Words, stage: Stage) -> Motor {
     else fail words.mistake("acceleration must be at least 0.001")
 
   Motor { name, gains, offset, low, high, speed, acceleration }
+}
+
+fn read_clock(edit words: Words) -> Tick {
+  tick =
+    Tick.of(Seconds.units(words.number().units)) else fail words.mistake("clock must be above 0")
+  if not words.is_done() { fail words.expected("nothing after the clock") }
+  tick
 }
 
 // Reads a sum such as `-x + 0.5*y - 2`, and returns each axis's gain and the offset.

@@ -68,3 +68,21 @@ test "a number is never rounded or cut short" {
   expect mistake_in("axis x at {number}")
     == "1: '{number}' isn't a number up to 1000000 with at most 9 decimal places"
 }
+
+test "a clock may come last, and has to be above 0" {
+  stage = "axis x at 0\nmotor m = x {limits}\n"
+  expect parse(stage).clock is none and parse("{stage}clock 1e-3 # 1 kHz").clock == 0.001
+  expect mistake_in("{stage}clock {each("0", "-0.001")}\n\n") == "3: clock must be above 0"
+  expect mistake_in("{stage}clock") == "3: expected a number, but the file ends"
+  expect mistake_in("{stage}clock 1e-10")
+    == "3: '1e-10' isn't a number up to 1000000 with at most 9 decimal places"
+  expect mistake_in("axis x at 0 clock 1") == "1: expected 'motor', but found 'clock'"
+
+  word = each("clock", "motor", "axis", "s")
+  expect mistake_in("{stage}clock 1\n{word} 1")
+    == "4: expected nothing after the clock, but found '{word}'"
+}
+
+test "an axis or a motor may still be named clock" {
+  expect parse("axis clock at 0 motor clock = clock {limits} clock 2").clock == 2
+}

@@ -1,16 +1,23 @@
 // One measurement at constant velocity: a flying row, or a single point, whose velocity is zero.
 import ./exposure { mix }
 import ./grid { Count }
-import ./runway { Runway, has_room_behind, run_out, run_out_fits, run_up, run_up_fits }
+import ./runway { Runway, coasts, has_room_behind, run_out, run_out_fits, run_up, run_up_fits }
 import ./stage { Motor, Overtravel, Stage }
 import ./timeline { State, are_still, keeps_speed, top_speed }
 import ./units {
-  Number, Position, Seconds, Velocity, billionths_text, is_nearest, nanosecond, nearest, plain,
-  trillion,
+  Number, Position, Seconds, Tick, Velocity, billionths_text, is_nearest, nearest, plain, trillion,
+  whole_ticks,
 }
 
-// The exposures go from the states in `start` to those in `run_out`.
-pub data Sweep { run_up: Runway, start: List<State>, duration: Seconds, run_out: Runway }
+// The exposures go from the states in `start` to those in `end`, which takes `duration`.
+pub data Sweep {
+  run_up: Runway,
+  start: List<State>,
+  duration: Seconds,
+  end: List<State>,
+  overrun: Seconds,  // from then until the next tick, when the run-out starts
+  run_out: Runway,
+}
 
 pub type Obstacle =
   | out_of_reach(Overtravel)
@@ -38,15 +45,23 @@ pub spec fn is_steady(motors: [Motor], start: [State], end: [State], duration: S
   }
 }
 
-// Whether the motors have room to run up to `start` and settle, and to run out from `end`. That's
-// said both of the runways that are in line with the row, and of each motor's own acceleration.
-pub spec fn has_runways(motors: [Motor], start: [State], end: [State], settle: Seconds) -> Bool {
-  run_up_fits(motors, start, settle, nanosecond)
-    and run_out_fits(motors, end, 0, nanosecond)
-    and every m in 0..motors.size {
-      has_room_behind(motors[m], start[m].position, start[m].velocity.units, settle)
-        and has_room_behind(motors[m], end[m].position, -end[m].velocity.units, 0)
+// Whether the motors have room to run up to `start` and settle, and to overrun `end` and run out.
+// That's said both of the runways that are in line with the row, and of each motor's own
+// acceleration.
+pub spec fn Sweep.has_runways(self, stage: Stage, settle: Seconds) -> Bool {
+  run_up_fits(stage.motors, @start, settle, stage.tick())
+    and run_out_fits(stage.motors, @end, @overrun, stage.tick())
+    and every m, motor in stage.motors {
+      has_room_behind(motor, @start[m].position, @start[m].velocity.units, settle)
+        and has_room_behind(motor, @end[m].position, -@end[m].velocity.units, @overrun)
     }
+}
+
+// Whether the motors carry on from the end of the exposures just as far as the next tick.
+pub spec fn Sweep.ends_on_tick(self, tick: Tick) -> Bool {
+  0 <= @overrun < tick
+    and (@duration.units + @overrun.units) % tick.units == 0
+    and coasts(@end, @run_out.states, @overrun)
 }
 
 // Whether the run-up ends at the sweep's velocity, and at its start if there's no settling.
@@ -59,14 +74,16 @@ pub spec fn Sweep.is_led_into(self, settle: Seconds) -> Bool {
 // Whether the exposures cover `count` points, from one place on the sample to another.
 pub spec fn Sweep.covers(self, stage: Stage, from: [Position], to: [Position], count: Int) -> Bool {
   @start.size == stage.motors.size
-    and @run_out.states.size == stage.motors.size
+    and @end.size == stage.motors.size
     and every m, motor in stage.motors {
       motor.is_at_edge(from, to, count, @start[m].position)
-        and motor.is_at_edge(to, from, count, @run_out.states[m].position)
+        and motor.is_at_edge(to, from, count, @end[m].position)
     }
 }
 
-pub spec fn Sweep.is_still(self) -> Bool { @start == @run_out.states and are_still(@start) }
+pub spec fn Sweep.is_still(self) -> Bool {
+  @start == @end and @start == @run_out.states and are_still(@start)
+}
 
 // The first and last of its `count` points are `from` and `to`, in the sample's coordinates.
 pub fn Sweep.new(
@@ -81,8 +98,9 @@ pub fn Sweep.new(
   claim if succeeds {
     result.duration == duration
       and result.is_led_into(settle)
-      and is_steady(stage.motors, result.start, result.run_out.states, duration)
-      and has_runways(stage.motors, result.start, result.run_out.states, settle)
+      and is_steady(stage.motors, result.start, result.end, duration)
+      and result.has_runways(stage, settle)
+      and result.ends_on_tick(stage.tick())
   }
 
   claim if succeeds { result.covers(stage, from, to, count) }
@@ -102,12 +120,11 @@ pub fn Sweep.new(
     end.push(State { position: last[i], velocity })
   }
 
-  Sweep {
-    run_up: run_up(stage.motors, start, settle) catch e { fail Obstacle.no_run_up(e) },
-    start,
-    duration,
-    run_out: run_out(stage.motors, end) catch e { fail Obstacle.no_run_out(e) },
-  }
+  tick = stage.tick()
+  overrun = whole_ticks(duration, tick) - duration
+  before = run_up(stage.motors, start, settle, tick) catch e { fail Obstacle.no_run_up(e) }
+  after = run_out(stage.motors, end, overrun, tick) catch e { fail Obstacle.no_run_out(e) }
+  Sweep { run_up: before, start, duration, end, overrun, run_out: after }
 }
 
 fn steady_velocity(motor: Motor, distance: Position, duration: Seconds) -> Velocity {
@@ -127,21 +144,19 @@ fn steady_velocity(motor: Motor, distance: Position, duration: Seconds) -> Veloc
 }
 
 pub spec fn Sweep.is_at(self, step: Int, count: Int, positions: [Position]) -> Bool {
-  positions.size == @start.size
-    and positions.size == @run_out.states.size
-    and every m, position in positions {
-      exact = mix(@start[m].position, @run_out.states[m].position, step, count)
-      is_nearest(position.units, exact, count)
-    }
+  positions.size == @start.size and positions.size == @end.size and every m, position in positions {
+    exact = mix(@start[m].position, @end[m].position, step, count)
+    is_nearest(position.units, exact, count)
+  }
 }
 
 // Where the motors are after `step` of the sweep's `count` exposures.
 pub fn Sweep.positions_at(self, step: Int, count: Int) -> List<Position> {
-  require count >= 1, @run_out.states.size == @start.size
+  require count >= 1, @end.size == @start.size
   claim @is_at(step, count, result)
 
   List.filled_by(@start.size, i => {
-    distance = @run_out.states[i].position - @start[i].position
+    distance = @end[i].position - @start[i].position
     @start[i].position + Position.units(Int(nearest(i128(distance.units) * step, count)))
   })
 }

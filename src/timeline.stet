@@ -1,6 +1,8 @@
 // The only source of segments, so every segment that's printed has been through `advance`.
 import ./stage { Motor }
-import ./units { Position, Seconds, Velocity, longest_run, trillion }
+import ./units {
+  Position, Seconds, Tick, Velocity, is_on_tick, longest_run, nanosecond, trillion, whole_ticks,
+}
 
 pub data State { position: Position, velocity: Velocity = 0 }
 
@@ -19,10 +21,12 @@ pub data TooLong {}
 
 pub type Timeline {
   pub readonly motors: List<Motor>,
+  pub readonly tick: Tick,
   pub readonly now: Seconds,
   pub readonly states: List<State>,
 }
   claim @states.size == @motors.size
+  claim is_on_tick(@now, @tick)
   claim every i in 0..@motors.size { keeps_speed(@motors[i], @states[i].velocity) }
 
 // A Velocity has three more decimal places than a speed limit.
@@ -76,11 +80,15 @@ pub spec fn are_still(states: [State]) -> Bool {
 }
 
 // Starts at rest, at time 0.
-pub fn Timeline.new(take motors: List<Motor>, positions: [Position]) -> Timeline {
+pub fn Timeline.new(
+  take motors: List<Motor>,
+  positions: [Position],
+  tick: Tick = nanosecond,
+) -> Timeline {
   require positions.size == motors.size
   claim result.now == 0 and result.states.all(state => state.velocity == 0)
 
-  Timeline { motors, now: 0, states: positions.map(position => State { position }) }
+  Timeline { motors, tick, now: 0, states: positions.map(position => State { position }) }
 }
 
 // Adds a segment that ends in the states `aim`.
@@ -90,7 +98,7 @@ pub fn Timeline.new(take motors: List<Motor>, positions: [Position]) -> Timeline
 // would then disagree with the velocities, and this would panic.
 pub fn Timeline.advance(edit self, kind: Kind, duration: Seconds, aim: [State]) -> Segment {
   require aim.size == @motors.size, duration > 0
-  claim @motors == old @motors
+  claim @motors == old @motors and @tick == old @tick
   claim if succeeds { result.start == old @now and result.before == old @states }
   claim if succeeds {
     @now == result.start + result.duration and @states == result.after
@@ -106,7 +114,7 @@ pub fn Timeline.advance(edit self, kind: Kind, duration: Seconds, aim: [State]) 
   }
 
   claim if succeeds and (every i in 0..aim.size { aim[i].velocity == (old @states)[i].velocity }) {
-    result.duration == duration
+    result.duration == duration or not is_on_tick(duration, @tick)
   }
 
   after = List.filled_by(aim.size, i => within_speed(@motors[i], aim[i]))
@@ -119,6 +127,7 @@ pub fn Timeline.advance(edit self, kind: Kind, duration: Seconds, aim: [State]) 
     needed = max(needed, ramp_time(motor, after[i].velocity - @states[i].velocity))
   }
 
+  needed = whole_ticks(needed, @tick)
   if needed > longest_run - @now { fail TooLong {} }
   for i, motor in @motors {
     if not is_on_track(motor, @states[i], after[i], needed) {

@@ -12,6 +12,12 @@ fn exact(cell: Str) -> Exact { Exact.read(cell) else panic("a cell isn't a numbe
 
 fn time(cell: Str) -> Time { Time.read(cell) else panic("a cell isn't a time") }
 
+// The first tick that isn't before this time. Without a clock, any time will do.
+fn next_tick(case: Case, moment: Time) -> Time {
+  tick = case.tick else return moment
+  Time.units(moment.units.round_up(time(tick.to_fixed(9)).units))
+}
+
 fn read_segments(csv: Str) -> List<Row> {
   csv.lines()[1..].map(line => {
     cells = line.split(',').list()
@@ -42,12 +48,17 @@ fn Row.slack(self, m: Int) -> F64 {
 pub fn audit(case: Case, segments_csv: Str, triggers_csv: Str, totals: Str) {
   expect_labels(case, segments_csv, triggers_csv)
   rows = read_segments(segments_csv)
+  for row in rows {
+    expect next_tick(case, row.time) == row.time and next_tick(case, row.duration) == row.duration
+  }
+
   for m, motor in case.motors {
     expect_no_jumps(rows, m, motor.at(case.start))
     for row in rows { expect_within_limits(row, m, motor) }
   }
 
   times = expect_triggers(case, rows, triggers_csv)
+  expect_measures(case, rows, times)
   expect_stops(case, rows, times)
   expect_totals(case, rows, totals)
 }
@@ -75,8 +86,6 @@ fn expect_labels(case: Case, segments_csv: Str, triggers_csv: Str) {
 // What `check` prints agrees with the request, and with the segments.
 fn expect_totals(case: Case, rows: [Row], totals: Str) {
   exposed = case.points.sum(point => time("{point.exposure}"))
-  expect exposed == rows.filter(row => row.kind == "measure").sum(row => row.duration)
-
   words = totals.words().list()
   expect words[0] == "{case.points.size}" and words[2] == "{rows.size}"
   expect time(words[4]) == (rows.last().map(row => row.time + row.duration) else 0)
@@ -129,7 +138,8 @@ fn expect_triggers(case: Case, rows: [Row], csv: Str) -> List<Time> {
     row = rows[at]
     expect row.kind == "measure" and fired + exposure <= row.time + row.duration
     if point.settle > 0.0 {
-      expect rows[at - 1].kind == "settle" and F64(rows[at - 1].duration) == point.settle
+      expect rows[at - 1].kind == "settle"
+      expect rows[at - 1].duration == next_tick(case, time("{point.settle}"))
     }
 
     for m, motor in case.motors {
@@ -152,6 +162,38 @@ fn expect_triggers(case: Case, rows: [Row], csv: Str) -> List<Time> {
   }
 
   times
+}
+
+// Each row or stepped point has one `measure` segment, and there are no others. Its exposures start
+// with it and have no gaps, and it ends with them, or at the next tick.
+fn expect_measures(case: Case, rows: [Row], times: [Time]) {
+  var done = 0
+  for row in rows.filter(row => row.kind == "measure") {
+    point = case.points[done]
+    exposure = time("{point.exposure}")
+    for i in 0..point.row_size { expect times[done + i] == row.time + exposure * i }
+    expect row.duration == next_tick(case, exposure * point.row_size)
+    done += point.row_size
+  }
+
+  expect done == case.points.size
+}
+
+// The two runs have the same triggers but for their times, and measure from the same positions at
+// the same velocities.
+pub fn expect_same_exposures(segments_csv: (Str, Str), triggers_csv: (Str, Str)) {
+  expect untimed(triggers_csv.0) == untimed(triggers_csv.1)
+  expect measuring(segments_csv.0) == measuring(segments_csv.1)
+}
+
+fn untimed(triggers_csv: Str) -> List<Text> {
+  triggers_csv.lines().map(line => line.split(',').list()[2..].join(","))
+}
+
+fn measuring(segments_csv: Str) -> List<(Exact, Exact)> {
+  read_segments(segments_csv)
+    .filter(row => row.kind == "measure")
+    .flat_map(row => row.tracks.map(track => (track.from, track.from_velocity)))
 }
 
 // Where the motors are at one moment, and how far rounding may have put each from there.
@@ -182,7 +224,8 @@ fn Snapshot.is_near(self, case: Case, sample: [F64], within: F64) -> Bool {
 // The motion from the end of this many exposures to the start of the next, or the end of the run.
 // A blend is nearest to its corner halfway through.
 fn trip_after(case: Case, rows: [Row], times: [Time], points: Int) -> List<Snapshot> {
-  start = times.get(points - 1).map(fired => fired + time("{case.points[points - 1].exposure}"))
+  start = times.get(points - 1)
+    .map(fired => next_tick(case, fired + time("{case.points[points - 1].exposure}")))
   var trip: List<Snapshot> = [
     match rows.first_where(row => row.time + row.duration == start) {
       some(row) => row.end()

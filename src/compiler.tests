@@ -217,10 +217,10 @@ fn with_extremes(template: Str, edit rng: random.Rng) -> Text {
   text
 }
 
-fn compile_extremes(seed: Int) -> Bool {
+fn compile_extremes(seed: Int, clock: Str = "") -> Bool {
   var rng = random.new(seed)
   limits = "travel -1e6 to 1e6 speed # acceleration !"
-  stage_text = "axis x at 0 axis y at 0 motor a = x - #*y {limits} motor b = y {limits}"
+  stage_text = "axis x at 0 axis y at 0 motor a = x - #*y {limits} motor b = y {limits} {clock}"
   stage = stage_file.parse(with_extremes(stage_text, edit rng))
   statements = [
     "move x to ~, y to ~ within #",
@@ -249,6 +249,15 @@ test "the largest and smallest numbers are compiled or rejected, and never panic
   }
 
   expect compiled > 2_000
+}
+
+test "so are they with the coarsest and finest clocks" {
+  var compiled = 0
+  for seed in 0..20_000 {
+    if compile_extremes(seed, "clock #") { compiled += 1 }
+  }
+
+  expect compiled > 4_000
 }
 
 test "moves that together outlast the clock many times over are rejected" {

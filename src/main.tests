@@ -1,7 +1,7 @@
 // These tests run the real main on a simulated machine.
 import random { Rng }
 import server/scenarios { CommandResult, run_command, start_command }
-import ./audit { audit }
+import ./audit { audit, expect_same_exposures }
 import ./model
 import ./samples { xy_text }
 
@@ -95,8 +95,9 @@ test "a reader that goes away ends the tool with 141" with scenarios {
 }
 
 // Returns whether the scan was accepted.
-fn audit_random_scan(seed: Int) -> Bool {
-  case = model.random_case(seed)
+fn audit_random_scan(seed: Int) -> Bool { audit_case(model.random_case(seed)) }
+
+fn audit_case(case: model.Case) -> Bool {
   var is_accepted = false
   files = [("stage", case.stage_text[..]), ("scan", case.scan_text[..])]
   scenarios.run(main, autostart: false, files: files.map(x => (x.0, x.1.bytes)), () => {
@@ -273,4 +274,32 @@ test "a clock can make a run too long" with scenarios {
   expect run_on("check", stage, "scan dark repeat 1000 exposure 1").exit_code == 0
   expect run_on("check", stage, "scan dark repeat 1001 exposure 1")
     == CommandResult { exit_code: 1, stderr: "scanc: scan:1: the run would take over 31 years\n" }
+}
+
+// Returns whether the scan was accepted.
+fn audit_clocked_scan(seed: Int) -> Bool {
+  ticks = [0.000000001, 0.000000007, 0.00005, 0.001, 0.001, 0.004, 0.03, 0.1, 0.25, 1.0, 7.0]
+  free = model.random_case(seed)
+  case = free.with_clock(ticks[seed.floor_mod(ticks.size)])
+  if not audit_case(case) { return false }
+
+  (before, after) =
+    (outputs(free.stage_text, free.scan_text), outputs(case.stage_text, case.scan_text))
+  expect_same_exposures((before[0].stdout, after[0].stdout), (before[1].stdout, after[1].stdout))
+  true
+}
+
+test "with a clock, a random scan keeps every rule, and has the same exposures" (seed: Int)
+    with scenarios {
+  _ = audit_clocked_scan(seed)
+}
+
+test "with a clock, so do the first 1,000" with scenarios {
+  set_time_limit(120s)
+  var accepted = 0
+  for seed in 0..1_000 {
+    if audit_clocked_scan(seed) { accepted += 1 }
+  }
+
+  expect 500 < accepted < 900
 }

@@ -14,6 +14,7 @@ pub data Point {
   step: List<F64>,
   exposure: F64,
   settle: F64,
+  row_size: Int = 1,  // how many points are exposed in one go, including this one
 }
 
 // A move, which comes after this many points.
@@ -27,6 +28,17 @@ pub data Case {
   stops: List<Stop> = [],
   start: List<F64>,
   held: List<F64>,
+  tick: F64? = none,
+}
+
+pub fn Case.with_clock(self, tick: F64) -> Case {
+  Case { ..self, stage_text: "{@stage_text}clock {tick.to_fixed(9)}\n", tick }
+}
+
+// A time, rounded up to whole ticks if there's a clock. A float's last digits don't count.
+fn Case.rounded(self, time: F64) -> F64 {
+  tick = @tick else return time
+  (time * (1.0 - 1e-12) / tick).ceil() * tick
 }
 
 pub fn Motor.moved_by(self, step: [F64]) -> F64 { [0, 1, 2].sum(i => @gains[i] * step[i]) }
@@ -143,6 +155,7 @@ fn nest(origin: Point, lines: [Line], flies: Bool) -> List<Point> {
       forward = List.filled_by(line.count, i => i)
       for i in (if is_backward { forward.reversed() } else { forward }) {
         var point = Point { ..outer, index: outer.index + [i] }
+        if flies { point.row_size = line.count }
         for (axis, first, last) in line.axes {
           pitch = if line.count == 1 { 0.0 } else { (last - first) / F64(line.count - 1) }
           point.sample[axis] = first + pitch * F64(i)
@@ -177,9 +190,10 @@ pub fn Case.excess(self) -> F64 {
           .max()
         else 0.0
       velocity = motor.moved_by(point.step) / point.exposure
-      reach = velocity * (point.exposure + ramp) / 2.0
-      positions.push(motor.at(point.sample) - reach - velocity * point.settle)
-      positions.push(motor.at(point.sample) + reach)
+      reach = velocity * (point.exposure + @rounded(ramp)) / 2.0
+      row_time = point.exposure * F64(point.row_size)
+      positions.push(motor.at(point.sample) - reach - velocity * @rounded(point.settle))
+      positions.push(motor.at(point.sample) + reach + velocity * (@rounded(row_time) - row_time))
       shares.push(velocity.abs() / motor.speed - 1.0)
     }
 

@@ -1,8 +1,8 @@
 import random { Rng }
 import ./samples { outline, xy }
 import ./runway { run_out, run_up }
-import ./timeline { State, TooLong }
-import ./units { Velocity }
+import ./timeline { State, TooLong, is_on_track, ramp_time }
+import ./units { Velocity, billion, trillion }
 
 // From rest at the first place to rest at the last.
 fn trip(motors: [Motor], places: [List<Position>], within: Number = 0) -> List<Phase> {
@@ -164,29 +164,128 @@ fn random_edge(edit rng: Rng) -> List<State> {
   })
 }
 
+fn random_motors(edit rng: Rng) -> List<Motor> {
+  xy().motors.map(motor => Motor {
+    ..motor,
+    low: -1000,
+    high: 1000,
+    speed: pick<Number>(edit rng, [1, 4, 1000]),
+    acceleration: pick<Number>(edit rng, [0.001, 1, 8, 1_000_000]),
+  })
+}
+
+fn random_waypoints(edit rng: Rng) -> List<Waypoint> {
+  List.filled_by(rng.below(3), _ => Waypoint {
+    place: random_place(edit rng),
+    within: pick<Number>(edit rng, [0, 0.001, 5]),
+  })
+}
+
 test "any two measurements are joined, at least as quickly as by stopping at every corner" {
   for seed in 0..10_000 {
     var rng = random.new(seed)
-    motors = xy().motors.map(motor => Motor {
-      ..motor,
-      low: -1000,
-      high: 1000,
-      speed: pick<Number>(edit rng, [1, 4, 1000]),
-      acceleration: pick<Number>(edit rng, [0.001, 1, 8, 1_000_000]),
-    })
-
+    motors = random_motors(edit rng)
     departure = run_out(motors, random_edge(edit rng))
     arrival = run_up(motors, random_edge(edit rng), 0)
-    via = List.filled_by(rng.below(3), _ => Waypoint {
-      place: random_place(edit rng),
-      within: pick<Number>(edit rng, [0, 0.001, 5]),
-    })
+    via = random_waypoints(edit rng)
 
     // Each phase's duration is rounded to a nanosecond.
     phases = plan(motors, departure, via, arrival)
     expect F64(phases.sum(phase => phase.duration) - Seconds.units(phases.size))
       <= time_with_stops(motors, departure, via, arrival)
   }
+}
+
+// A float's last digit could be worth a whole tick, so the model with a clock is exact.
+data Fraction { top: i128 = 0, bottom: i128 = 1 }
+
+fn larger(a: Fraction, b: Fraction) -> Fraction {
+  if a.top * b.bottom > b.top * a.bottom { a } else { b }
+}
+
+// Rounds nanoseconds up to a count of ticks.
+fn ticks_in(time: Fraction, tick: Tick) -> Int {
+  Int((time.top + time.bottom - 1) / time.bottom).ceil_div(tick.units)
+}
+
+// `time_to_move`, with each part rounded up. The speed limits have to be whole numbers, and the
+// acceleration limits whole thousandths.
+fn ticks_to_move(motors: [Motor], from: [Position], to: [Position], tick: Tick) -> Int {
+  var slowness = Fraction {}, inertia = Fraction {}
+  for m, motor in motors {
+    distance = i128((to[m] - from[m]).units.abs())
+    (speed, acceleration) = (motor.speed.units / billion, motor.acceleration.units / 1_000_000)
+    slowness = larger(slowness, Fraction { top: distance, bottom: speed })
+    inertia = larger(inertia, Fraction { top: distance * trillion, bottom: acceleration })
+  }
+
+  ramp = Fraction { top: inertia.top * slowness.bottom, bottom: inertia.bottom * slowness.top }
+  cruise = Fraction {
+    top: slowness.top * ramp.bottom - ramp.top * slowness.bottom,
+    bottom: slowness.bottom * ramp.bottom,
+  }
+
+  if cruise.top > 0 { return 2 * ticks_in(ramp, tick) + ticks_in(cruise, tick) }
+  estimate = (F64(inertia.top) / F64(inertia.bottom)).sqrt()
+  var half = i128(estimate.to_int() else panic("it's under a day"))
+  while half * half * inertia.bottom < inertia.top { half += 1 }
+  2 * ticks_in(Fraction { top: half }, tick)
+}
+
+fn ticks_with_stops(
+  motors: [Motor],
+  departure: Runway,
+  via: [Waypoint],
+  arrival: Runway,
+  tick: Tick,
+) -> Int {
+  places = [departure.rest] + via.map(waypoint => waypoint.place) + [arrival.rest]
+  var ticks = 0
+  for i in 1..places.size {
+    ticks += ticks_to_move(motors, places[i - 1], places[i], tick)
+  }
+
+  for runway in [departure, arrival] {
+    var ramp = Fraction {}
+    for m, motor in motors {
+      speed = i128(runway.states[m].velocity.units.abs())
+      ramp = larger(ramp, Fraction { top: speed * 1_000_000, bottom: motor.acceleration.units })
+    }
+
+    ticks += ticks_in(ramp, tick)
+  }
+
+  ticks
+}
+
+fn expect_joined_in_ticks(seed: Int) {
+  var rng = random.new(seed)
+  tick = pick<Tick>(edit rng, [0.000000001, 0.000000007, 0.000001, 0.001, 0.03, 0.25, 1, 300])
+  motors = random_motors(edit rng)
+  departure = run_out(motors, random_edge(edit rng), 0, tick)
+  arrival = run_up(motors, random_edge(edit rng), 0, tick)
+  via = random_waypoints(edit rng)
+  phases = plan(motors, departure, via, arrival, tick)
+
+  // The timeline has nothing to lengthen.
+  var states = departure.states
+  for phase in phases {
+    expect phase.duration > 0 and phase.duration.units % tick.units == 0
+    for m, motor in motors {
+      expect ramp_time(motor, phase.end[m].velocity - states[m].velocity) <= phase.duration
+      expect is_on_track(motor, states[m], phase.end[m], phase.duration)
+    }
+
+    states = phase.end
+  }
+
+  expect states == arrival.states
+  expect phases.sum(phase => phase.duration.units / tick.units)
+    <= ticks_with_stops(motors, departure, via, arrival, tick)
+}
+
+test "with a clock, they're joined in whole ticks, and as quickly as by stops that are rounded up" {
+  for seed in 0..20_000 { expect_joined_in_ticks(seed) }
 }
 
 test "a phase may be exactly as long as the longest run" {

@@ -50,9 +50,12 @@ fn move_times(motors: [Motor], distances: [i128], tick: Tick) -> (Seconds, Secon
     least_product = max(least_product, divide_up(time_squared, i128(tick.units) * tick.units))
   }
 
-  span = max(least_span, square_root_up(least_product))
+  half = square_root_up(least_product)
+  span = max(least_span, half)
   if span * tick.units > longest_run.units { fail TooLong {} }
-  ramp = divide_up(least_product, span)
+
+  // As without a clock, a move that stays clear of the speed limits has no cruise.
+  ramp = if least_span < half { half } else { divide_up(least_product, span) }
   (tick * Int(ramp), tick * Int(span - ramp))
 }
 

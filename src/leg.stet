@@ -110,19 +110,35 @@ pub fn Phase.new(kind: Kind, seconds: F64, take end: List<State>) -> Phase {
   Phase { kind, duration: Seconds.units(max(nanoseconds, 1)), end }
 }
 
+// Rounds up to whole ticks, and at least one.
+pub fn whole_duration(seconds: F64, tick: Tick) -> Seconds {
+  if seconds > F64(longest_run) { fail TooLong {} }
+  ticks = (seconds / F64(tick)).ceil().to_int(0)
+    else panic("a planned duration is a number, and isn't negative")
+  tick * max(ticks, 1)
+}
+
+// This can be far more than the timeline will accept.
+pub fn nanoseconds(phases: [Phase]) -> i128 { phases.sum(phase => i128(phase.duration.units)) }
+
 // A distance along a leg, and the speed there.
 pub data Mark { distance: F64, speed: F64 }
 
-// Speeds up, cruises and slows down to get from one mark to the next, leaving out what isn't
-// needed. There has to be room between the marks for their change of speed.
-pub fn Leg.phases(self, entry: Mark, exit: Mark) -> List<Phase> {
+// The highest speed between two marks, and the distances at which it's reached and left.
+pub fn Leg.cruise(self, entry: Mark, exit: Mark) -> (F64, F64, F64) {
   room = exit.distance - entry.distance
   faster = max(entry.speed, exit.speed)
   reachable = min((room + (entry.speed.powi(2) + exit.speed.powi(2)) / 2.0).sqrt(), @top_speed)
   peak = if reachable > faster * (1.0 + noise) { reachable } else { faster }
   cruise_start = entry.distance + (peak - entry.speed) * (peak + entry.speed) / 2.0
   cruise_end = exit.distance - (peak - exit.speed) * (peak + exit.speed) / 2.0
+  (peak, cruise_start, cruise_end)
+}
 
+// Speeds up, cruises and slows down to get from one mark to the next, leaving out what isn't
+// needed. There has to be room between the marks for their change of speed.
+pub fn Leg.phases(self, entry: Mark, exit: Mark) -> List<Phase> {
+  (peak, cruise_start, cruise_end) = @cruise(entry, exit)
   var phases = List<Phase>()
   if peak - entry.speed > peak * noise {
     phases.push(Phase(@kind, peak - entry.speed, @states_at(cruise_start, peak)))

@@ -5,22 +5,26 @@
 // each leg. The motors stay inside the triangle that this cuts off, and so inside their travel.
 import ./leg { Leg, Mark, Phase, noise, scaled }
 import ./stage { Motor }
+import ./units { Tick }
+
+// The seconds that a ramp may need, beyond its planned time, for its velocities' last digits.
+pub const float_margin = 3e-9
 
 // A leg, and how far each motor may miss the leg's start, in billionths.
 pub data Stretch { leg: Leg, leeway: F64 }
 
 // Speeds are kept squared, since distances are proportional to that.
-data Corner { turn: F64 = 0.0, speed_squared: F64 }
+pub data Corner { turn: F64 = 0.0, speed_squared: F64 }
 
-fn Corner.speed(self) -> F64 { @speed_squared.sqrt() }
+pub fn Corner.speed(self) -> F64 { @speed_squared.sqrt() }
 
 // How much of each leg the blend uses.
-fn Corner.cut(self) -> F64 { @turn * @speed_squared / 2.0 }
+pub fn Corner.cut(self) -> F64 { @turn * @speed_squared / 2.0 }
 
 // The path starts at rest unless it starts with a run-out, and ends at rest unless with a run-up.
 pub fn follow(motors: [Motor], path: [Stretch]) -> List<Phase> {
   if path.is_empty() { return [] }
-  corners = choose_speeds(motors, path)
+  corners = choose_speeds(motors, path, clock: none)
 
   var phases = List<Phase>()
   for i, stretch in path {
@@ -38,11 +42,14 @@ pub fn follow(motors: [Motor], path: [Stretch]) -> List<Phase> {
 }
 
 // Returns the path's start, the corners between its legs, and its end.
-fn choose_speeds(motors: [Motor], path: [Stretch]) -> List<Corner> {
+pub fn choose_speeds(motors: [Motor], path: [Stretch], clock: Tick?) -> List<Corner> {
   (first, last) = (path[0].leg, path[path.size - 1].leg)
   var corners: List<Corner> = [end_of_path(first, is_moving: first.kind == :run_out)]
   for i in 1..path.size {
-    corners.push(fastest_corner(motors, path[i - 1].leg, path[i]))
+    corners.push(match clock {
+      some(tick) => fastest_clocked_corner(motors, path[i - 1].leg, path[i], tick)
+      none => fastest_corner(motors, path[i - 1].leg, path[i])
+    })
   }
 
   corners.push(end_of_path(last, is_moving: last.kind == :run_up))
@@ -91,6 +98,38 @@ fn fastest_corner(motors: [Motor], before: Leg, after: Stretch) -> Corner {
   // Halfway through a blend, a motor is part * turn * s² / 8 from the corner.
   for part in change { limit = min(limit, 8.0 * after.leeway / (part.abs() * turn)) }
   Corner { turn, speed_squared: limit }
+}
+
+// The same, with room for clocked.stet to lengthen the blend, and to slow one leg more than the
+// other.
+fn fastest_clocked_corner(motors: [Motor], before: Leg, after: Stretch, tick: Tick) -> Corner {
+  change = widest_change(before, after.leg, tick)
+  turn = scaled(motors, change)
+  var limit = min(leg_limit(before, turn), leg_limit(after.leg, turn))
+
+  // Halfway through a blend that takes t, a motor is at most part * t² / (8 * turn) from the
+  // corner.
+  for part in change {
+    longest = ((8.0 * after.leeway * turn / part).sqrt() / F64(tick)).floor() * F64(tick)
+    limit = min(limit, (max(longest - 2.0 * float_margin, 0.0) / turn).powi(2))
+  }
+
+  Corner { turn, speed_squared: limit }
+}
+
+// The most that each motor's velocity can change at a corner, for each unit of speed.
+fn widest_change(before: Leg, after: Leg, tick: Tick) -> List<F64> {
+  share = min(least_share(before, tick), least_share(after, tick))
+  List.filled_by(before.direction.size, i => {
+    (from, to) = (before.direction[i], after.direction[i])
+    max((to - from).abs(), max((to - from * share).abs(), (to * share - from).abs()))
+  })
+}
+
+// The share of its planned speeds that a leg is sure to keep. Another tick in each of its phases
+// and blends would take it no further than four ticks at its top speed.
+fn least_share(leg: Leg, tick: Tick) -> F64 {
+  (1.0 - noise) * leg.length / (leg.length + 4.0 * leg.top_speed * (F64(tick) + float_margin))
 }
 
 // The highest squared speed at which a turn can be made at one end of this leg.

@@ -1,9 +1,9 @@
 // Lays out the path from one measurement to the next.
-import ./leg { Leg, Phase }
+import ./clocked
+import ./leg { Leg, Phase, nanoseconds }
 import ./lookahead { Stretch, follow, spare_wanted }
 import ./runway { Runway }
 import ./stage { Motor }
-import ./stopping
 import ./timeline { TooLong }
 import ./units { Number, Position, Seconds, Tick }
 
@@ -23,7 +23,7 @@ pub fn plan(
 ) -> List<Phase> {
   shortest = lay_out(motors, departure, via, arrival, spare: 0.0, clock: clock)
   var phases = match clock {
-    some(tick) => shortest.flat_map(stretch => stopping.phases(motors, stretch.leg, tick))
+    some(tick) => clocked.follow(motors, departure.states, shortest, arrival.states, tick)
     none => follow(motors, shortest)
   }
 
@@ -46,9 +46,6 @@ pub fn plan(
   if edit phases.last() is some(last) { last.end = arrival.states }
   phases
 }
-
-// This can be far more than the timeline will accept.
-fn nanoseconds(phases: [Phase]) -> i128 { phases.sum(phase => i128(phase.duration.units)) }
 
 fn lay_out(
   motors: [Motor],

@@ -5,9 +5,14 @@ import ./timeline { State, TooLong, is_on_track, ramp_time }
 import ./units { Velocity, billion, trillion }
 
 // From rest at the first place to rest at the last.
-fn trip(motors: [Motor], places: [List<Position>], within: Number = 0) -> List<Phase> {
+fn trip(
+  motors: [Motor],
+  places: [List<Position>],
+  within: Number = 0,
+  clock: Tick? = none,
+) -> List<Phase> {
   via = places[1..].map(place => Waypoint { place, within })
-  plan(motors, Runway.still(places[0]), via, Runway.still(places[places.size - 1]))
+  plan(motors, Runway.still(places[0]), via, Runway.still(places[places.size - 1]), clock)
 }
 
 test "a long move cruises at the speed limit" {
@@ -291,4 +296,28 @@ test "with a clock, they're joined in whole ticks, and as quickly as by stops th
 test "a phase may be exactly as long as the longest run" {
   expect Phase(:move, 1e9, []).duration == 1_000_000_000
   expect Phase(:move, 1e9 + 0.000001, []) fails TooLong {}
+}
+
+test "a blend that already fits the clock is kept as it is" {
+  places: List<List<Position>> = [[0, 0], [2, 0], [2, 0.5]]
+  tick: Tick = each(0.5, 0.1, 0.001)
+  expect trip(xy().motors, places, within: 1, clock: tick) == trip(xy().motors, places, within: 1)
+}
+
+test "one that doesn't fit is slowed" {
+  expect outline(trip(xy().motors, [[0, 0], [2, 0], [2, 0.5]], within: 1, clock: 0.16))
+    == ["move 0.64: 1@3.125 0@0", "blend 0.64: 2@0 0.25@0.78125", "move 0.64: 2@0 0.5@0"]
+}
+
+test "a corner is a stop if a blend of one tick would need more leeway" {
+  places: List<List<Position>> = [[0, 0], [2, 0], [2, 0.5]]
+  expect trip(xy().motors, places, within: 0.001, clock: 0.1) == trip(xy().motors, places)
+}
+
+test "with a fine clock, the passes still carry the speed through several short moves" {
+  places: List<List<Position>> = [[0, 0], [0.0625, 0], [0.25, 0], [2.75, 0], [2.9375, 0], [3, 0]]
+
+  // It takes 1.25 s with no clock, and 2.09 s with stops.
+  phases = trip(xy().motors, places, within: 1, clock: 0.0001)
+  expect phases.sum(phase => phase.duration) < 1.26
 }

@@ -5,7 +5,7 @@
 // look-ahead has allowed for. It's still inside its corner's triangle, and the legs are still
 // straight.
 import ./leg { Leg, Mark, Phase, nanoseconds, noise, whole_duration }
-import ./lookahead { Stretch, choose_speeds, float_margin }
+import ./lookahead { Corner, Stretch, choose_speeds, float_margin }
 import ./stage { Motor }
 import ./stopping
 import ./timeline { Kind, State, ramp_time }
@@ -40,14 +40,13 @@ data Rounding { tick: Tick, margin: F64 }
 
 fn Rounding.up(self, seconds: F64) -> Seconds { whole_duration(seconds + @margin, @tick) }
 
+fn Rounding.count(self, time: Seconds) -> Int { time.units / @tick.units }
+
 // Takes the path from each stop that it has to make to the next.
 fn Rounding.follow(self, motors: [Motor], path: [Stretch], to: [State]) -> List<Phase> {
   var phases = List<Phase>(), start = 0
   for end in 1..=path.size {
-    if end < path.size and path[end].leeway > 0.0 and path[end - 1].leg.kind == path[end].leg.kind {
-      continue
-    }
-
+    if end < path.size and path[end].leeway > 0.0 { continue }
     phases += @quickest(motors, path[start..end])
     start = end
   }
@@ -64,20 +63,24 @@ fn Rounding.quickest(self, motors: [Motor], path: [Stretch]) -> List<Phase> {
   if nanoseconds(blended) <= nanoseconds(stopped) { blended } else { stopped }
 }
 
-// A corner's planned speed and how much of each leg that would use, and its blend's rounded time.
-data Blend { speed: F64, cut: F64, duration: Seconds }
+// A planned corner, and its blend's rounded time. That's 0 at a stop, and at the ends of the path.
+data Blend { corner: Corner, duration: Seconds }
 
 fn Rounding.blend(self, motors: [Motor], path: [Stretch]) -> List<Phase> {
   blends = choose_speeds(motors, path, @tick).map(corner => {
-    speed = corner.speed()
-    duration: Seconds = if speed > 0.0 { @up(corner.turn * speed) } else { 0 }
-    Blend { speed, cut: corner.cut(), duration }
+    seconds = corner.turn * corner.speed()
+    Blend { corner, duration: if seconds > 0.0 { @up(seconds) } else { 0 } }
   })
 
   var phases = List<Phase>()
   for i, stretch in path {
     (before, after) = (blends[i], blends[i + 1])
-    profile = @fit_move(stretch.leg, before, after)
+    profile = match stretch.leg.kind {
+      :run_up => @fit_run_up(stretch.leg, before)
+      :run_out => @fit_run_up(stretch.leg, after).reversed()
+      else => @fit_move(stretch.leg, before, after)
+    }
+
     phases += profile.phases(stretch.leg, before, after)
   }
 
@@ -92,6 +95,10 @@ data Profile {
   speeding: Seconds = 0,
   cruising: Seconds = 0,
   slowing: Seconds = 0,
+}
+
+fn Profile.reversed(self) -> Profile {
+  Profile { ..self, entry: @exit, exit: @entry, speeding: @slowing, slowing: @speeding }
 }
 
 // The distance that's covered while the speed changes steadily.
@@ -117,10 +124,10 @@ fn Profile.phases(self, leg: Leg, before: Blend, after: Blend) -> List<Phase> {
 }
 
 fn Rounding.fit_move(self, leg: Leg, before: Blend, after: Blend) -> Profile {
-  (entry, exit) = (before.speed, after.speed)
+  (entry, exit) = (before.corner.speed(), after.corner.speed())
   (peak, cruise_start, cruise_end) = leg.cruise(
-    Mark { distance: before.cut, speed: entry },
-    Mark { distance: leg.length - after.cut, speed: exit },
+    Mark { distance: before.corner.cut(), speed: entry },
+    Mark { distance: leg.length - after.corner.cut(), speed: exit },
   )
 
   cruise = cruise_end - cruise_start
@@ -142,4 +149,38 @@ fn Rounding.fit_move(self, leg: Leg, before: Blend, after: Blend) -> Profile {
     cruising,
     slowing,
   }
+}
+
+// A run-up has to end at its row's speed, so only its entry can be slowed. Counted in ticks,
+//
+//     entry * (blend + speeding) = peak * (leg.ramp - speeding - 2 * cruising)
+//
+// This looks for the shortest time of speeding up whose entry suits both it and the blend.
+fn Rounding.fit_run_up(self, leg: Leg, blend: Blend) -> Profile {
+  peak = leg.top_speed
+  (ramp_ticks, blend_ticks) = (@count(leg.ramp), @count(blend.duration))
+  blend_time = if blend.duration > 0 { F64(blend.duration) - @margin } else { 0.0 }
+  fastest = min(blend_time / blend.corner.turn, peak)
+  least = if fastest == peak { 0 } else { @count(@up(peak - fastest)) }
+
+  // A tick of cruising lowers the entry by at most what two ticks of speeding up make good.
+  for speeding in least..=least + 2 {
+    span = blend_ticks + speeding
+    most_left = (fastest / peak * F64(span)).to_int() else panic("it's at most the span")
+    cruising = max(ramp_ticks - speeding - most_left, 0).ceil_div(2)
+    left = ramp_ticks - speeding - 2 * cruising
+    entry = peak * (F64(left) / F64(span))
+    if left == span or (left >= 0 and @up(peak - entry) <= @tick * speeding) {
+      return Profile {
+        entry,
+        peak,
+        exit: peak,
+        speeding: @tick * speeding,
+        cruising: @tick * cruising,
+      }
+    }
+  }
+
+  // The leg is too short for any of those, but there's always room to start from rest.
+  Profile { entry: 0.0, peak, exit: peak, speeding: leg.ramp }
 }

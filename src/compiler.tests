@@ -12,8 +12,8 @@ fn events(text: Str, stage: Stage = xy()) -> List<Event> {
   all
 }
 
-fn segments(text: Str) -> List<Text> {
-  outline(events(text).filter_map(event => {
+fn segments(text: Str, stage: Stage = xy()) -> List<Text> {
+  outline(events(text, stage).filter_map(event => {
     :segment(segment) = event else return none
     Phase { kind: segment.kind, duration: segment.duration, end: segment.after }
   }))
@@ -339,4 +339,19 @@ test "a row crosses one step for each exposure, and needs no more of the motor t
   ] {
     expect events(text, Stage { axes, motors: [lesser] }) fails Rejection { .. }
   }
+}
+
+test "a snake's turn that already fits the clock is kept as it is" {
+  text = "scan a step y from 0 to 0.125 points 2 fly x from 0.5 to 1.5 points 3 snake exposure 0.25"
+  expect segments(text, Stage { ..xy(), clock: each(0.25, 0.05, 0.001) }) == segments(text)
+}
+
+test "with a clock, rows in line with each other are still joined without stopping" {
+  text = """
+    scan slow fly x from 0.5 to 1 points 2 exposure 0.25
+    scan fast fly x from 4 to 5 points 2 exposure 0.25
+    """
+  parts = segments(text, Stage { ..xy(), clock: each(0.000000001, 0.0007, 0.03) })
+  between = parts.split_where(part => part.starts_with("measure"))[1]
+  expect between.size > 0 and not between.any(part => part.ends_with("@0 0@0"))
 }

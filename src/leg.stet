@@ -65,17 +65,26 @@ pub fn Leg.along(
   speed = scaled(motors, velocity)
   direction = velocity.map(part => part / speed)
 
-  shift = if kind == :run_up { -spare } else { spare }
-  (rest, extra) = match shifted(motors, runway.rest, direction, shift) {
-    some(further) => (further, spare)
-    none => (runway.rest, 0.0)
+  // With a clock, one steady ramp over the whole leg has to take whole ticks.
+  var ramp: Seconds = 0, extra_time: Seconds = 0
+  var length = speed * speed / 2.0, extra = spare
+  if clock is some(tick) {
+    ramp = shortest_ramp(motors, runway.states, tick)
+    if spare > 0.0 { extra_time = whole_duration(2.0 * spare / speed, tick) }
+    length = speed * F64(ramp) / 2.0
+    extra = speed * F64(extra_time) / 2.0
   }
 
+  further = shifted(motors, runway.rest, direction, if kind == :run_up { -extra } else { extra })
+  if further is not none {
+    ramp += extra_time
+    length += extra
+  }
+
+  rest = further else runway.rest
   edge = runway.states.map(state => state.position)
   (start, end) = if kind == :run_up { (rest, edge) } else { (edge, rest) }
-  ramp = clock.map(tick => shortest_ramp(motors, runway.states, tick))
-  length = if ramp is some(time) { speed * F64(time) / 2.0 } else { speed * speed / 2.0 + extra }
-  Leg { kind, start, end, direction, length, top_speed: speed, ramp: ramp else 0 }
+  Leg { kind, start, end, direction, length, top_speed: speed, ramp }
 }
 
 // Returns none if that's outside a motor's travel.

@@ -105,7 +105,7 @@ fn fastest_corner(motors: [Motor], before: Leg, after: Stretch) -> Corner {
 fn fastest_clocked_corner(motors: [Motor], before: Leg, after: Stretch, tick: Tick) -> Corner {
   change = widest_change(before, after.leg, tick)
   turn = scaled(motors, change)
-  var limit = min(leg_limit(before, turn), leg_limit(after.leg, turn))
+  var limit = min(leg_limit(before, turn, tick), leg_limit(after.leg, turn, tick))
 
   // Halfway through a blend that takes t, a motor is at most part * t² / (8 * turn) from the
   // corner.
@@ -129,11 +129,13 @@ fn widest_change(before: Leg, after: Leg, tick: Tick) -> List<F64> {
 // The share of its planned speeds that a leg is sure to keep. Another tick in each of its phases
 // and blends would take it no further than four ticks at its top speed.
 fn least_share(leg: Leg, tick: Tick) -> F64 {
+  // A run-up's other end can't be slowed, so this one may have to give up all of its speed.
+  if leg.kind != :move { return 0.0 }
   (1.0 - noise) * leg.length / (leg.length + 4.0 * leg.top_speed * (F64(tick) + float_margin))
 }
 
 // The highest squared speed at which a turn can be made at one end of this leg.
-fn leg_limit(leg: Leg, turn: F64) -> F64 {
+fn leg_limit(leg: Leg, turn: F64, clock: Tick? = none) -> F64 {
   top = leg.top_speed * leg.top_speed
 
   // A move keeps half of its length for the corner at its other end.
@@ -141,12 +143,20 @@ fn leg_limit(leg: Leg, turn: F64) -> F64 {
 
   // A blend uses (turn - 1) * s² / 2 more of a run-up than reaching its speed from rest would, and
   // that has to come out of the run-up's spare length.
-  if turn > 1.0 + noise { min(top, (2.0 * leg.length - top) / (turn - 1.0)) } else { top }
+  if turn <= 1.0 + noise { return top }
+  min(top, max(2.0 * (leg.length - reserve(leg, clock)) - top, 0.0) / (turn - 1.0))
+}
+
+// How much of a run-up's spare length is kept for rounding up to whole ticks. It's one more tick of
+// ramp, which is usually enough. If it isn't, the turn is only slower.
+fn reserve(run: Leg, clock: Tick?) -> F64 {
+  tick = clock else return 0.0
+  run.top_speed * (F64(tick) + 2.0 * float_margin) / 2.0
 }
 
 // The spare length that the path's run-out and run-up would need, to blend as fast as their moves
 // allow. It's an estimate, since lengthening them also turns those moves.
-pub fn spare_wanted(motors: [Motor], path: [Stretch]) -> F64 {
+pub fn spare_wanted(motors: [Motor], path: [Stretch], clock: Tick?) -> F64 {
   var spare = 0.0
   for i in 1..path.size {
     (before, after) = (path[i - 1].leg, path[i].leg)
@@ -154,7 +164,8 @@ pub fn spare_wanted(motors: [Motor], path: [Stretch]) -> F64 {
     (run, move) = if before.kind == :move { (after, before) } else { (before, after) }
     turn = scaled(motors, change_of_direction(before, after))
     if turn > 1.0 + noise {
-      spare = max(spare, (turn - 1.0) * min(run.top_speed.powi(2), leg_limit(move, turn)) / 2.0)
+      wanted = (turn - 1.0) * min(run.top_speed.powi(2), leg_limit(move, turn)) / 2.0
+      spare = max(spare, wanted + reserve(run, clock))
     }
   }
 

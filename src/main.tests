@@ -303,3 +303,13 @@ test "with a clock, so do the first 1,000" with scenarios {
 
   expect 500 < accepted < 900
 }
+
+test "a clock of 1 ms costs a large map less than a second" with scenarios {
+  stage = example_stage.utf8_lossy()
+  scan = "scan map step y from 0 to 1 points 101 fly x from 0 to 1 points 101 snake exposure 0.0045"
+  expect run_on("check", stage, scan).stdout
+    == "10,201 triggers, 705 segments, 66.800914048 s in all, 45.9045 s exposed\n"
+
+  totals = run_on("check", "{stage}clock 0.001", scan).stdout
+  expect totals.words().get(4)?.to_float() is some(seconds) and seconds <= 67.8
+}

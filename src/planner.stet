@@ -1,7 +1,7 @@
 // Lays out the path from one measurement to the next.
 import ./clocked
 import ./leg { Leg, Phase, nanoseconds }
-import ./lookahead { Stretch, follow, spare_wanted }
+import ./lookahead { Stretch, spare_wanted }
 import ./runway { Runway }
 import ./stage { Motor }
 import ./timeline { TooLong }
@@ -22,19 +22,19 @@ pub fn plan(
   clock: Tick? = none,
 ) -> List<Phase> {
   shortest = lay_out(motors, departure, via, arrival, spare: 0.0, clock: clock)
-  var phases = match clock {
-    some(tick) => clocked.follow(motors, departure.states, shortest, arrival.states, tick)
-    none => follow(motors, shortest)
-  }
+  var phases = follow(motors, departure, shortest, arrival, clock)
 
   // The shortest run-up leaves no room to blend a sharp corner, which a snake has on any sample
   // that isn't square with the motors. So try a longer one too.
-  spare = spare_wanted(motors, shortest)
-  if spare > 0.0 and clock is none {
+  spare = spare_wanted(motors, shortest, clock)
+  if spare > 0.0 {
     // A very slow row could take centuries to cover a length that a fast one wanted.
     wider = follow(
       motors,
+      departure,
       lay_out(motors, departure, via, arrival, spare, clock),
+      arrival,
+      clock,
     ) catch TooLong(_) {
       phases
     }
@@ -45,6 +45,19 @@ pub fn plan(
   // A measurement starts from its exact states, and not from floats that round nearly to them.
   if edit phases.last() is some(last) { last.end = arrival.states }
   phases
+}
+
+fn follow(
+  motors: [Motor],
+  departure: Runway,
+  path: [Stretch],
+  arrival: Runway,
+  clock: Tick?,
+) -> List<Phase> {
+  match clock {
+    some(tick) => clocked.follow(motors, departure.states, path, arrival.states, tick)
+    none => lookahead.follow(motors, path)
+  }
 }
 
 fn lay_out(

@@ -10,7 +10,7 @@ import ./script { Action, Move, Scan, Statement, are_left_at }
 import ./stage { Stage }
 import ./sweep { Sweep, is_steady }
 import ./timeline { Segment, State, Timeline, TooLong, are_still }
-import ./units { Position, Seconds, is_on_tick, whole_ticks }
+import ./units { Position, Seconds, is_on_tick, is_rounded_up, whole_ticks }
 
 // The start of one exposure, and the requested point that it measures.
 pub data Trigger {
@@ -160,13 +160,12 @@ fn Compiler.scan<E>(edit self, scan: Scan, emit: fn(Event) fails E) {
       and trigger.exposure == scan.exposure
   } except [emit]
 
-  spec settling = whole_ticks(scan.settle, (old @stage).tick())
-
   // It fires in the latest segment, whose velocity is constant and had room for its runways. That
   // segment is a sweep, carried on to the next tick.
   claim before fire(_, _) {
     last drive(row, _) returned _
-      and last Compiler.sweep returned sweep
+      and last Compiler.sweep(settle: settling) returned sweep
+      and is_rounded_up(settling, scan.settle, (old @stage).tick())
       and carries_out(row, sweep)
       and sweep.ends_on_tick((old @stage).tick())
       and is_steady(old @stage.motors, sweep.start, sweep.end, sweep.duration)

@@ -95,7 +95,8 @@ pub fn Timeline.new(
 //
 // The planner's floats can be a last digit over a limit, so velocities are held to their limits and
 // the duration is lengthened if it has to be. That can't hide a larger mistake, since the positions
-// would then disagree with the velocities, and this would panic.
+// would then disagree with the velocities, and this would panic. With a clock it would be
+// lengthened by a whole tick, so there the planner has to keep the acceleration limits itself.
 pub fn Timeline.advance(edit self, kind: Kind, duration: Seconds, aim: [State]) -> Segment {
   require aim.size == @motors.size, duration > 0
   claim @motors == old @motors and @tick == old @tick

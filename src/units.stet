@@ -48,9 +48,13 @@ pub fn nearest(numerator: i128, denominator: i128) -> i128 {
 
 pub spec fn is_on_tick(time: Seconds, tick: Tick) -> Bool { time.units % tick.units == 0 }
 
-// Rounds a time up to a whole number of ticks.
+// Whether `rounded` is the fewest whole ticks that are at least `time`.
+pub spec fn is_rounded_up(rounded: Seconds, time: Seconds, tick: Tick) -> Bool {
+  is_on_tick(rounded, tick) and time.units <= rounded.units < time.units + tick.units
+}
+
 pub fn whole_ticks(time: Seconds, tick: Tick) -> Seconds {
-  claim is_on_tick(result, tick) and time.units <= result.units < time.units + tick.units
+  claim is_rounded_up(result, time, tick)
 
   Seconds.units(time.units.round_up(tick.units))
 }

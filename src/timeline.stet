@@ -153,6 +153,7 @@ pub fn ramp_time(motor: Motor, change: Velocity) -> Seconds {
   claim result >= 0 and keeps_acceleration(motor, change.units, result)
   claim not keeps_acceleration(motor, change.units, result - 0.000000001)
 
+  if change == 0 { return 0 }
   nanoseconds = change.units.abs().mul_div(1_000_000, motor.acceleration.units, :ceiling)
   Seconds.units(nanoseconds else panic("the change is at most twice a speed limit"))
 }

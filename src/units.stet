@@ -56,6 +56,8 @@ pub spec fn is_rounded_up(rounded: Seconds, time: Seconds, tick: Tick) -> Bool {
 pub fn whole_ticks(time: Seconds, tick: Tick) -> Seconds {
   claim is_rounded_up(result, time, tick)
 
+  // This spares a stage with no clock several divisions for each point.
+  if tick == nanosecond { return time }
   Seconds.units(time.units.round_up(tick.units))
 }
 

@@ -28,3 +28,10 @@ expect_snake 2000
 
 echo 'scan map step y from 0 to 2 points 500 step x from 0 to 2 points 500 snake exposure 0.001' > scan
 expect_snake 500
+
+# The same two, with a clock whose ticks the exposures don't fit.
+echo 'clock 0.0007' >> stage
+expect_snake 500
+
+echo 'scan map step y from 0 to 2 points 2000 fly x from 0 to 2 points 2000 snake exposure 0.001' > scan
+expect_snake 2000

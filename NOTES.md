@@ -41,3 +41,4 @@ With a clock:
 - `settle`, and the time of the shortest run-up or run-out, are rounded up to whole ticks.
 - A row needs room for those, and for the extra travel at its end, which counts as run-out. The clock causes no other rejection, except for a run of over 31 years.
 - The path between measurements is never slower than stopping at every corner, with each speeding up, cruise and slowing down rounded up to whole ticks.
+- From one required stop or measurement to the next, the motors stop at every corner if that's quicker than blending. They also stop at a move whose `within` is too small for a blend of one tick, even on a straight line.

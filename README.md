@@ -16,7 +16,7 @@ Compiles scans of a sample (lines, grids and back-and-forth snakes) into timed m
     motor sx = 0.8*x - 0.6*y + 1  travel -5 to 5  speed 5  acceleration 20
     motor sy = 0.6*x + 0.8*y      travel -5 to 5  speed 5  acceleration 15
 
-First come the sample's axes, each with where it is when the run starts. Then each motor has a formula for its position, and its limits. Times are in seconds, and distances in any unit that you like. In both files, `#` starts a comment, and a line break is just a space.
+First come the sample's axes, each with where it is when the run starts. Then each motor has a formula for its position, and its limits. Times are in seconds, and distances in any unit that you like. A [clock](#the-clock) may come last. In both files, `#` starts a comment, and a line break is just a space.
 
 ## The scan file
 
@@ -60,6 +60,32 @@ In each segment, every motor goes from one position and velocity to another at c
 
 Times and positions have 9 decimal places, and velocities 12. So a segment's end can differ from where its velocities lead by a *rounding allowance*: 2e-8, plus 3 ns of travel, plus 1e-12 for each second. That's about 0.035 nm at 5 mm/s. Follow the positions, which don't drift, but don't work out velocities from them: a segment can be as short as 1 ns, and then its change of position may be all rounding.
 
+## The clock
+
+If your controller takes segments in whole ticks, end the stage file with the length of a tick, in seconds. Every segment then starts and ends on a tick.
+
+    axis x at -0.75
+    motor m = x  travel -0.75 to 1.65  speed 5  acceleration 8
+    clock 0.1
+
+On that stage, `scan row fly x from 0 to 1 points 3 exposure 0.25 settle 0.05` fires its triggers at 0.4, 0.65 and 0.9 s, and has these segments:
+
+    segment,kind,time,duration,m.from,m.to,m.from_velocity,m.to_velocity
+    0,run_up,0,0.3,-0.75,-0.45,0,2
+    1,settle,0.3,0.1,-0.45,-0.25,2,2
+    2,measure,0.4,0.8,-0.25,1.35,2,2
+    3,run_out,1.2,0.3,1.35,1.65,2,0
+
+- **Only a trigger's time changes.** The detector has its own timer, so exposures and a row's velocity are the same as with no clock. A row's first trigger fires as its `measure` segment starts, and the rest follow with no gap, on ticks or not.
+- **A `measure` segment carries on to the next tick,** at the same velocity, as this one does for 0.05 s. Each stepped or repeated exposure starts on a tick, and stands still until one. `check` counts the extra time in the total, but not as exposed.
+- **Settling, run-ups and run-outs are rounded up** to whole ticks, here from 0.05 s and 0.25 s.
+- **So a row needs more room.** This one just fits. If its travel ended at 1.64, it would be rejected for its run-out, which includes the extra travel until the tick.
+- **Moves are still straight, and corners are still blended,** unless stopping is quicker or a blend of one tick might not keep to a move's `within`. The path is never slower than stopping at every corner, with each speeding up, cruise and slowing down rounded up to whole ticks. A chain of moves that are each only a few ticks long can be much slower than with no clock.
+
+On the turned stage, `clock 0.001` takes this map from 66.8 s to 67.3 s:
+
+    scan map step y from 0 to 1 points 101 fly x from 0 to 1 points 101 snake exposure 0.0045
+
 ## What's proved, checked and tested
 
 The proofs start from the stage and the statements as they were read, and end at the calls of `drive` and `fire`, by which the compiler hands over each segment and trigger. Reading the files, passing on just those, and writing the text are only tested.
@@ -67,20 +93,21 @@ The proofs start from the stage and the statements as they were read, and end at
 **Proved**
 - Scans and moves are taken up once each, in order, and if one is rejected, so is the whole run. An axis that one doesn't name is at its last requested point, or else at the stage file's `at`.
 - A scan fires as many triggers as it has points, and their indexes are the grid's indexes, each exactly once, whichever levels snake. Each trigger has its scan's name and exposure, and the point that's asked for at its index, to the nearest 1e-9.
-- Each exposure lies within one `measure` segment, whose velocity is constant, and a row's exposures follow each other with no gap. No two exposures overlap, in the whole run. The trigger's motor positions are on the line between that segment's ends, at the trigger's time, to the nearest 1e-9.
+- Each exposure lies within one `measure` segment, whose velocity is constant, and a row's exposures start with that segment and follow each other with no gap. It ends with them, or with a clock, carries on at that velocity to the next tick. No two exposures overlap, in the whole run. The trigger's motor positions are on the line from where those exposures start to where they end, at the trigger's time, to the nearest 1e-9.
 - At a stepped point the motors stand still, at their formulas' values for that point, to the nearest 1e-9. In a flying row they pass those values halfway through the exposure, to within 0.5e-9 + 0.5e-18, plus what the point's own rounding can come to, which is 0.5e-9 on each of the sample's axes.
-- Before each row or stepped point, the motors have held its velocity for the scan's `settle`.
-- Every row that's measured has room within the travel to run up to its own velocity and settle, and to run out to rest. A run-up or run-out is refused only if it doesn't fit, once the row's ends and velocity have been rounded. That a whole scan which fits is accepted is only tested.
+- Before each row or stepped point, the motors have held its velocity for the scan's `settle`, rounded up to whole ticks if there's a clock.
+- Every row that's measured has room within the travel to run up to its own velocity and settle, and to run out to rest. With a clock, that's with each rounded up to whole ticks, and with the extra travel at the row's end. A run-up or run-out is refused only if it doesn't fit, once the row's ends and velocity have been rounded. That a whole scan which fits is accepted is only tested.
 - No segment has a velocity over a motor's speed limit, or a change of velocity over its acceleration limit. This is exact, with no allowance. It's about the segments' velocities, and not what their rounded positions would imply.
 - The first segment starts at time 0, at rest, at the stage file's position. Each later one starts at the time, positions and velocities at which the last one ended.
+- With a clock, every segment starts and ends on a tick, and lasts at least one. The rest of this list holds with any clock, or none.
 - No results are printed until the whole scan file has compiled.
 
 **Checked at run time.** A failure would be a bug, and stops the program before it prints anything.
 - Every segment's ends are within the travel limits. To within the rounding allowance, its velocities lead to its end, and it doesn't overshoot a limit in between. It's proved that no segment skips this check, and that it allows no more than that.
 - Every planned path ends where and as fast as the next measurement needs, and the last one ends at rest. The proofs about exposures and settling rely on this.
 
-**Only tested.** Besides the reading and writing, that's the path between measurements: the look-ahead and its blends, and that the motors reach each `move` in order, in a straight line, and stop there or pass near enough. It's also the totals that `check` prints, and the exit codes. Over a thousand random scans are run through all three commands, and their output is audited against a separate model, which also says whether the scan should have been rejected, unless it's within 0.001% of a limit. Another test has rows that fit their limits to the last digit. The motion is tested to be no slower than stopping at every corner, but isn't always the quickest possible.
+**Only tested.** Besides the reading and writing, that's the path between measurements: the look-ahead and its blends, and that the motors reach each `move` in order, in a straight line, and stop there or pass near enough. It's also that a clock changes not even the last digit of a trigger's motor positions or a row's velocity, the totals that `check` prints, and the exit codes. Over a thousand random scans, and as many with clocks from 1 ns to 7 s, are run through all three commands, and their output is audited against a separate model, which also says whether the scan should have been rejected, unless it's within 0.001% of a limit. Another test has rows that fit their limits to the last digit. The motion is tested to be no slower than stopping at every corner, but isn't always the quickest possible.
 
 ## The code
 
-`stage_file` and `script_file` read the input. `compiler` walks each `grid`, makes a `sweep` with its `runway`s for each row or point, and has `planner` lay out `leg`s from one to the next. `lookahead` makes the forward and backward passes, `timeline` enforces the limits, and `report` writes the text. The main claims are on `compile` and `Compiler.scan`, and `exposure` has the proof that an exposure is centered on its point.
+`stage_file` and `script_file` read the input. `compiler` walks each `grid`, makes a `sweep` with its `runway`s for each row or point, and has `planner` lay out `leg`s from one to the next. `lookahead` makes the forward and backward passes, `timeline` enforces the limits, and `report` writes the text. With a clock, `clocked` fits the look-ahead's path to whole ticks, or takes `stopping`'s if that's quicker. The main claims are on `compile` and `Compiler.scan`, and `exposure` has the proof that an exposure is centered on its point.

@@ -25,7 +25,11 @@ pub data Motor {
 pub data Stage { axes: List<Axis>, motors: List<Motor>, clock: Tick? = none }
 
 // Every segment lasts a whole number of these.
-pub fn Stage.tick(self) -> Tick { @clock else nanosecond }
+pub fn Stage.tick(self) -> Tick {
+  claim if @clock is some(tick) { result == tick } else { result.units == 1 }
+
+  @clock else nanosecond
+}
 
 // A motor would have to go to `needed`, in billionths, which is outside its travel.
 pub data Overtravel { motor: Text, needed: i128, limit: Number }

@@ -1,17 +1,19 @@
 # Notes
 
 ## Open questions about the spec
-None.
+- What if there's no room to take up backlash above a motor's lower travel limit? The ticket doesn't say. For now the scan is rejected, by rule 3, since a shorter take-up would leave some play with no warning.
 
 ## Rules that must always hold
 1. Every point that I ask for gets exactly one trigger, with its original grid index, even on a reversed row.
 2. No motor goes faster, or accelerates harder, than its limit.
-3. No motor passes a travel limit. If a run-up would, my scan is rejected, and nothing is written that I could run by mistake.
+3. No motor passes a travel limit. If a run-up would, or taking up backlash, my scan is rejected, and nothing is written that I could run by mistake.
 4. While the detector is exposed, the sample is on the point that the trigger names: still, or crossing it at constant speed.
 5. The motion has no jumps: each segment starts when, where and as fast as the last one ended, and the whole run starts and ends at rest.
 6. With a clock, every segment starts and ends on a tick.
 7. A clock changes when my triggers fire, but never which fire, for how long, or where the sample is during each exposure.
 8. Rules 2, 3 and 5 hold however coarse or fine the clock is.
+9. At every stepped exposure, each motor with backlash last moved upward.
+10. Backlash changes a trigger's time, but never its index, point, motor positions or exposure.
 
 ## Other rules that a user would notice
 - A number in a file has at most 9 decimal places and is at most 1,000,000 in size, and an acceleration limit is at least 0.001. Others are refused, never rounded. A count may be larger.
@@ -32,7 +34,7 @@ None.
 - Formulas are linear: a motor is a sum of multiples of the sample's axes, plus an offset.
 - The output is CSV, and gives the controller both positions and velocities. Jerk isn't limited. There's no end marker, so only the exit code shows that it was cut short.
 - A run-out that would pass a travel limit is rejected, like a run-up.
-- There's no margin at the travel limits. A point may be at one, and within a segment the velocities may lead past it by README.md's rounding allowance.
+- There's no margin at the travel limits. A point may be at one, unless backlash has to be taken up below it, and within a segment the velocities may lead past it by README.md's rounding allowance.
 - Points that coincide are accepted, as in `step x from 0 to 1e-9 points 5`.
 
 With a clock:
@@ -42,3 +44,8 @@ With a clock:
 - A row needs room for those, and for the extra travel at its end, which counts as run-out. The clock causes no other rejection, except for a run of over 31 years.
 - The path between measurements is never slower than stopping at every corner, with each speeding up, cruise and slowing down rounded up to whole ticks.
 - From one required stop or measurement to the next, the motors stop at every corner if that's quicker than blending. They also stop at a move whose `within` is too small for a blend of one tick, even on a straight line.
+
+With backlash:
+- Every scan that doesn't fly takes it all up before its first point, even if the motors are there already, or came from below. Later, only a motor whose position, rounded to 1e-9, is lower than at the point before does.
+- The place below the point counts as a `move` with no `within`, after any moves that come before the scan. So those, or a run-out, may blend into the way there.
+- A backlash that's larger than the motor's travel is accepted in the stage file, since moves and flying scans don't use it.

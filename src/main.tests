@@ -313,3 +313,17 @@ test "a clock of 1 ms costs a large map less than a second" with scenarios {
   totals = run_on("check", "{stage}clock 0.001", scan).stdout
   expect totals.words().get(4)?.to_float() is some(seconds) and seconds <= 67.8
 }
+
+fn loose_stage(backlash: Str = "0.25", formula: Str = "x") -> Text {
+  "axis x at 0\nmotor m = {formula} travel -5 to 5 speed 5 acceleration 4 backlash {backlash}\n"
+}
+
+test "a negative backlash is a mistake" with scenarios {
+  expect run_on("check", loose_stage("-0.25"), "scan dark exposure 1")
+    == CommandResult { exit_code: 1, stderr: "scanc: stage:2: backlash can't be negative\n" }
+}
+
+test "a backlash of 0 is the same as none" with scenarios {
+  expect run_on("check", loose_stage("0"), "scan down step x from 0 to -1 points 2 exposure 0.5")
+    == CommandResult { stdout: "2 triggers, 4 segments, 2 s in all, 1 s exposed\n" }
+}

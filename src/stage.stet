@@ -9,6 +9,9 @@ pub type SpeedLimit = Number where it > 0
 // Below this, it would take over a nanosecond to change the last digit of a Velocity.
 pub type AccelerationLimit = Number where it >= 0.001
 
+// The play in a motor's screw, in its own units.
+pub type Backlash = Number where it >= 0
+
 pub data Axis { name: Text, start: Number }
 
 // A motor's position is `offset`, plus each of the sample's coordinates times its gain.
@@ -20,6 +23,7 @@ pub data Motor {
   high: Number,
   speed: SpeedLimit,
   acceleration: AccelerationLimit,
+  backlash: Backlash = 0,
 }
 
 pub data Stage { axes: List<Axis>, motors: List<Motor>, clock: Tick? = none }

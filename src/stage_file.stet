@@ -1,9 +1,9 @@
 // Reads a stage file:
 //
 //     axis x at 0
-//     motor sx = 0.5*x + 1  travel -10 to 10  speed 5  acceleration 50
+//     motor sx = 0.5*x + 1  travel -10 to 10  speed 5  acceleration 50  backlash 0.25
 //     clock 0.001
-import ./stage { AccelerationLimit, Axis, Motor, SpeedLimit, Stage }
+import ./stage { AccelerationLimit, Axis, Backlash, Motor, SpeedLimit, Stage }
 import ./units { Number, Seconds, Tick }
 import ./words { Mistake, Words }
 
@@ -72,7 +72,10 @@ fn read_motor(edit words: Words, stage: Stage) -> Motor {
   acceleration = AccelerationLimit.of(words.number())
     else fail words.mistake("acceleration must be at least 0.001")
 
-  Motor { name, gains, offset, low, high, speed, acceleration }
+  backlash = Backlash.of(if words.eat("backlash") { words.number() } else { 0 })
+    else fail words.mistake("backlash can't be negative")
+
+  Motor { name, gains, offset, low, high, speed, acceleration, backlash }
 }
 
 fn read_clock(edit words: Words) -> Tick {

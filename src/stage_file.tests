@@ -86,3 +86,13 @@ test "a clock may come last, and has to be above 0" {
 test "an axis or a motor may still be named clock" {
   expect parse("axis clock at 0 motor clock = clock {limits} clock 2").clock == 2
 }
+
+test "backlash may follow a motor's acceleration, and can't be negative" {
+  stage = "axis x at 0\nmotor m = x {limits}\n"
+  three = "{stage}backlash 0.25 motor backlash = x {limits} motor n = x {limits} backlash 7 clock 1"
+  expect parse(three).motors.map(motor => motor.backlash) == [0.25, 0, 7]
+  expect parse("{stage}backlash 0") == parse(stage)
+  expect mistake_in("{stage}backlash -1e-9\n\n") == "3: backlash can't be negative"
+  expect mistake_in("{stage}backlash") == "3: expected a number, but the file ends"
+  expect mistake_in("{stage}backlash 1 backlash 1") == "3: expected 'motor', but found 'backlash'"
+}

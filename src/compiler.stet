@@ -2,6 +2,7 @@
 //
 // They're handed over as they're made, in order of time, so a long scan needs no more memory than a
 // short one. A rejection can therefore come after some have been handed over.
+import ./backlash { take_up_place }
 import ./exposure { exposes_its_point, step_exposes_its_point }
 import ./grid
 import ./planner { Waypoint }
@@ -215,6 +216,7 @@ fn Compiler.scan<E>(edit self, scan: Scan, emit: fn(Event) fails E) {
   size = grid.size(scan.levels) else panic("a scan file's grids can be counted")
   count = scan.points_per_sweep()
   settle = whole_ticks(scan.settle, @stage.tick())
+  takes_up_backlash = not scan.flies and @stage.motors.any(motor => motor.backlash > 0)
   for sweeps_done in 0..size / count {
     invariant fire.calls.size == sweeps_done * count
     invariant @timeline.now >= old @timeline.now
@@ -231,6 +233,10 @@ fn Compiler.scan<E>(edit self, scan: Scan, emit: fn(Event) fails E) {
     start = scan.point(@held, first_index)
     end = scan.point(@held, grid.index_at(scan.levels, first + count - 1))
     sweep = @sweep(scan, first_index, start, end, settle)
+    if takes_up_backlash {
+      @take_up_backlash(scan, first_index, sweep.start, is_first: sweeps_done == 0)
+    }
+
     time = @measure(sweep, settle, emit)
     for step in 0..count {
       invariant fire.calls.size == first + step
@@ -343,6 +349,18 @@ fn Compiler.sweep(
       message: "scan {scan.name}: {place} {index} {obstacle.message()}",
     }
   }
+}
+
+// Adds a stop below a stepped point, if it needs one. The motors haven't left the point before yet.
+fn Compiler.take_up_backlash(edit self, scan: Scan, index: [Int], point: [State], is_first: Bool) {
+  below = take_up_place(@stage.motors, is_first, @timeline.states, point) catch e {
+    fail Rejection {
+      line: @line,
+      message: "scan {scan.name}: point {index} needs to take up backlash from {e.message()}",
+    }
+  }
+
+  if below is some(place) { @via.push(Waypoint { place }) }
 }
 
 // Goes to a sweep and carries it out. Returns the time at which its exposures begin.

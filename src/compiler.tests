@@ -355,3 +355,31 @@ test "with a clock, rows in line with each other are still joined without stoppi
   between = parts.split_where(part => part.starts_with("measure"))[1]
   expect between.size > 0 and not between.any(part => part.ends_with("@0 0@0"))
 }
+
+// Only the x motor has backlash.
+fn loose_xy() -> Stage {
+  var stage = xy()
+  stage.motors[0].backlash = 0.25
+  stage
+}
+
+test "the motors go below a point just as for a move, whatever came before" {
+  clock = each(xy().clock, some(0.000000001), some(0.03))
+  earlier = each(
+    "",
+    "move x to 1, y to 2",
+    "move x to -3 within 0.5",
+    "move x to 0.75, y to 2 within 0.5",
+    "scan row fly x from -3 to -2 points 3 exposure 0.25",
+    "scan row fly x from 2 to 3 points 3 exposure 0.25 move y to 1 within 0.1",
+  )
+  scan = "scan a step x from 1 to 2, y from 2 to 1 points 2 exposure 1 settle 0.1"
+  expect segments("{earlier} {scan}", Stage { ..loose_xy(), clock })
+    == segments("{earlier} move x to 0.75, y to 2 {scan}", Stage { ..xy(), clock })
+}
+
+test "the least step down takes up backlash, but not one that's rounded away" {
+  parts = segments("scan a step x from 1e-9 to 0 points 5 exposure 1", loose_xy())
+  expect parts.split_where(part => part.starts_with("measure")).map(trip => trip.size)
+    == [4, 0, 0, 4, 0, 0]
+}

@@ -327,3 +327,86 @@ test "a backlash of 0 is the same as none" with scenarios {
   expect run_on("check", loose_stage("0"), "scan down step x from 0 to -1 points 2 exposure 0.5")
     == CommandResult { stdout: "2 triggers, 4 segments, 2 s in all, 1 s exposed\n" }
 }
+
+test "a motor with backlash goes below its first point, and below a lower one" with scenarios {
+  scan = "scan down step x from 0 to -0.75 points 2 exposure 0.5"
+  expect run_on("segments", loose_stage(), scan).stdout.lines() == [
+    "segment,kind,time,duration,m.from,m.to,m.from_velocity,m.to_velocity",
+    "0,move,0,0.25,0,-0.125,0,-1",
+    "1,move,0.25,0.25,-0.125,-0.25,-1,0",
+    "2,move,0.5,0.25,-0.25,-0.125,0,1",
+    "3,move,0.75,0.25,-0.125,0,1,0",
+    "4,measure,1,0.5,0,0,0,0",
+    "5,move,1.5,0.5,0,-0.5,0,-2",
+    "6,move,2,0.5,-0.5,-1,-2,0",
+    "7,move,2.5,0.25,-1,-0.875,0,1",
+    "8,move,2.75,0.25,-0.875,-0.75,1,0",
+    "9,measure,3,0.5,-0.75,-0.75,0,0",
+  ]
+  expect run_on("check", loose_stage(), scan)
+    == CommandResult { stdout: "2 triggers, 10 segments, 3.5 s in all, 1 s exposed\n" }
+}
+
+test "each scan takes up backlash once if it only steps upward, or has no levels" with scenarios {
+  scan = "scan up step x from 1.25 to 3.25 points 3 exposure 0.5\nscan again exposure 0.5"
+  expect run_on("triggers", loose_stage(), scan).stdout.lines()[1..] == [
+    "0,1.5,0.5,1.25,up,0,1.25",
+    "1,3,0.5,2.25,up,1,2.25",
+    "2,4.5,0.5,3.25,up,2,3.25",
+    "3,6,0.5,3.25,again,,3.25",
+  ]
+}
+
+test "it's the motor's direction that counts, and a repeat takes up no backlash" with scenarios {
+  scan = "scan geared step x from 0 to 0.375 points 2 repeat 2 exposure 0.5 settle 0.1"
+  expect run_on("triggers", loose_stage(formula: "-2*x"), scan).stdout.lines()[1..] == [
+    "0,1.1,0.5,0,geared,0 0,0",
+    "1,1.7,0.5,0,geared,0 1,0",
+    "2,3.8,0.5,-0.75,geared,1 0,0.375",
+    "3,4.4,0.5,-0.75,geared,1 1,0.375",
+  ]
+}
+
+test "in a snake, only the motor that steps down takes up its backlash again" with scenarios {
+  stage = """
+    axis x at 0
+    axis y at 0
+    motor mx = x travel -5 to 5 speed 5 acceleration 4 backlash 0.5625
+    motor my = y travel -5 to 5 speed 5 acceleration 4 backlash 1
+    """
+  scan = "scan map step y from 0 to 1 points 2 step x from 0 to 1 points 2 snake exposure 0.5"
+  expect run_on("triggers", stage, scan).stdout.lines()[1..] == [
+    "0,2,0.5,0,0,map,0 0,0,0",
+    "1,3.5,0.5,1,0,map,0 1,1,0",
+    "2,5,0.5,1,1,map,1 1,1,1",
+    "3,7.5,0.5,0,1,map,1 0,0,1",
+  ]
+}
+
+test "with a clock, backlash is taken up in whole ticks" with scenarios {
+  scan = "scan down step x from 0 to -0.75 points 2 exposure 0.25"
+  expect run_on("triggers", "{loose_stage()}clock 0.1", scan).stdout.lines()[1..]
+    == ["0,1.2,0.25,0,down,0,0", "1,3.1,0.25,-0.75,down,1,-0.75"]
+}
+
+test "moves and flying scans take up no backlash" with scenarios {
+  scan = "move x to -1\nscan row fly x from 0 to 1 points 2 exposure 0.5"
+  expect run_on("segments", loose_stage(each("0.25", "1e6")), scan).stdout.lines()[1..] == [
+    "0,move,0,0.5,0,-0.5,0,-2",
+    "1,move,0.5,0.5,-0.5,-1,-2,0",
+    "2,run_up,1,0.5,-1,-0.5,0,2",
+    "3,measure,1.5,1,-0.5,1.5,2,2",
+    "4,run_out,2.5,0.5,1.5,2,2,0",
+  ]
+}
+
+test "a scan is rejected if there's no room to take up backlash" with scenarios {
+  (span, index) = each(("-4.75 to 0", 0), ("0 to -4.75", 1))
+  scan = "\nscan low step x from {span} points 2 exposure 1"
+  expect run_on("check", loose_stage(), scan).exit_code == 0
+
+  need = "to take up backlash from motor m at -5.000000001, past its travel limit of -5"
+  stderr = "scanc: scan:2: scan low: point [{index}] needs {need}\n"
+  expect run_on(each("check", "segments", "triggers"), loose_stage("0.250000001"), scan)
+    == CommandResult { exit_code: 1, stderr }
+}

@@ -55,6 +55,7 @@ pub fn audit(case: Case, segments_csv: Str, triggers_csv: Str, totals: Str) {
   for m, motor in case.motors {
     expect_no_jumps(rows, m, motor.at(case.start))
     for row in rows { expect_within_limits(row, m, motor) }
+    expect_no_play(case, rows, m)
   }
 
   times = expect_triggers(case, rows, triggers_csv)
@@ -115,6 +116,21 @@ fn expect_within_limits(row: Row, m: Int, motor: Motor) {
   if track.from_velocity.units.sign() * track.to_velocity.units.sign() < 0 {
     furthest = row.position(m, F64(track.from_velocity.abs()) / F64(change))
     expect motor.low - row.slack(m) <= furthest <= motor.high + row.slack(m)
+  }
+}
+
+// At each stepped exposure, the motor has risen by all of its backlash since it last went down.
+fn expect_no_play(case: Case, rows: [Row], m: Int) {
+  var risen: Exact = 0, done = 0
+  for row in rows {
+    track = row.tracks[m]
+    goes_down = track.to < track.from or min(track.from_velocity, track.to_velocity) < 0
+    risen = if goes_down { 0 } else { risen + track.to - track.from }
+    if row.kind == "measure" {
+      row_size = case.points[done].row_size
+      if row_size == 1 { expect risen >= exact("{case.motors[m].backlash}") }
+      done += row_size
+    }
   }
 }
 
@@ -215,10 +231,8 @@ fn Row.end(self) -> Snapshot {
   }
 }
 
-fn Snapshot.is_near(self, case: Case, sample: [F64], within: F64) -> Bool {
-  every m, motor in case.motors {
-    (@positions[m] - motor.at(sample)).abs() <= within + @slack[m]
-  }
+fn Snapshot.is_near(self, place: [F64], within: F64) -> Bool {
+  every m, position in place { (@positions[m] - position).abs() <= within + @slack[m] }
 }
 
 // The motion from the end of this many exposures to the start of the next, or the end of the run.
@@ -260,7 +274,7 @@ fn expect_stops(case: Case, rows: [Row], times: [Time]) {
       ends_run = points == case.points.size and i == stops.size - 1
       must_stop = stop.within == 0.0 or ends_run
       done = List.filled_by(trip.size, at => at).filter(at => {
-        trip[at].is_near(case, stop.sample, if must_stop { 0.0 } else { stop.within })
+        trip[at].is_near(stop.place, if must_stop { 0.0 } else { stop.within })
           and (trip[at].is_still or not must_stop)
           and done.any(
             from => from <= at and (not (has_stopped and must_stop) or is_straight(trip[from..=at]))

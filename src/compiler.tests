@@ -217,9 +217,9 @@ fn with_extremes(template: Str, edit rng: random.Rng) -> Text {
   text
 }
 
-fn compile_extremes(seed: Int, clock: Str = "") -> Bool {
+fn compile_extremes(seed: Int, clock: Str = "", backlash: Str = "") -> Bool {
   var rng = random.new(seed)
-  limits = "travel -1e6 to 1e6 speed # acceleration !"
+  limits = "travel -1e6 to 1e6 speed # acceleration ! {backlash}"
   stage_text = "axis x at 0 axis y at 0 motor a = x - #*y {limits} motor b = y {limits} {clock}"
   stage = stage_file.parse(with_extremes(stage_text, edit rng))
   statements = [
@@ -237,8 +237,31 @@ fn compile_extremes(seed: Int, clock: Str = "") -> Bool {
   }
 
   script = script_file.parse(with_extremes(text, edit rng), stage.axes)
-  compile(stage, script, _ => {}) catch _ { return false }
+  var all = List<Event>()
+  compile(stage, script, event => all.push(event)) catch _ { return false }
+  for m, motor in stage.motors {
+    if motor.backlash > 0 { expect_steps_from_below(script, all, m) }
+  }
+
   true
+}
+
+fn expect_steps_from_below(script: [Statement], all: [Event], m: Int) {
+  var last_rose = false
+  for event in all {
+    match event {
+      :segment(segment) => {
+        (before, after) = (segment.before[m], segment.after[m])
+        if after.position != before.position { last_rose = after.position > before.position }
+        if min(before.velocity, after.velocity) < 0 { last_rose = false }
+      }
+      :trigger(trigger) => {
+        expect last_rose or any statement in script {
+          statement.action is :scan(scan) and scan.name == trigger.scan and scan.flies
+        }
+      }
+    }
+  }
 }
 
 // The timeline panics at a segment that jumps or leaves the travel.
@@ -258,6 +281,16 @@ test "so are they with the coarsest and finest clocks" {
   }
 
   expect compiled > 4_000
+}
+
+test "so are they with the most and least backlash, and stepped points are reached from below" {
+  clock = each("", "clock #")
+  var compiled = 0
+  for seed in 0..10_000 {
+    if compile_extremes(seed, clock, "backlash #") { compiled += 1 }
+  }
+
+  expect compiled > 2_000
 }
 
 test "moves that together outlast the clock many times over are rejected" {

@@ -276,11 +276,16 @@ test "a clock can make a run too long" with scenarios {
     == CommandResult { exit_code: 1, stderr: "scanc: scan:1: the run would take over 31 years\n" }
 }
 
+const ticks = [0.000000001, 0.000000007, 0.00005, 0.001, 0.001, 0.004, 0.03, 0.1, 0.25, 1.0, 7.0]
+
 // Returns whether the scan was accepted.
 fn audit_clocked_scan(seed: Int) -> Bool {
-  ticks = [0.000000001, 0.000000007, 0.00005, 0.001, 0.001, 0.004, 0.03, 0.1, 0.25, 1.0, 7.0]
   free = model.random_case(seed)
-  case = free.with_clock(ticks[seed.floor_mod(ticks.size)])
+  audit_variant(free.with_clock(ticks[seed.floor_mod(ticks.size)]), free)
+}
+
+// If the case is accepted, it also has to have the same exposures as `free`.
+fn audit_variant(case: model.Case, free: model.Case) -> Bool {
   if not audit_case(case) { return false }
 
   (before, after) =
@@ -409,4 +414,27 @@ test "a scan is rejected if there's no room to take up backlash" with scenarios 
   stderr = "scanc: scan:2: scan low: point [{index}] needs {need}\n"
   expect run_on(each("check", "segments", "triggers"), loose_stage("0.250000001"), scan)
     == CommandResult { exit_code: 1, stderr }
+}
+
+// Every second one has a clock too. Returns whether the scan was accepted.
+fn audit_loose_scan(seed: Int) -> Bool {
+  free = model.random_case(seed)
+  var case = free.with_backlash(seed)
+  if seed % 2 == 0 { case = case.with_clock(ticks[seed.floor_mod(ticks.size)]) }
+  audit_variant(case, free)
+}
+
+test "with backlash, a random scan keeps every rule, and has the same exposures" (seed: Int)
+    with scenarios {
+  _ = audit_loose_scan(seed)
+}
+
+test "with backlash, so do the first 1,000" with scenarios {
+  set_time_limit(120s)
+  var accepted = 0
+  for seed in 0..1_000 {
+    if audit_loose_scan(seed) { accepted += 1 }
+  }
+
+  expect 500 < accepted < 900
 }

@@ -1,7 +1,15 @@
 // Random stages and scans, and what the spec says of them. This shares no code with the compiler.
 import random { Rng }
 
-pub data Motor { gains: List<F64>, offset: F64, low: F64, high: F64, speed: F64, acceleration: F64 }
+pub data Motor {
+  gains: List<F64>,
+  offset: F64,
+  low: F64,
+  high: F64,
+  speed: F64,
+  acceleration: F64,
+  backlash: F64 = 0.0,
+}
 
 // `axes` is empty for a repeat.
 data Line { axes: List<(Int, F64, F64)>, count: Int, snakes: Bool }
@@ -17,8 +25,8 @@ pub data Point {
   row_size: Int = 1,  // how many points are exposed in one go, including this one
 }
 
-// A move, which comes after this many points.
-pub data Stop { points_before: Int, sample: List<F64>, within: F64 }
+// A move to these motor positions, which comes after this many points.
+pub data Stop { points_before: Int, place: List<F64>, within: F64 }
 
 pub data Case {
   stage_text: Text = "",
@@ -34,6 +42,44 @@ pub data Case {
 pub fn Case.with_clock(self, tick: F64) -> Case {
   Case { ..self, stage_text: "{@stage_text}clock {tick.to_fixed(9)}\n", tick }
 }
+
+// Gives most of the motors some backlash.
+pub fn Case.with_backlash(self, seed: Int) -> Case {
+  var rng = random.new(seed), case = copy self
+  var lines: List<Text> = @stage_text.lines().map(line => "{line}")
+  for m, edit motor in case.motors {
+    motor.backlash = pick(edit rng, [0.0, 0.001, 0.03, 0.1, 0.3], -motor.low)
+    lines[@start.size + m] += " backlash {motor.backlash}"
+  }
+
+  case.stage_text = lines.join("\n") + "\n"
+  for number in 0..@points.size { case.stops += case.approach(number) }
+  case.stops.sort_by(stop => stop.points_before)
+  case
+}
+
+// The stops that end the way to a stepped point: one below it if that's due, and then its own.
+fn Case.approach(self, number: Int) -> List<Stop> {
+  point = @points[number]
+  if point.row_size > 1 { return [] }
+  is_first = number == 0 or @points[number - 1].scan != point.scan
+  below = @motors.map(motor => {
+    takes_up = is_first or motor.billionths_at(point) < motor.billionths_at(@points[number - 1])
+    motor.at(point.sample) - (if takes_up { motor.backlash } else { 0.0 })
+  })
+
+  place = @motors.map(motor => motor.at(point.sample))
+  stop = Stop { points_before: number, place, within: 0.0 }
+  if below == place { [stop] } else { [Stop { ..stop, place: below }, stop] }
+}
+
+// This is exact, since floats can't tell a motor that stays from one that goes down a last digit.
+fn Motor.billionths_at(self, point: Point) -> i128 {
+  moved = [0, 1, 2].sum(i => billionths(@gains[i]) * billionths(point.sample[i]))
+  (billionths(@offset) * 1_000_000_000 + moved).div_round(1_000_000_000, :half_even) else never
+}
+
+fn billionths(number: F64) -> i128 { (number * 1e9).round().to_int() else panic("it's a number") }
 
 // A time, rounded up to whole ticks if there's a clock. A float's last digits don't count.
 fn Case.rounded(self, time: F64) -> F64 {
@@ -110,7 +156,8 @@ fn Case.add_move(edit self, edit rng: Rng, scale: F64) {
 
   within = pick(edit rng, [0.0, 0.0, 0.001, 0.1, 5.0], scale)
   @scan_text += "move {targets.join(", ")} within {within}\n"
-  @stops.push(Stop { points_before: @points.size, sample: @held, within })
+  place = @motors.map(motor => motor.at(@held))
+  @stops.push(Stop { points_before: @points.size, place, within })
 }
 
 fn Case.add_scan(edit self, edit rng: Rng, scale: F64, name: Str) {
@@ -180,8 +227,8 @@ fn nest(origin: Point, lines: [Line], flies: Bool) -> List<Point> {
 // below 0.
 pub fn Case.excess(self) -> F64 {
   var shares: List<F64> = [-1.0]
-  for motor in @motors {
-    var positions = @stops.map(stop => motor.at(stop.sample))
+  for m, motor in @motors {
+    var positions = @stops.map(stop => stop.place[m])
     positions.push(motor.at(@start))
     for point in @points {
       // Room for every exposure is the same as room for the first and last of each row.

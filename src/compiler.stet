@@ -2,7 +2,7 @@
 //
 // They're handed over as they're made, in order of time, so a long scan needs no more memory than a
 // short one. A rejection can therefore come after some have been handed over.
-import ./backlash { take_up_place }
+import ./backlash { adds_take_up, ends_upward, take_up_place }
 import ./exposure { exposes_its_point, step_exposes_its_point }
 import ./grid
 import ./planner { Waypoint }
@@ -200,6 +200,31 @@ fn Compiler.scan<E>(edit self, scan: Scan, emit: fn(Event) fails E) {
         and (old @stage).is_on(trigger.point, trigger.positions))
   } except [emit]
 
+  // The way to a sweep is by the moves before the scan, and then any stop to take up backlash.
+  claim before Compiler.measure(compiler, sweep, _, _) {
+    is_first = fire.calls.size == 0
+    moves = (old @via)[..(if is_first { (old @via).size } else { 0 })]
+    if scan.flies {
+      compiler.via == moves
+    } else {
+      (is_first or is_at_last_point(compiler.timeline.states))
+        and adds_take_up(
+          old @stage.motors,
+          is_first,
+          compiler.timeline.states,
+          sweep.start,
+          moves,
+          compiler.via,
+        )
+    }
+  } except [emit]
+
+  // No motor with backlash is ever sent down onto a stepped point.
+  claim before Compiler.measure(compiler, sweep, _, _) {
+    scan.flies
+      or ends_upward(old @stage.motors, compiler.timeline.states, compiler.via, sweep.start)
+  } except [emit]
+
   claim before drive(segment, _) {
     comes_next(old @timeline, segment.start, segment.before)
   } except [emit]
@@ -219,6 +244,8 @@ fn Compiler.scan<E>(edit self, scan: Scan, emit: fn(Event) fails E) {
   takes_up_backlash = not scan.flies and @stage.motors.any(motor => motor.backlash > 0)
   for sweeps_done in 0..size / count {
     invariant fire.calls.size == sweeps_done * count
+    invariant if sweeps_done == 0 { @via == old @via } else { @via.is_empty() }
+    invariant scan.flies or sweeps_done == 0 or is_at_last_point(@timeline.states)
     invariant @timeline.now >= old @timeline.now
     invariant is_detector_free(@timeline.now)
     invariant comes_next(old @timeline, @timeline.now, @timeline.states)
@@ -241,6 +268,7 @@ fn Compiler.scan<E>(edit self, scan: Scan, emit: fn(Event) fails E) {
     for step in 0..count {
       invariant fire.calls.size == first + step
       invariant is_detector_free(time + scan.exposure * step)
+      invariant scan.flies or step == 0 or is_at_last_point(@timeline.states)
       invariant step > 0 or @held == held_before
       invariant scan.leaves(old @held, @held)
       invariant if step > 0 {
@@ -304,6 +332,13 @@ spec fn is_detector_free(time: Seconds) -> Bool {
       and trigger.time.units + trigger.exposure.units <= time.units)
 }
 
+// Whether the motors are standing where the latest trigger fired.
+spec fn is_at_last_point(states: [State]) -> Bool {
+  last fire(trigger, _) returned _
+    and trigger.positions == states.map(state => state.position)
+    and are_still(states)
+}
+
 spec fn carries_out(row: Segment, sweep: Sweep) -> Bool {
   row.kind == :measure
     and row.duration.units == sweep.duration.units + sweep.overrun.units
@@ -353,6 +388,11 @@ fn Compiler.sweep(
 
 // Adds a stop below a stepped point, if it needs one. The motors haven't left the point before yet.
 fn Compiler.take_up_backlash(edit self, scan: Scan, index: [Int], point: [State], is_first: Bool) {
+  claim identical(self, Compiler { ..old self, via: @via })
+  claim if succeeds {
+    adds_take_up(@stage.motors, is_first, @timeline.states, point, old @via, @via)
+  }
+
   below = take_up_place(@stage.motors, is_first, @timeline.states, point) catch e {
     fail Rejection {
       line: @line,
@@ -386,6 +426,9 @@ fn Compiler.measure<E>(
       and result >= old @timeline.now
       and has_settled(row, settle)
   } except [emit]
+
+  claim before planner.plan(_, _, via, _, _) { via == old @via } except [emit]
+  claim if succeeds { @via.is_empty() }
 
   @go_to(sweep.run_up, emit)
   if settle > 0 { drive(@timeline.advance(:settle, settle, sweep.start), emit) }

@@ -98,6 +98,7 @@ fn Motor.exact_position(self, sample: [Position]) -> i128 {
 
   var total = i128(@offset.units) * billion
   for axis, gain in @gains {
+    // The total so far is the formula, without the axes that are still to come.
     invariant total == @offset.units * billion + weighted_sum(@gains[..axis], sample)
 
     total += i128(gain.units) * sample[axis].units

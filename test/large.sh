@@ -35,3 +35,15 @@ expect_snake 500
 
 echo 'scan map step y from 0 to 2 points 2000 fly x from 0 to 2 points 2000 snake exposure 0.001' > scan
 expect_snake 2000
+
+# The stepped one again, with backlash. Both motors have to reach every point from below.
+sed 's/acceleration .*/& backlash 0.01/' stage > loose
+mv loose stage
+echo 'scan map step y from 0 to 2 points 500 step x from 0 to 2 points 500 snake exposure 0.001' > scan
+expect_snake 500
+"$PROGRAM" segments stage scan | awk -F, '
+  NR == 1 { next }
+  $5 != $6 { sx_rose = $6 > $5 }
+  $9 != $10 { sy_rose = $10 > $9 }
+  $2 == "measure" && sx_rose && sy_rose { count++ }
+  END { if (count != 500 * 500) { print count " points were reached from below"; exit 1 } }'

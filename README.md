@@ -16,7 +16,7 @@ Compiles scans of a sample (lines, grids and back-and-forth snakes) into timed m
     motor sx = 0.8*x - 0.6*y + 1  travel -5 to 5  speed 5  acceleration 20
     motor sy = 0.6*x + 0.8*y      travel -5 to 5  speed 5  acceleration 15
 
-First come the sample's axes, each with where it is when the run starts. Then each motor has a formula for its position, and its limits. Times are in seconds, and distances in any unit that you like. A [clock](#the-clock) may come last. In both files, `#` starts a comment, and a line break is just a space.
+First come the sample's axes, each with where it is when the run starts. Then each motor has a formula for its position, its limits, and any [backlash](#backlash). Times are in seconds, and distances in any unit that you like. A [clock](#the-clock) may come last. In both files, `#` starts a comment, and a line break is just a space.
 
 ## The scan file
 
@@ -86,6 +86,20 @@ On the turned stage, `clock 0.001` takes this map from 66.8 s to 67.3 s:
 
     scan map step y from 0 to 1 points 101 fly x from 0 to 1 points 101 snake exposure 0.0045
 
+## Backlash
+
+A motor with play in its screw leaves the sample in a different place when it arrives from above. Write `backlash` after its acceleration, in its own units, and it reaches every stepped point from below. Zero is the same as none, and it can't be negative.
+
+    axis x at 0
+    motor m = x  travel -5 to 5  speed 5  acceleration 4  backlash 0.25
+
+On that stage, `scan down step x from 0 to -0.75 points 2 exposure 0.5` goes to -0.25 and up to its first point at 0, and then to -1 and up to its second at -0.75.
+
+- **Before a scan's first point,** every motor with backlash takes it up, even if the scan has no levels. Before a later one, only those do whose own position is lower than at the point before. Flying scans and moves take up none.
+- **The motors stop below the point,** just as for a `move`, with each of those its backlash below it and the others at it. Then they go straight on to the point, and any `settle` follows.
+- **Only a trigger's time changes.** `check` counts the extra segments and time.
+- **It needs room.** If the stop would be past a motor's lower travel limit, the scan is rejected, as it would be here for a point below -4.75.
+
 ## What's proved, checked and tested
 
 The proofs start from the stage and the statements as they were read, and end at the calls of `drive` and `fire`, by which the compiler hands over each segment and trigger. Reading the files, passing on just those, and writing the text are only tested.
@@ -99,15 +113,16 @@ The proofs start from the stage and the statements as they were read, and end at
 - Every row that's measured has room within the travel to run up to its own velocity and settle, and to run out to rest. With a clock, that's with each rounded up to whole ticks, and with the extra travel at the row's end. A run-up or run-out is refused only if it doesn't fit, once the row's ends and velocity have been rounded. That a whole scan which fits is accepted is only tested.
 - No segment has a velocity over a motor's speed limit, or a change of velocity over its acceleration limit. This is exact, with no allowance. It's about the segments' velocities, and not what their rounded positions would imply.
 - The first segment starts at time 0, at rest, at the stage file's position. Each later one starts at the time, positions and velocities at which the last one ended.
-- With a clock, every segment starts and ends on a tick, and lasts at least one. The rest of this list holds with any clock, or none.
+- With a clock, every segment starts and ends on a tick, and lasts at least one. The rest of this list holds with any clock and any backlash, or none.
+- The route that the planner is given to a stepped point has the stop that [Backlash](#backlash) describes, just when one is due, after any moves. A flying row's never has one. No motor with backlash is lower at the point than at the stop or point before it. Taking up backlash is refused only if that stop is past a travel limit. That the segments follow this route is only tested.
 - No results are printed until the whole scan file has compiled.
 
 **Checked at run time.** A failure would be a bug, and stops the program before it prints anything.
 - Every segment's ends are within the travel limits. To within the rounding allowance, its velocities lead to its end, and it doesn't overshoot a limit in between. It's proved that no segment skips this check, and that it allows no more than that.
 - Every planned path ends where and as fast as the next measurement needs, and the last one ends at rest. The proofs about exposures and settling rely on this.
 
-**Only tested.** Besides the reading and writing, that's the path between measurements: the look-ahead and its blends, and that the motors reach each `move` in order, in a straight line, and stop there or pass near enough. It's also that a clock changes not even the last digit of a trigger's motor positions or a row's velocity, the totals that `check` prints, and the exit codes. Over a thousand random scans, and as many with clocks from 1 ns to 7 s, are run through all three commands, and their output is audited against a separate model, which also says whether the scan should have been rejected, unless it's within 0.001% of a limit. Another test has rows that fit their limits to the last digit. The motion is tested to be no slower than stopping at every corner, but isn't always the quickest possible.
+**Only tested.** Besides the reading and writing, that's the path between measurements: the look-ahead and its blends, and that the motors reach each `move` in order, in a straight line, and stop there or pass near enough. The same goes for a stop that takes up backlash, and so for each motor with backlash having last moved upward at a stepped exposure. It's also that neither a clock nor backlash changes even the last digit of a trigger's motor positions or a row's velocity, the totals that `check` prints, and the exit codes. Over a thousand random scans, as many with clocks from 1 ns to 7 s, and as many with backlash, are run through all three commands, and their output is audited against a separate model, which also says whether the scan should have been rejected, unless it's within 0.001% of a limit. Another test has rows that fit their limits to the last digit. The motion is tested to be no slower than stopping at every corner, but isn't always the quickest possible.
 
 ## The code
 
-`stage_file` and `script_file` read the input. `compiler` walks each `grid`, makes a `sweep` with its `runway`s for each row or point, and has `planner` lay out `leg`s from one to the next. `lookahead` makes the forward and backward passes, `timeline` enforces the limits, and `report` writes the text. With a clock, `clocked` fits the look-ahead's path to whole ticks, or takes `stopping`'s if that's quicker. The main claims are on `compile` and `Compiler.scan`, and `exposure` has the proof that an exposure is centered on its point.
+`stage_file` and `script_file` read the input. `compiler` walks each `grid`, makes a `sweep` with its `runway`s for each row or point, and has `planner` lay out `leg`s from one to the next, by way of any stop that `backlash` asks for. `lookahead` makes the forward and backward passes, `timeline` enforces the limits, and `report` writes the text. With a clock, `clocked` fits the look-ahead's path to whole ticks, or takes `stopping`'s if that's quicker. The main claims are on `compile` and `Compiler.scan`, and `exposure` has the proof that an exposure is centered on its point.

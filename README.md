@@ -102,26 +102,36 @@ On that stage, `scan down step x from 0 to -0.75 points 2 exposure 0.5` goes to 
 
 ## What's proved, checked and tested
 
-The proofs start from the stage and the statements as they were read, and end at the calls of `drive` and `fire`, by which the compiler hands over each segment and trigger. Reading the files, passing on just those, and writing the text are only tested.
+The proofs cover the compiler, from the stage and scans as they were read to the segments and triggers that it hands over to be printed. They hold with any clock and any backlash, or none. They say that what's accepted is right: that a scan which fits is accepted is only tested.
 
 **Proved**
-- Scans and moves are taken up once each, in order, and if one is rejected, so is the whole run. An axis that one doesn't name is at its last requested point, or else at the stage file's `at`.
-- A scan fires as many triggers as it has points, and their indexes are the grid's indexes, each exactly once, whichever levels snake. Each trigger has its scan's name and exposure, and the point that's asked for at its index, to the nearest 1e-9.
-- Each exposure lies within one `measure` segment, whose velocity is constant, and a row's exposures start with that segment and follow each other with no gap. It ends with them, or with a clock, carries on at that velocity to the next tick. No two exposures overlap, in the whole run. The trigger's motor positions are on the line from where those exposures start to where they end, at the trigger's time, to the nearest 1e-9.
-- At a stepped point the motors stand still, at their formulas' values for that point, to the nearest 1e-9. In a flying row they pass those values halfway through the exposure, to within 0.5e-9 + 0.5e-18, plus what the point's own rounding can come to, which is 0.5e-9 on each of the sample's axes.
-- Before each row or stepped point, the motors have held its velocity for the scan's `settle`, rounded up to whole ticks if there's a clock.
-- Every row that's measured has room within the travel to run up to its own velocity and settle, and to run out to rest. With a clock, that's with each rounded up to whole ticks, and with the extra travel at the row's end. A run-up or run-out is refused only if it doesn't fit, once the row's ends and velocity have been rounded. That a whole scan which fits is accepted is only tested.
-- No segment has a velocity over a motor's speed limit, or a change of velocity over its acceleration limit. This is exact, with no allowance. It's about the segments' velocities, and not what their rounded positions would imply.
-- The first segment starts at time 0, at rest, at the stage file's position. Each later one starts at the time, positions and velocities at which the last one ended.
-- With a clock, every segment starts and ends on a tick, and lasts at least one. The rest of this list holds with any clock and any backlash, or none.
-- The route that the planner is given to a stepped point has the stop that [Backlash](#backlash) describes, just when one is due, after any moves. A flying row's never has one. No motor with backlash is lower at the point than at the stop or point before it. Taking up backlash is refused only if that stop is past a travel limit. That the segments follow this route is only tested.
-- No results are printed until the whole scan file has compiled.
+- Scans and moves are compiled once each, in order. If one is rejected, so is the whole run, and no results are printed.
+- Every point of a scan gets exactly one trigger, with its grid index, whichever levels snake.
+- A trigger has its scan's name and exposure, and the point that you asked for at that index, to the nearest 1e-9. An axis that the scan doesn't name is at its last requested point, or else at the stage file's `at`.
+- A row or a stepped point is one `measure` segment, at constant velocity. Its exposures start with the segment and have no gaps. The segment ends with them, or at the clock's next tick.
+- No two exposures overlap, in the whole run.
+- A trigger's motor positions are where the motors are when it fires, to the nearest 1e-9.
+- At a stepped point the motors stand still, where their formulas put that point, to the nearest 1e-9.
+- In a flying row they pass that place halfway through the exposure. They may miss it by 0.5e-9 + 0.5e-18, plus what 0.5e-9 on each of the sample's axes comes to.
+- Before each row or stepped point, the motors have held its velocity for the scan's `settle`, rounded up to whole ticks.
+- Every row has room within the travel to run up, settle and run out, including the extra that a clock needs. The test for that room refuses only what doesn't fit, once the row's ends and velocity have been rounded.
+- No segment passes a motor's speed or acceleration limit. This is exact for the segments' velocities, but not for any that you work out from their rounded positions.
+- The run starts at time 0, at rest, at the stage file's position. Each segment starts when, where and as fast as the last one ended.
+- With a clock, every segment starts and ends on a tick, and lasts at least one.
+- A stop to take up backlash is asked for just when and where [Backlash](#backlash) says, and never for a flying row. So no motor with backlash is asked to come down onto a stepped point. The test for room refuses only a stop that's past a travel limit. That the motors then go that way is only tested.
 
 **Checked at run time.** A failure would be a bug, and stops the program before it prints anything.
 - Every segment's ends are within the travel limits. To within the rounding allowance, its velocities lead to its end, and it doesn't overshoot a limit in between. It's proved that no segment skips this check, and that it allows no more than that.
-- Every planned path ends where and as fast as the next measurement needs, and the last one ends at rest. The proofs about exposures and settling rely on this.
+- The motors arrive where and as fast as each measurement needs, and the run ends at rest. The proofs about exposures and settling rely on this.
 
-**Only tested.** Besides the reading and writing, that's the path between measurements: the look-ahead and its blends, and that the motors reach each `move` in order, in a straight line, and stop there or pass near enough. The same goes for a stop that takes up backlash, and so for each motor with backlash having last moved upward at a stepped exposure. It's also that neither a clock nor backlash changes even the last digit of a trigger's motor positions or a row's velocity, the totals that `check` prints, and the exit codes. Over a thousand random scans, as many with clocks from 1 ns to 7 s, and as many with backlash, are run through all three commands, and their output is audited against a separate model, which also says whether the scan should have been rejected, unless it's within 0.001% of a limit. Another test has rows that fit their limits to the last digit. The motion is tested to be no slower than stopping at every corner, but isn't always the quickest possible.
+**Only tested**
+- Reading the files, printing each segment and trigger as it was compiled, the totals that `check` prints, and the exit codes.
+- The path between measurements: that the motors reach each `move` and each backlash stop in order, in a straight line, and stop there or pass near enough.
+- That at a stepped exposure, each motor with backlash last moved upward.
+- That neither a clock nor backlash changes even the last digit of a trigger's motor positions or a row's velocity.
+- That the motion is no slower than stopping at every corner. It isn't always the quickest possible.
+
+The tests run over a thousand random scans through all three commands, as many with clocks from 1 ns to 7 s, and as many with backlash. A separate model audits the output, and says whether the scan should have been rejected, unless it's within 0.001% of a limit. Another test has rows that fit their limits to the last digit.
 
 ## The code
 

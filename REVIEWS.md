@@ -20,3 +20,28 @@ README.md or NOTES.md allows each of these, but a user could be hurt by it.
 5. **With no clock, ordinary input gives segments that a controller may refuse.** Those 1,000 moves have 406 segments of under 1 µs, some of them 1 ns with a velocity but no change of position.
 6. **Nothing shows that a file was cut short.** `… exposure 0.25 settle 0.05`, cut after `0.2`, is accepted, and so is an empty scan file. The CSV has no end marker either, so a saved part of it looks whole, though it may end with the motors moving.
 7. **Different points can be one place for the motors.** With the one motor `a = x + y`, `step x from 0 to 1, y from 0 to -1 points 3` measures the same place three times, labeled as three points. A formula that's mistyped or missing can do that with no warning.
+
+## 2027-01-08, a second look (a525b5d)
+
+**No bug found.** The seven points above are still open.
+
+### What I tried
+- 187,000 random scripts, with up to 6 axes and 8 motors, most with numbers drawn from nearly the whole allowed range. None panicked. In those that were accepted, each motor with backlash last moved upward before every stepped exposure.
+- 125,000 of them had no backlash, and gave the same `segments` output and exit code as the program from before that ticket (561f6af). A stepped map of a million points takes 0.6 s to check with either.
+- Changing one thing in each accepted script. The order of the motors never changed a time. Doubling the speed and acceleration limits, widening the travel, mirroring the motors or allowing `within` made about 30 runs noticeably slower, nearly all with a clock. The worst that I saw was 18%. README.md doesn't promise the quickest motion. Two mirrored rows were rejected for a speed that came from rounding their ends, as NOTES.md allows.
+- Signals before and during the output, a non-blocking pipe that's read 40 s late, a limit on the output's size, a scan file that's replaced during the run or arrives slowly, a link, a folder, and a file name that isn't UTF-8. No output was lost with exit code 0.
+- Numbers that would wrap in 32, 64 or 128 bits, huge exponents, Unicode spaces and other encodings. Each was read exactly or refused.
+- Size: 1,000 axes, 100,000 levels, and a spiral of a million moves, which takes about 1 s and up to 730 MB. Printing the segments for 9 million stepped points takes 13 MB.
+
+### For the owner to decide
+The ticket, README.md or NOTES.md allows each of these too.
+
+8. **Motors that share an axis can be driven into each other.** Only motors have limits, and the sample's axes have none. Take a slit:
+
+       axis c at 0  axis gap at 1
+       motor left  = c - 0.5*gap  travel -5 to 5  speed 5  acceleration 4  backlash 0.25
+       motor right = c + 0.5*gap  travel -5 to 5  speed 5  acceleration 4  backlash 0.25
+
+   `scan s step gap from 1 to 0.1 points 2 exposure 1` never asks for a gap under 0.1, but its take-up sends `right` to -0.2 while `left` is at -0.05, so the blades cross by 0.15. The run-out of `scan s fly gap from 1 to 0.1 points 10 exposure 0.05` crosses them by 0.2, and that has nothing to do with backlash. Both are accepted with no warning. Should an axis be able to have a travel of its own?
+9. **Adding a row to a snake moves the next scan.** On examples/turned.stage, run `scan map step y from 0 to 1 points 2 fly x from 0 to 1 points 3 snake exposure 0.2`, and then `scan line step y from 0 to 1 points 2 exposure 1`. The line is measured at x = 0, but at x = 1 if the map has 3 rows, since an axis stays at its last point. The triggers do show where it was.
+10. **A mistake after a large scan is reported only once that scan has been compiled.** With 361 angles of 1,000 by 1,000 flying points, `check` takes 28 s to say that a `move` on the next line is past a travel limit.

@@ -107,14 +107,16 @@ fn audit_case(case: model.Case) -> Bool {
     is_accepted = segments.exit_code == 0
     if is_accepted {
       // Rounding decides a case that's right at a limit.
-      expect case.excess() < 1e-5
+      expect case.excess() < 1e-5 and case.idle_scan is none
       audit(case, segments.stdout, triggers.stdout, totals.stdout)
     } else {
-      expect segments.exit_code == 1
-        and segments.stdout == ""
-        and segments.stderr.contains("limit of")
+      expect segments.exit_code == 1 and segments.stdout == ""
       expect triggers == segments and totals == segments
-      expect case.excess() > -1e-5
+      if case.idle_scan is some(name) and segments.stderr.contains("moves no motor") {
+        expect segments.stderr.contains(": scan {name}: ")
+      } else {
+        expect segments.stderr.contains("limit of") and case.excess() > -1e-5
+      }
     }
   })
 
@@ -474,4 +476,21 @@ test "a level may move a motor by less than its last digit" with scenarios {
   stage = "axis x at 0 motor a = 1e-9*x travel -5 to 5 speed 5 acceleration 4"
   scan = "scan s {each("step", "fly")} x from 0 to 1e-9 points 3 exposure 1"
   expect run_on("check", stage, scan).stdout.starts_with("3 triggers")
+}
+
+test "a random scan along which terms cancel keeps every rule, or is rightly rejected" (seed: Int)
+    with scenarios {
+  _ = audit_case(model.random_case(seed, cancels: true))
+}
+
+test "where terms cancel, so do the first 1,000, of which some move no motor" with scenarios {
+  set_time_limit(120s)
+  var accepted = 0, idle = 0
+  for seed in 0..1_000 {
+    case = model.random_case(seed, cancels: true)
+    if audit_case(case) { accepted += 1 }
+    if case.idle_scan is not none { idle += 1 }
+  }
+
+  expect accepted > 500 and idle > 30
 }

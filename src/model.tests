@@ -37,6 +37,7 @@ pub data Case {
   start: List<F64>,
   held: List<F64>,
   tick: F64? = none,
+  idle_scan: Text? = none,  // the first that has a level whose ends differ, but that moves no motor
 }
 
 pub fn Case.with_clock(self, tick: F64) -> Case {
@@ -79,6 +80,12 @@ fn Motor.billionths_at(self, point: Point) -> i128 {
   (billionths(@offset) * 1_000_000_000 + moved).div_round(1_000_000_000, :half_even) else never
 }
 
+// Whether the formula has different values at the line's two ends.
+fn Line.moves(self, motor: Motor) -> Bool {
+  at_first = @axes.sum(((axis, first, _)) => billionths(motor.gains[axis]) * billionths(first))
+  at_first != @axes.sum(((axis, _, last)) => billionths(motor.gains[axis]) * billionths(last))
+}
+
 fn billionths(number: F64) -> i128 { (number * 1e9).round().to_int() else panic("it's a number") }
 
 // A time, rounded up to whole ticks if there's a clock. A float's last digits don't count.
@@ -98,13 +105,15 @@ fn pick(edit rng: Rng, choices: [F64], scale: F64 = 1.0) -> F64 {
 
 const places = [-1.0, -0.7, -0.1, 0.0, 0.0, 0.001, 0.3, 0.5, 1.0]
 
-pub fn random_case(seed: Int) -> Case {
+// With `cancels`, most levels run along a line on which some motor's terms cancel out.
+pub fn random_case(seed: Int, cancels: Bool = false) -> Case {
   var rng = random.new(seed)
   scale = pick(edit rng, [0.001, 1.0, 1.0, 1.0, 70.0, 100_000.0])
   start = List.filled_by(3, _ => pick(edit rng, [-0.1, 0.0, 0.0, 0.001, 0.3], scale))
   var case = Case { start, held: start }
   for axis, place in start { case.stage_text += "axis a{axis} at {place}\n" }
-  is_turned = rng.chance(0.6)
+  is_turned = cancels or rng.chance(0.6)
+  has_twin_axes = cancels and rng.chance(0.3)
   for m in 0..rng.between(3, 4) {
     var gains = [0.0, 0.0, 0.0].map(_ => if is_turned {
       pick(edit rng, [0.0, 0.0, 0.017, -0.5, 0.866, 1.0])
@@ -113,6 +122,7 @@ pub fn random_case(seed: Int) -> Case {
     })
 
     gains[m % 3] = pick(edit rng, [1.0, 1.0, -1.0, 0.6])
+    if has_twin_axes { gains[1] = gains[0] }
     offset = pick(edit rng, [0.0, 0.0, 0.25], scale)
     motor = Motor {
       gains,
@@ -139,7 +149,7 @@ pub fn random_case(seed: Int) -> Case {
         case.add_move(edit rng, scale)
       }
     } else {
-      case.add_scan(edit rng, scale, "s{number}")
+      case.add_scan(edit rng, scale, "s{number}", cancels)
     }
   }
 
@@ -160,7 +170,7 @@ fn Case.add_move(edit self, edit rng: Rng, scale: F64) {
   @stops.push(Stop { points_before: @points.size, place, within })
 }
 
-fn Case.add_scan(edit self, edit rng: Rng, scale: F64, name: Str) {
+fn Case.add_scan(edit self, edit rng: Rng, scale: F64, name: Str, cancels: Bool) {
   @scan_text += "scan {name}\n"
   var unused = rng.sample([0, 1, 2], 3), lines = List<Line>(), flies = false
   while not flies and not unused.is_empty() and rng.chance(0.85) {
@@ -171,18 +181,33 @@ fn Case.add_scan(edit self, edit rng: Rng, scale: F64, name: Str) {
     }
 
     flies = rng.chance(0.45)
-    count = rng.between(if flies { 2 } else { 1 }, 4)
-    axes = unused.split_off(max(unused.size - (if rng.chance(0.2) { 2 } else { 1 }), 0))
+    count = rng.between(if flies { 2 } else { 1 }, if cancels { 8 } else { 4 })
+    is_diagonal = rng.chance(if cancels { 0.7 } else { 0.2 })
+    var axes = unused.split_off(max(unused.size - (if is_diagonal { 2 } else { 1 }), 0))
       .map(axis => {
         first = pick(edit rng, places, scale)
         (axis, first, if count == 1 { first } else { pick(edit rng, places, scale) })
       })
 
+    if cancels and count > 1 and axes.size == 2 {
+      gains = @motors[rng.below(@motors.size)].gains
+      length = pick(edit rng, [-1.0, -0.1, 0.5, 1.0], scale)
+      ((a, from_a, _), (b, from_b, _)) = (axes[0], axes[1])
+      axes[0].2 = pick(edit rng, [from_a + gains[b] * length])
+      axes[1].2 = pick(edit rng, [from_b - gains[a] * length])
+    }
+
     snakes = rng.chance(0.6)
     spans = axes.map(((axis, first, last)) => "a{axis} from {first} to {last}").join(", ")
     @scan_text += "{if flies { "fly" } else { "step" }} {spans} points {count}"
     @scan_text += if snakes { " snake\n" } else { "\n" }
-    lines.push(Line { axes, count, snakes })
+    line = Line { axes, count, snakes }
+    if axes.any(((_, first, last)) => first != last)
+        and not @motors.any(motor => line.moves(motor)) {
+      @idle_scan = @idle_scan else name
+    }
+
+    lines.push(line)
   }
 
   exposure = pick(edit rng, [0.1, 0.25, 0.7, 1.0, 3.0, 1000.0])

@@ -29,7 +29,8 @@
 - The run starts at rest at the stage file's position, and ends at rest after its last statement. A last `move` stops at its place, whatever its `within`.
 - If several moves in a row go to one place, the least `within` counts, so the motors stop there if any of them has none.
 - Scans in one file have different names. A scan with no levels is one exposure, with an empty index.
-- Every axis has to move some motor. Beyond that the formulas are trusted.
+- Every axis has to move some motor, and so does every level whose ends differ. Beyond that the formulas are trusted, so axes may share a motor, and a `move` may leave every motor where it is.
+- A level that moves no motor is reported at the line where its scan starts, and is named by its axes.
 - A flying trigger fires half a step before its point, so a reversed row covers the same pixels.
 - Formulas are linear: a motor is a sum of multiples of the sample's axes, plus an offset.
 - The output is CSV, and gives the controller both positions and velocities. Jerk isn't limited. There's no end marker, so only the exit code shows that it was cut short.

@@ -39,6 +39,8 @@ Scans and moves are carried out in order. An axis that one doesn't name stays at
 | `move x to 1, y to 2` | go there in a straight line, and stop |
 | `move x to 1 within 0.1` | pass by without stopping, with each motor within 0.1 of its own units |
 
+A level *doesn't move* a motor if that motor's formula has exactly the same value at both ends of the level, before any rounding. If a level's ends differ but it moves no motor, the scan is rejected, as `step x from 0 to 1, y from 0 to -1 points 3` is with the one motor `a = x + y`.
+
 ## The output
 
 Each trigger has its time, where the motors are when it fires, and its place in the request: the scan's name, an index for each level, and the point in the sample's coordinates. In a flying row it fires half a step early, so that the exposure is centered on the point.
@@ -107,6 +109,7 @@ The proofs cover the compiler, from the stage and scans as they were read to the
 **Proved**
 - Scans and moves are compiled once each, in order. If one is rejected, so is the whole run, and no results are printed.
 - Every point of a scan gets exactly one trigger, with its grid index, whichever levels snake.
+- A scan isn't measured if it has a level whose ends differ but that moves no motor. The test for that refuses no other level.
 - A trigger has its scan's name and exposure, and the point that you asked for at that index, to the nearest 1e-9. An axis that the scan doesn't name is at its last requested point, or else at the stage file's `at`.
 - A row or a stepped point is one `measure` segment, at constant velocity. Its exposures start with the segment and have no gaps. The segment ends with them, or at the clock's next tick.
 - No two exposures overlap, in the whole run.

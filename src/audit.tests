@@ -88,7 +88,7 @@ fn expect_labels(case: Case, segments_csv: Str, triggers_csv: Str) {
 fn expect_totals(case: Case, rows: [Row], totals: Str) {
   exposed = case.points.sum(point => time("{point.exposure}"))
   words = totals.words().list()
-  expect words[0] == "{case.points.size}" and words[2] == "{rows.size}"
+  expect words[0] == case.points.size.with_commas() and words[2] == rows.size.with_commas()
   expect time(words[4]) == (rows.last().map(row => row.time + row.duration) else 0)
   expect time(words[8]) == exposed
 }

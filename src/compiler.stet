@@ -154,6 +154,9 @@ fn Compiler.scan<E>(edit self, scan: Scan, emit: fn(Event) fails E) {
 
   claim if succeeds { fire.calls.size == grid.point_count(scan.levels) } except [emit]
 
+  // A level that would give one place several labels is never measured.
+  claim before fire(_, _) { scan.has_no_idle_level(old @stage.motors) } except [emit]
+
   // Each one carries the point that the scan asks for at its index.
   claim before fire(trigger, _) {
     scan.asks_for(old @held, trigger.index, trigger.point)
@@ -237,6 +240,14 @@ fn Compiler.scan<E>(edit self, scan: Scan, emit: fn(Event) fails E) {
   claim if succeeds { is_detector_free(@timeline.now) } except [emit]
   claim @stage == old @stage
   claim if succeeds { scan.asks_for(old @held, scan.last_index(), @held) }
+
+  if scan.idle_level(@stage.motors) is some(level) {
+    axes = scan.spans[level].map(span => @stage.axes[span.axis].name).join(", ")
+    fail Rejection {
+      line: @line,
+      message: "scan {scan.name}: the level along {axes} moves no motor",
+    }
+  }
 
   size = grid.size(scan.levels) else panic("a scan file's grids can be counted")
   count = scan.points_per_sweep()

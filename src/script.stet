@@ -1,6 +1,6 @@
 // What the scientist asks for, in the sample's own coordinates.
 import ./grid { Count, Level }
-import ./stage { Axis }
+import ./stage { Axis, Motor, weighted_sum }
 import ./units { Number, Position, Seconds, is_rounded, nearest }
 
 // An axis, by its place in the stage file, and where its first and last points are.
@@ -75,6 +75,55 @@ pub spec fn Scan.asks_for(self, held: [Position], index: [Int], place: [Position
     and every i in 0..@levels.size { @is_along(i, index[i], place) }
 }
 
+// How much a formula grows from the spans' first ends to their last, in units of 1e-18.
+spec fn growth(gains: [Number], spans: [Span]) -> Int {
+  span = spans.last() else return 0
+  growth(gains, spans[..spans.size - 1])
+    + (gains.get(span.axis) else 0).units * (span.last.units - span.first.units)
+}
+
+// That's the formula's value at one end, less its value at the other, wherever the other axes are.
+pub proof fn growth_is_exact(gains: [Number], spans: [Span], from: [Position], to: [Position]) {
+  require from.size == gains.size, to.size == gains.size
+  require every i, span in spans {
+    0 <= span.axis < gains.size
+      and from[span.axis] == span.first
+      and to[span.axis] == span.last
+      and every j in 0..i { spans[j].axis != span.axis }
+  }
+
+  require every axis in 0..gains.size {
+    from[axis] == to[axis] or any span in spans { span.axis == axis }
+  }
+
+  claim growth(gains, spans) == weighted_sum(gains, to) - weighted_sum(gains, from)
+
+  if spans.last() is some(span) {
+    nearer = to[..span.axis] + [from[span.axis]] + to[span.axis + 1..]
+    growth_is_exact(gains, spans[..spans.size - 1], from, nearer)
+    one_axis_changes(gains, nearer, to, span.axis)
+  } else {
+    prove from == to
+  }
+}
+
+proof fn one_axis_changes(gains: [Number], from: [Position], to: [Position], axis: Int) {
+  require from.size == to.size, gains.size <= from.size, 0 <= axis < from.size
+  require every other in 0..from.size { other == axis or from[other] == to[other] }
+  claim weighted_sum(gains, to) - weighted_sum(gains, from)
+    == (gains.get(axis) else 0).units * (to[axis].units - from[axis].units)
+
+  if gains.size > 0 { one_axis_changes(gains[..gains.size - 1], from, to, axis) }
+}
+
+// Whether each level whose ends differ moves some motor.
+pub spec fn Scan.has_no_idle_level(self, motors: [Motor]) -> Bool {
+  every spans in @spans {
+    (every span in spans { span.first == span.last })
+      or any motor in motors { growth(motor.gains, spans) != 0 }
+  }
+}
+
 pub spec fn Move.names(self, axis: Int) -> Bool {
   any target in @targets { target.axis == axis }
 }
@@ -141,6 +190,29 @@ fn Scan.set_level(self, edit sample: List<Position>, level: Int, steps: Int) {
   }
 
   for span in @spans[level] { sample[span.axis] = span.at(steps, @levels[level].count) }
+}
+
+// Whether the motor's formula has different values at a level's two ends, before any rounding.
+fn moves(spans: [Span], motor: Motor) -> Bool {
+  claim result == (growth(motor.gains, spans) != 0)
+
+  var total: i128 = 0
+  for i, span in spans {
+    invariant total == growth(motor.gains, spans[..i])
+
+    total += i128(motor.gains[span.axis].units) * (span.last - span.first).units
+  }
+
+  total != 0
+}
+
+// The first level whose ends differ, but that moves no motor.
+pub fn Scan.idle_level(self, motors: [Motor]) -> Int? {
+  claim (result is none) == @has_no_idle_level(motors)
+
+  @spans.find_where(spans => {
+    spans.any(span => span.first != span.last) and not motors.any(motor => moves(spans, motor))
+  })
 }
 
 // How many points are measured in one go: a whole row if the scan flies, and otherwise one.

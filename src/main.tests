@@ -494,3 +494,54 @@ test "where terms cancel, so do the first 1,000, of which some move no motor" wi
 
   expect accepted > 500 and idle > 30
 }
+
+// The stage in examples/, with this backlash on each motor.
+fn turned_stage(sx: Str = "0", sy: Str = "0") -> Text {
+  """
+    axis x at 0
+    axis y at 0
+    motor sx = 0.8*x - 0.6*y + 1 travel -5 to 5 speed 5 acceleration 20 backlash {sx}
+    motor sy = 0.6*x + 0.8*y travel -5 to 5 speed 5 acceleration 15 backlash {sy}
+
+    """
+}
+
+// The different values in one column of the triggers, in the order that they first appear.
+fn trigger_values(column: Int, stage_text: Str, scan_text: Str) -> List<Text> {
+  var values = List<Text>()
+  for line in run_on("triggers", stage_text, scan_text).stdout.lines()[1..] {
+    values.push_unique(line.split(',').list()[column])
+  }
+
+  values
+}
+
+const along_sx = "x from 0 to 0.8, y from 0 to -0.6"
+
+test "a motor that a level doesn't move takes up its backlash only once" with scenarios {
+  scan = "scan line step {along_sx} points 8 exposure 0.01"
+  expect run_on("triggers", turned_stage(sy: "0.25"), scan).stdout.lines()[1..] == [
+    "0,0.51639778,0.01,1,0,line,0,0,0",
+    "1,0.695428632,0.01,1.142857143,0,line,1,0.114285714,-0.085714286",
+    "2,0.874459484,0.01,1.285714286,0,line,2,0.228571429,-0.171428571",
+    "3,1.053490336,0.01,1.428571429,0,line,3,0.342857143,-0.257142857",
+    "4,1.232521188,0.01,1.571428571,0,line,4,0.457142857,-0.342857143",
+    "5,1.41155204,0.01,1.714285714,0,line,5,0.571428571,-0.428571429",
+    "6,1.590582892,0.01,1.857142857,0,line,6,0.685714286,-0.514285714",
+    "7,1.769613744,0.01,2,0,line,7,0.8,-0.6",
+  ]
+}
+
+test "it stays at exactly one position, with or without backlash, and from row to row"
+    with scenarios {
+  stage = turned_stage(sy: each("0", "0.25")).replace("axis y at 0", "axis y at 0 axis z at 0")
+    + "motor sz = z travel -5 to 5 speed 5 acceleration 20"
+  inner = each("", "repeat 2", "fly z from 0 to 0.01 points 2 snake")
+  scan = "scan line step {along_sx} points 100 {inner} exposure 0.01"
+  expect trigger_values(4, stage, scan) == ["0"]
+}
+
+test "it may stay at a travel limit" with scenarios {
+  stage = turned_stage().replace("0.8*y travel -5 to 5", "0.8*y travel 0 to 0")
+  expect trigger_values(4, stage, "scan line step {along_sx} points 100 exposure 0.01") == ["0"]
+}

@@ -56,6 +56,7 @@ pub fn audit(case: Case, segments_csv: Str, triggers_csv: Str, totals: Str) {
     expect_no_jumps(rows, m, motor.at(case.start))
     for row in rows { expect_within_limits(row, m, motor) }
     expect_no_play(case, rows, m)
+    expect_no_wobble(case, triggers_csv, m)
   }
 
   times = expect_triggers(case, rows, triggers_csv)
@@ -131,6 +132,18 @@ fn expect_no_play(case: Case, rows: [Row], m: Int) {
       if row_size == 1 { expect risen >= exact("{case.motors[m].backlash}") }
       done += row_size
     }
+  }
+}
+
+// Only the levels that move the motor change its position at a trigger, by even the last digit. If
+// it stands still there, it's just where the model puts it.
+fn expect_no_wobble(case: Case, triggers_csv: Str, m: Int) {
+  lines = triggers_csv.lines()[1..]
+  var seen = Map<(Text, List<Int>), Exact>()
+  for number, point in case.points {
+    position = exact(lines[number].split(',').list()[3 + m])
+    expect seen.get_or_insert((point.scan, point.aims[m].steps), position) == position
+    expect point.aims[m].is_flown or position.units == point.position(m) * 1000
   }
 }
 

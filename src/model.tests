@@ -14,12 +14,20 @@ pub data Motor {
 // `axes` is empty for a repeat.
 data Line { axes: List<(Int, F64, F64)>, count: Int, snakes: Bool }
 
+// What a point asks of one motor.
+pub data Aim {
+  formula: i128,           // in units of 1e-18
+  steps: List<Int> = [],   // the point's place in just the levels that move this motor
+  is_flown: Bool = false,  // whether a flying level is one of those
+}
+
 // A requested point, and the step that the sample takes while it's exposed.
 pub data Point {
   scan: Text,
   index: List<Int>,
   sample: List<F64>,
   step: List<F64>,
+  aims: List<Aim>,
   exposure: F64,
   settle: F64,
   row_size: Int = 1,  // how many points are exposed in one go, including this one
@@ -64,8 +72,9 @@ fn Case.approach(self, number: Int) -> List<Stop> {
   point = @points[number]
   if point.row_size > 1 { return [] }
   is_first = number == 0 or @points[number - 1].scan != point.scan
-  below = @motors.map(motor => {
-    takes_up = is_first or motor.billionths_at(point) < motor.billionths_at(@points[number - 1])
+  below = List.filled_by(@motors.size, m => {
+    motor = @motors[m]
+    takes_up = is_first or point.position(m) < @points[number - 1].position(m)
     motor.at(point.sample) - (if takes_up { motor.backlash } else { 0.0 })
   })
 
@@ -74,10 +83,20 @@ fn Case.approach(self, number: Int) -> List<Stop> {
   if below == place { [stop] } else { [Stop { ..stop, place: below }, stop] }
 }
 
-// This is exact, since floats can't tell a motor that stays from one that goes down a last digit.
-fn Motor.billionths_at(self, point: Point) -> i128 {
-  moved = [0, 1, 2].sum(i => billionths(@gains[i]) * billionths(point.sample[i]))
-  (billionths(@offset) * 1_000_000_000 + moved).div_round(1_000_000_000, :half_even) else never
+// Where a motor that isn't flown stands, in billionths. This is exact, since floats can't tell a
+// motor that stays from one that goes down a last digit. In a row, a tie goes up.
+pub fn Point.position(self, m: Int) -> i128 {
+  formula = @aims[m].formula
+  if @row_size > 1 {
+    return (formula + 500_000_000).div_round(1_000_000_000, :floor) else never
+  }
+
+  formula.div_round(1_000_000_000, :half_even) else never
+}
+
+fn Motor.formula(self, sample: [F64]) -> i128 {
+  moved = [0, 1, 2].sum(i => billionths(@gains[i]) * billionths(sample[i]))
+  billionths(@offset) * 1_000_000_000 + moved
 }
 
 // Whether the formula has different values at the line's two ends.
@@ -213,13 +232,28 @@ fn Case.add_scan(edit self, edit rng: Rng, scale: F64, name: Str, cancels: Bool)
   exposure = pick(edit rng, [0.1, 0.25, 0.7, 1.0, 3.0, 1000.0])
   settle = pick(edit rng, [0.0, 0.0, 0.0, 0.001, 0.2])
   @scan_text += "exposure {exposure} settle {settle}\n"
-  origin = Point { scan: name, index: [], sample: @held, step: [0.0, 0.0, 0.0], exposure, settle }
-  @points += nest(origin, lines, flies)
+  var corner = copy @held
+  for line in lines {
+    for (axis, first, _) in line.axes { corner[axis] = first }
+  }
+
+  aims = @motors.map(motor => Aim { formula: motor.formula(corner) })
+  origin = Point {
+    scan: name,
+    index: [],
+    sample: corner,
+    step: [0.0, 0.0, 0.0],
+    aims,
+    exposure,
+    settle,
+  }
+
+  @points += nest(origin, lines, flies, @motors)
   @held = @points[@points.size - 1].sample
 }
 
-// Writes the loops out, one level at a time.
-fn nest(origin: Point, lines: [Line], flies: Bool) -> List<Point> {
+// Writes the loops out, one level at a time. `origin` is at the first end of every one.
+fn nest(origin: Point, lines: [Line], flies: Bool, motors: [Motor]) -> List<Point> {
   var points: List<Point> = [origin]
   for depth, line in lines {
     var longer = List<Point>(), is_backward = false
@@ -234,6 +268,16 @@ fn nest(origin: Point, lines: [Line], flies: Bool) -> List<Point> {
           if flies and depth == lines.size - 1 {
             point.step[axis] = if is_backward { -pitch } else { pitch }
           }
+        }
+
+        for m, edit aim in point.aims {
+          if not line.moves(motors[m]) { continue }
+          aim.formula += motors[m].formula(point.sample) - motors[m].formula(outer.sample)
+          aim.steps.push(i)
+          aim.is_flown = flies and depth == lines.size - 1
+
+          // A trigger fires half a step early, so that's a different place on a reversed row.
+          if aim.is_flown and is_backward { aim.steps.push(-1) }
         }
 
         longer.push(point)

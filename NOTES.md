@@ -14,6 +14,7 @@
 8. Rules 2, 3 and 5 hold however coarse or fine the clock is.
 9. At every stepped exposure, each motor with backlash last moved upward.
 10. Backlash changes a trigger's time, but never its index, point, motor positions or exposure.
+11. A level that doesn't move a motor never changes that motor's position at a trigger. A reversed row's triggers do fire on the other side of their points, but that's the flying level's doing.
 
 ## Other rules that a user would notice
 - A number in a file has at most 9 decimal places and is at most 1,000,000 in size, and an acceleration limit is at least 0.001. Others are refused, never rounded. A count may be larger.

@@ -41,6 +41,8 @@ Scans and moves are carried out in order. An axis that one doesn't name stays at
 
 A level *doesn't move* a motor if that motor's formula has exactly the same value at both ends of the level, before any rounding. If a level's ends differ but it moves no motor, the scan is rejected, as `step x from 0 to 1, y from 0 to -1 points 3` is with the one motor `a = x + y`.
 
+A level that doesn't move a motor leaves it at exactly one position, the one that the level's ends give. The `sample` columns are rounded to 1e-9, so that motor's formula may not give its last digits from them.
+
 ## The output
 
 Each trigger has its time, where the motors are when it fires, and its place in the request: the scan's name, an index for each level, and the point in the sample's coordinates. In a flying row it fires half a step early, so that the exposure is centered on the point.
@@ -114,6 +116,7 @@ The proofs cover the compiler, from the stage and scans as they were read to the
 - A row or a stepped point is one `measure` segment, at constant velocity. Its exposures start with the segment and have no gaps. The segment ends with them, or at the clock's next tick.
 - No two exposures overlap, in the whole run.
 - A trigger's motor positions are where the motors are when it fires, to the nearest 1e-9.
+- Points that differ only in levels that don't move a motor ask exactly the same of it. In the next two rules, a motor's formula takes such a level at its ends, and the other levels as in the trigger.
 - At a stepped point the motors stand still, where their formulas put that point, to the nearest 1e-9.
 - In a flying row they pass that place halfway through the exposure. They may miss it by 0.5e-9 + 0.5e-18, plus what 0.5e-9 on each of the sample's axes comes to.
 - Before each row or stepped point, the motors have held its velocity for the scan's `settle`, rounded up to whole ticks.
@@ -131,10 +134,11 @@ The proofs cover the compiler, from the stage and scans as they were read to the
 - Reading the files, printing each segment and trigger as it was compiled, the totals that `check` prints, and the exit codes.
 - The path between measurements: that the motors reach each `move` and each backlash stop in order, in a straight line, and stop there or pass near enough.
 - That at a stepped exposure, each motor with backlash last moved upward.
+- That a level which doesn't move a motor never changes even the last digit of its position at a trigger.
 - That neither a clock nor backlash changes even the last digit of a trigger's motor positions or a row's velocity.
 - That the motion is no slower than stopping at every corner. It isn't always the quickest possible.
 
-The tests run over a thousand random scans through all three commands, as many with clocks from 1 ns to 7 s, and as many with backlash. A separate model audits the output, and says whether the scan should have been rejected, unless it's within 0.001% of a limit. Another test has rows that fit their limits to the last digit.
+The tests run over a thousand random scans through all three commands, as many with clocks from 1 ns to 7 s, as many with backlash, and as many along lines where a motor's terms cancel. A separate model audits the output, and says whether the scan should have been rejected, unless it's within 0.001% of a limit. Another test has rows that fit their limits to the last digit.
 
 ## The code
 

@@ -186,6 +186,7 @@ fn Compiler.scan<E>(edit self, scan: Scan, emit: fn(Event) fails E) {
       and trigger.time.units == row.start.units + scan.exposure.units * (fire.calls.size % count)
       and exposes_its_point(
         trigger,
+        scan,
         old @stage.motors,
         row.start,
         sweep.duration,
@@ -200,7 +201,7 @@ fn Compiler.scan<E>(edit self, scan: Scan, emit: fn(Event) fails E) {
       or (last drive(row, _) returned _
         and row.before == row.after
         and row.before == trigger.positions.map(position => State { position })
-        and (old @stage).is_on(trigger.point, trigger.positions))
+        and scan.is_aimed_at(old @stage.motors, trigger.point, trigger.positions))
   } except [emit]
 
   // The way to a sweep is by the moves before the scan, and then any stop to take up backlash.
@@ -269,7 +270,12 @@ fn Compiler.scan<E>(edit self, scan: Scan, emit: fn(Event) fails E) {
     first_index = grid.index_at(scan.levels, first)
     spec held_before = @held
     start = scan.point(@held, first_index)
-    end = scan.point(@held, grid.index_at(scan.levels, first + count - 1))
+    end = if count == 1 {
+      copy start
+    } else {
+      scan.point(@held, grid.index_at(scan.levels, first + count - 1))
+    }
+
     sweep = @sweep(scan, first_index, start, end, settle)
     if takes_up_backlash {
       @take_up_backlash(scan, first_index, sweep.start, is_first: sweeps_done == 0)
@@ -312,7 +318,7 @@ fn Compiler.scan<E>(edit self, scan: Scan, emit: fn(Event) fails E) {
       prove scan.flies or trigger.index == first_index
       prove scan.flies or trigger.point == start
       prove scan.flies or trigger.positions == sweep.start.map(state => state.position)
-      prove scan.flies or @stage.is_on(trigger.point, trigger.positions)
+      prove scan.flies or scan.is_aimed_at(@stage.motors, trigger.point, trigger.positions)
       fire(trigger, emit)
     }
   }
@@ -379,7 +385,12 @@ fn Compiler.sweep(
 ) -> Sweep {
   claim if succeeds {
     result.duration == scan.exposure * scan.points_per_sweep()
-      and result.covers(@stage, start, end, scan.points_per_sweep())
+      and result.covers(
+        @stage,
+        scan.aims(@stage.motors, start),
+        scan.aims(@stage.motors, end),
+        scan.points_per_sweep(),
+      )
       and (start != end or result.is_still())
       and result.is_led_into(settle)
       and is_steady(@stage.motors, result.start, result.end, result.duration)
@@ -388,7 +399,9 @@ fn Compiler.sweep(
   }
 
   count = scan.points_per_sweep()
-  Sweep(@stage, start, end, count, scan.exposure * count, settle) catch obstacle {
+  from = scan.convert(@stage.motors, start)
+  to = if start == end { copy from } else { scan.convert(@stage.motors, end) }
+  Sweep(@stage, from, to, count, scan.exposure * count, settle) catch obstacle {
     place = if scan.flies { "the row that starts at point" } else { "point" }
     fail Rejection {
       line: @line,

@@ -4,7 +4,7 @@
 // its ends to a billionth of theirs. The rest is exact.
 import ./compiler { Trigger }
 import ./grid
-import ./script { Scan, Span }
+import ./script { Scan, Span, at_first_ends, growth, steadied }
 import ./stage { Motor, Stage, weighted_sum }
 import ./sweep { Sweep }
 import ./timeline { State }
@@ -15,6 +15,7 @@ import ./units { Number, Position, Seconds, billion, is_nearest }
 // the exposure they're on its point.
 pub spec fn exposes_its_point(
   trigger: Trigger,
+  scan: Scan,
   motors: [Motor],
   time: Seconds,
   duration: Seconds,
@@ -30,8 +31,9 @@ pub spec fn exposes_its_point(
     and after.size == motors.size
     and every m, motor in motors {
       (from, to) = (before[m].position, after[m].position)
+      point = steadied(scan.spans, motor.gains, trigger.point)
       is_nearest(trigger.positions[m].units, mix(from, to, fired, duration.units), duration.units)
-        and crosses(motor, from, to, middle, 2 * duration.units, trigger.point)
+        and crosses(motor, from, to, middle, 2 * duration.units, point)
     }
 }
 
@@ -79,35 +81,34 @@ pub proof fn step_exposes_its_point(
   require pass >= 0, 0 <= step < count
   require scan.asks_for(held, grid.index_of(scan.levels, pass * count), start)
   require scan.asks_for(held, grid.index_of(scan.levels, pass * count + count - 1), end)
-  require sweep.covers(stage, start, end, count)
+  require sweep.covers(stage, scan.aims(stage.motors, start), scan.aims(stage.motors, end), count)
   require sweep.duration.units == scan.exposure.units * count
   require scan.asks_for(held, grid.index_of(scan.levels, pass * count + step), trigger.point)
   require trigger.exposure == scan.exposure
   require trigger.time.units == time.units + scan.exposure.units * step
   require sweep.is_at(step, count, trigger.positions)
 
-  claim exposes_its_point(trigger, stage.motors, time, sweep.duration, sweep.start, sweep.end)
+  claim exposes_its_point(trigger, scan, stage.motors, time, sweep.duration, sweep.start, sweep.end)
 
   points_are_even(scan, held, start, end, pass, step, trigger.point)
   fired = trigger.time.units - time.units
   duration = sweep.duration.units
   prove every m, motor in stage.motors {
     (from, to) = (sweep.start[m].position, sweep.end[m].position)
+    point = steadied(scan.spans, motor.gains, trigger.point)
     is_nearest(trigger.positions[m].units, mix(from, to, fired, duration), duration)
-      and crosses(motor, from, to, 2 * fired + trigger.exposure.units, 2 * duration, trigger.point)
+      and crosses(motor, from, to, 2 * fired + trigger.exposure.units, 2 * duration, point)
   } by {
     (first, last) = (sweep.start[m].position, sweep.end[m].position)
-    motor_crosses(motor, start, end, first, last, step, count, trigger.point)
-    steps_as_time(
-      motor,
-      first,
-      last,
-      step,
-      count,
-      scan.exposure.units,
-      trigger.positions[m],
-      trigger.point,
-    )
+    near = steadied(scan.spans, motor.gains, start)
+    far = steadied(scan.spans, motor.gains, end)
+    at = steadied(scan.spans, motor.gains, trigger.point)
+    steadied_is_between(scan.spans, motor.gains, start, end, step, max(count - 1, 1), trigger.point)
+    prove scan.aims(stage.motors, start)[m] == motor.formula(near)
+    prove scan.aims(stage.motors, end)[m] == motor.formula(far)
+    prove count > 1 or start == end
+    motor_crosses(motor, near, far, first, last, step, count, at)
+    steps_as_time(motor, first, last, step, count, scan.exposure.units, trigger.positions[m], at)
   }
 }
 
@@ -231,6 +232,62 @@ proof fn span_stays(
   claim is_near_mix(from, to, part, whole, at)
 }
 
+// Putting a level back at its first end does the same to all three places.
+proof fn steadied_is_between(
+  levels: [List<Span>],
+  gains: [Number],
+  start: [Position],
+  end: [Position],
+  part: Int,
+  whole: Int,
+  point: [Position],
+) {
+  require whole >= 0, is_between(start, end, part, whole, point)
+  claim is_between(
+    steadied(levels, gains, start),
+    steadied(levels, gains, end),
+    part,
+    whole,
+    steadied(levels, gains, point),
+  )
+
+  if levels.last() is some(spans) {
+    outer = levels[..levels.size - 1]
+    steadied_is_between(outer, gains, start, end, part, whole, point)
+    first_ends_are_between(
+      spans,
+      steadied(outer, gains, start),
+      steadied(outer, gains, end),
+      part,
+      whole,
+      steadied(outer, gains, point),
+    )
+  }
+}
+
+proof fn first_ends_are_between(
+  spans: [Span],
+  start: [Position],
+  end: [Position],
+  part: Int,
+  whole: Int,
+  point: [Position],
+) {
+  require whole >= 0, is_between(start, end, part, whole, point)
+  claim is_between(
+    at_first_ends(spans, start),
+    at_first_ends(spans, end),
+    part,
+    whole,
+    at_first_ends(spans, point),
+  )
+
+  if spans.last() is some(span) {
+    first_ends_are_between(spans[..spans.size - 1], start, end, part, whole, point)
+    span_stays(span, 1, 0, span.first, span.first, span.first, part, whole)
+  }
+}
+
 // The formulas are linear, so what's between two places on the sample is between them for a motor.
 proof fn sum_is_between(
   gains: [Number],
@@ -281,7 +338,8 @@ proof fn motor_crosses(
   spec steps = max(count - 1, 1)
 
   require 0 <= step < count, is_between(start, end, step, steps, point)
-  require motor.is_at_edge(start, end, count, from), motor.is_at_edge(end, start, count, to)
+  require motor.is_at_edge(motor.formula(start), motor.formula(end), count, from)
+  require motor.is_at_edge(motor.formula(end), motor.formula(start), count, to)
   require count > 1 or start == end
 
   claim crosses(motor, from, to, 2 * step + 1, 2 * count, point)
@@ -300,4 +358,76 @@ proof fn motor_crosses(
     error_scales(whole, 2 * at_error, total_gain(motor.gains) * steps)
     factor_cancels(steps, 2 * miss, (billion + 1 + total_gain(motor.gains)) * whole)
   }
+}
+
+// A level that doesn't move a motor never changes what's asked of it.
+pub proof fn aim_ignores_other_levels(
+  scan: Scan,
+  motor: Motor,
+  held: [Position],
+  index: [Int],
+  point: [Position],
+  other_index: [Int],
+  other: [Position],
+) {
+  require scan.asks_for(held, index, point), scan.asks_for(held, other_index, other)
+  require every i, spans in scan.spans {
+    index[i] == other_index[i] or growth(motor.gains, spans) == 0
+  }
+
+  claim scan.aim(motor, point) == scan.aim(motor, other)
+
+  prove every i, level in scan.levels {
+    every span in scan.spans[i] {
+      index[i] != other_index[i] or point[span.axis] == other[span.axis]
+    }
+  } by {
+    if index[i] == other_index[i] {
+      span_has_one_point(span, level.count, index[i], point[span.axis], other[span.axis])
+    }
+  }
+
+  prove every axis in 0..point.size {
+    steadied(scan.spans, motor.gains, point)[axis] == steadied(scan.spans, motor.gains, other)[axis]
+  } by {
+    steadied_agree(scan.spans, motor.gains, point, other, axis)
+  }
+
+  prove steadied(scan.spans, motor.gains, point) == steadied(scan.spans, motor.gains, other)
+}
+
+proof fn span_has_one_point(span: Span, count: Int, index: Int, a: Position, b: Position) {
+  require span.is_at(index, count, a), span.is_at(index, count, b)
+  claim a == b
+}
+
+proof fn steadied_agree(
+  levels: [List<Span>],
+  gains: [Number],
+  a: [Position],
+  b: [Position],
+  axis: Int,
+) {
+  require a.size == b.size, 0 <= axis < a.size
+  claim if a[axis] == b[axis]
+      or (any spans in levels {
+        growth(gains, spans) == 0 and any span in spans { span.axis == axis }
+      }) {
+    steadied(levels, gains, a)[axis] == steadied(levels, gains, b)[axis]
+  }
+
+  if levels.last() is some(spans) {
+    outer = levels[..levels.size - 1]
+    steadied_agree(outer, gains, a, b, axis)
+    first_ends_agree(spans, steadied(outer, gains, a), steadied(outer, gains, b), axis)
+  }
+}
+
+proof fn first_ends_agree(spans: [Span], a: [Position], b: [Position], axis: Int) {
+  require a.size == b.size, 0 <= axis < a.size
+  claim if a[axis] == b[axis] or (any span in spans { span.axis == axis }) {
+    at_first_ends(spans, a)[axis] == at_first_ends(spans, b)[axis]
+  }
+
+  if spans.size > 0 { first_ends_agree(spans[..spans.size - 1], a, b, axis) }
 }

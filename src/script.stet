@@ -76,7 +76,7 @@ pub spec fn Scan.asks_for(self, held: [Position], index: [Int], place: [Position
 }
 
 // How much a formula grows from the spans' first ends to their last, in units of 1e-18.
-spec fn growth(gains: [Number], spans: [Span]) -> Int {
+pub spec fn growth(gains: [Number], spans: [Span]) -> Int {
   span = spans.last() else return 0
   growth(gains, spans[..spans.size - 1])
     + (gains.get(span.axis) else 0).units * (span.last.units - span.first.units)
@@ -114,6 +114,43 @@ proof fn one_axis_changes(gains: [Number], from: [Position], to: [Position], axi
     == (gains.get(axis) else 0).units * (to[axis].units - from[axis].units)
 
   if gains.size > 0 { one_axis_changes(gains[..gains.size - 1], from, to, axis) }
+}
+
+pub spec fn at_first_ends(spans: [Span], point: [Position]) -> [Position] {
+  claim result.size == point.size
+
+  span = spans.last() else return point
+  place = at_first_ends(spans[..spans.size - 1], point)
+  if not (0 <= span.axis < place.size) { return place }
+  place[..span.axis] + [span.first] + place[span.axis + 1..]
+}
+
+// The point, with each level that doesn't change the formula put back at its first end.
+pub spec fn steadied(levels: [List<Span>], gains: [Number], point: [Position]) -> [Position] {
+  claim result.size == point.size
+
+  spans = levels.last() else return point
+  place = steadied(levels[..levels.size - 1], gains, point)
+  if growth(gains, spans) == 0 { at_first_ends(spans, place) } else { place }
+}
+
+// The value of the motor's formula that a point of the scan asks for, in units of 1e-18.
+pub spec fn Scan.aim(self, motor: Motor, point: [Position]) -> Int {
+  motor.formula(steadied(@spans, motor.gains, point))
+}
+
+pub spec fn Scan.aims(self, motors: [Motor], point: [Position]) -> [Int] {
+  motors.map(motor => @aim(motor, point))
+}
+
+pub spec fn Scan.is_aimed_at(
+  self,
+  motors: [Motor],
+  point: [Position],
+  positions: [Position],
+) -> Bool {
+  positions.size == motors.size
+    and every m, motor in motors { motor.is_at(@aim(motor, point), positions[m]) }
 }
 
 // Whether each level whose ends differ moves some motor.
@@ -204,6 +241,32 @@ fn moves(spans: [Span], motor: Motor) -> Bool {
   }
 
   total != 0
+}
+
+// The values of the motors' formulas at one of the scan's points. A level that doesn't move a motor
+// counts at its first end, since its other points are rounded, and would make that motor wobble.
+pub fn Scan.convert(self, motors: [Motor], point: [Position]) -> List<i128> {
+  claim result == @aims(motors, point)
+
+  motors.map(motor => motor.exact_position(@point_for(motor, point)))
+}
+
+fn Scan.point_for(self, motor: Motor, point: [Position]) -> List<Position> {
+  claim result == steadied(@spans, motor.gains, point)
+
+  var sample = copy point
+  for level, spans in @spans {
+    invariant sample == steadied(@spans[..level], motor.gains, point)
+
+    if moves(spans, motor) { continue }
+    for i, span in spans {
+      invariant sample == at_first_ends(spans[..i], steadied(@spans[..level], motor.gains, point))
+
+      sample[span.axis] = span.first
+    }
+  }
+
+  sample
 }
 
 // The first level whose ends differ, but that moves no motor.

@@ -68,32 +68,28 @@ pub spec fn Motor.is_in_travel(self, position: Position) -> Bool {
   @low.units <= position.units <= @high.units
 }
 
-// Whether the position is the motor's formula, to the nearest billionth, and is within its travel.
-pub spec fn Motor.is_on(self, sample: [Position], position: Position) -> Bool {
-  is_nearest(position.units, @formula(sample), billion) and @is_in_travel(position)
+// Whether the position is this value of the motor's formula, to the nearest billionth, and is
+// within its travel.
+pub spec fn Motor.is_at(self, exact: Int, position: Position) -> Bool {
+  is_nearest(position.units, exact, billion) and @is_in_travel(position)
 }
 
 pub spec fn Stage.is_on(self, sample: [Position], positions: [Position]) -> Bool {
   positions.size == @motors.size
-    and every m in 0..@motors.size { @motors[m].is_on(sample, positions[m]) }
+    and every m in 0..@motors.size { @motors[m].is_at(@motors[m].formula(sample), positions[m]) }
 }
 
-// Whether the position is where a sweep of `count` points from `near` to `far` begins, and is
-// within the travel. For a row, that's half a step before `near`, to within 0.5e-9 + 0.5e-18.
-pub spec fn Motor.is_at_edge(
-  self,
-  near: [Position],
-  far: [Position],
-  count: Int,
-  position: Position,
-) -> Bool {
-  if count <= 1 { return @is_on(near, position) }
+// Whether the position is where a sweep of `count` points begins, and is within the travel. The
+// formula is `near` at its first point, and `far` at its last. A row begins half a step before
+// `near`, to within 0.5e-9 + 0.5e-18.
+pub spec fn Motor.is_at_edge(self, near: Int, far: Int, count: Int, position: Position) -> Bool {
+  if count <= 1 { return @is_at(near, position) }
   steps = count - 1
-  miss = (position.units * billion - @formula(near)) * 2 * steps + @formula(far) - @formula(near)
+  miss = (position.units * billion - near) * 2 * steps + far - near
   -(billion + 1) * steps <= miss <= (billion + 1) * steps and @is_in_travel(position)
 }
 
-fn Motor.exact_position(self, sample: [Position]) -> i128 {
+pub fn Motor.exact_position(self, sample: [Position]) -> i128 {
   claim result == @formula(sample)
 
   var total = i128(@offset.units) * billion
@@ -124,29 +120,29 @@ pub fn Stage.locate(self, sample: [Position]) -> List<Position> {
   positions
 }
 
-// Where the motors begin a sweep of `count` points from `near` to `far`, or end the reverse one.
-pub fn Stage.locate_edge(self, near: [Position], far: [Position], count: Count) -> List<Position> {
+// Where the motors begin a sweep of `count` points, or end the reverse one. `near` has the values
+// of their formulas at its first point, and `far` at its last.
+pub fn Stage.locate_edge(self, near: [i128], far: [i128], count: Count) -> List<Position> {
+  require near.size == @motors.size, far.size == @motors.size
   claim if succeeds {
     result.size == @motors.size
-      and every m, motor in @motors { motor.is_at_edge(near, far, count, result[m]) }
+      and every m, motor in @motors { motor.is_at_edge(near[m], far[m], count, result[m]) }
   }
 
-  if count == 1 { return @locate(near) }
   var positions = List<Position>()
-  for motor in @motors { positions.push(motor.row_edge(near, far, count)) }
+  for m, motor in @motors { positions.push(motor.edge(near[m], far[m], count)) }
   positions
 }
 
 // The half step is taken after the conversion, or the gains would multiply its rounding.
-fn Motor.row_edge(self, near: [Position], far: [Position], count: Count) -> Position {
-  require count >= 2
+fn Motor.edge(self, near: i128, far: i128, count: Count) -> Position {
   claim if succeeds { @is_at_edge(near, far, count, result) }
 
-  point = @exact_position(near)
-  half_step = nearest(@exact_position(far) - point, 2 * (count - 1))
+  if count == 1 { return @reach(nearest(near, billion)) }
+  half_step = nearest(far - near, 2 * (count - 1))
 
   // A tie always goes up. If a row's ends went different ways, that would change its speed.
-  @reach((point - half_step + billion / 2).div_round(billion, :floor) else never)
+  @reach((near - half_step + billion / 2).div_round(billion, :floor) else never)
 }
 
 pub fn Stage.start(self) -> List<Position> { @axes.map(axis => axis.start) }

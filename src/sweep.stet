@@ -71,13 +71,15 @@ pub spec fn Sweep.is_led_into(self, settle: Seconds) -> Bool {
     and (settle > 0 or @run_up.states == @start)
 }
 
-// Whether the exposures cover `count` points, from one place on the sample to another.
-pub spec fn Sweep.covers(self, stage: Stage, from: [Position], to: [Position], count: Int) -> Bool {
-  @start.size == stage.motors.size
+// Whether the exposures cover `count` points, from one set of the formulas' values to another.
+pub spec fn Sweep.covers(self, stage: Stage, from: [Int], to: [Int], count: Int) -> Bool {
+  from.size == stage.motors.size
+    and to.size == stage.motors.size
+    and @start.size == stage.motors.size
     and @end.size == stage.motors.size
     and every m, motor in stage.motors {
-      motor.is_at_edge(from, to, count, @start[m].position)
-        and motor.is_at_edge(to, from, count, @end[m].position)
+      motor.is_at_edge(from[m], to[m], count, @start[m].position)
+        and motor.is_at_edge(to[m], from[m], count, @end[m].position)
     }
 }
 
@@ -85,11 +87,12 @@ pub spec fn Sweep.is_still(self) -> Bool {
   @start == @end and @start == @run_out.states and are_still(@start)
 }
 
-// The first and last of its `count` points are `from` and `to`, in the sample's coordinates.
+// `from` and `to` are the values of the motors' formulas at the first and last of its `count`
+// points.
 pub fn Sweep.new(
   stage: Stage,
-  from: [Position],
-  to: [Position],
+  from: [i128],
+  to: [i128],
   count: Count,
   duration: Seconds,
   settle: Seconds,

@@ -545,3 +545,89 @@ test "it may stay at a travel limit" with scenarios {
   stage = turned_stage().replace("0.8*y travel -5 to 5", "0.8*y travel 0 to 0")
   expect trigger_values(4, stage, "scan line step {along_sx} points 100 exposure 0.01") == ["0"]
 }
+
+fn loose_table(y_travel: Str = "-5 to 5") -> Text {
+  """
+    axis x at -0.375
+    axis y at 0
+    motor mx = x travel -5 to 5 speed 5 acceleration 4 backlash 0.25
+    motor my = y travel {y_travel} speed 5 acceleration 4 backlash 0.25
+    """
+}
+
+const downward_map =
+  "scan map step y from 0 to -1 points 2 fly x from 0 to 1 points 3 snake exposure 0.5"
+
+test "a motor that stands still in a row takes up backlash before the first, and a lower one"
+    with scenarios {
+  expect run_on("segments", loose_table(), downward_map).stdout.lines()[1..] == [
+    "0,move,0,0.25,-0.375,-0.375,0,0,0,-0.125,0,-1",
+    "1,move,0.25,0.25,-0.375,-0.375,0,0,-0.125,-0.25,-1,0",
+    "2,move,0.5,0.25,-0.375,-0.375,0,0,-0.25,-0.125,0,1",
+    "3,blend,0.75,0.25,-0.375,-0.25,0,1,-0.125,0,1,0",
+    "4,measure,1,1.5,-0.25,1.25,1,1,0,0,0,0",
+    "5,blend,2.5,0.25,1.25,1.375,1,0,0,-0.125,0,-1",
+    "6,move,2.75,0.309016995,1.375,1.375,0,0,-0.125,-0.625,-1,-2.2360679775",
+    "7,move,3.059016995,0.559016995,1.375,1.375,0,0,-0.625,-1.25,-2.2360679775,0",
+    "8,move,3.61803399,0.25,1.375,1.375,0,0,-1.25,-1.125,0,1",
+    "9,blend,3.86803399,0.25,1.375,1.25,0,-1,-1.125,-1,1,0",
+    "10,measure,4.11803399,1.5,1.25,-0.25,-1,-1,-1,-1,0,0",
+    "11,run_out,5.61803399,0.25,-0.25,-0.375,-1,0,-1,-1,0,0",
+  ]
+}
+
+test "it takes up none before a row where it's higher, or where it was" with scenarios {
+  scan = "scan a repeat 2 step y from 0 to 1 points 2 snake fly x from 0 to 1 points 3 snake exposure 0.5"
+  expect run_on("triggers", loose_table(), scan).stdout.lines()[1..] == [
+    "0,1,0.5,-0.25,0,a,0 0 0,0,0",
+    "1,1.5,0.5,0.25,0,a,0 0 1,0.5,0",
+    "2,2,0.5,0.75,0,a,0 0 2,1,0",
+    "3,3.5,0.5,1.25,1,a,0 1 2,1,1",
+    "4,4,0.5,0.75,1,a,0 1 1,0.5,1",
+    "5,4.5,0.5,0.25,1,a,0 1 0,0,1",
+    "6,5.5,0.5,-0.25,1,a,1 1 0,0,1",
+    "7,6,0.5,0.25,1,a,1 1 1,0.5,1",
+    "8,6.5,0.5,0.75,1,a,1 1 2,1,1",
+    "9,8.61803399,0.5,1.25,0,a,1 0 2,1,0",
+    "10,9.11803399,0.5,0.75,0,a,1 0 1,0.5,0",
+    "11,9.61803399,0.5,0.25,0,a,1 0 0,0,0",
+  ]
+}
+
+test "so does one whose terms cancel along the row, here with a clock and settling" with scenarios {
+  stage = "{turned_stage("0.25", "0.25")}clock 0.1"
+  scan = "scan row fly {along_sx} points 3 exposure 0.5 settle 0.05"
+  expect run_on("segments", stage, scan).stdout.lines()[1..] == [
+    "0,move,0,0.2,1,0.8,0,-2,0,-0.125,0,-1.25",
+    "1,move,0.2,0.2,0.8,0.6,-2,0,-0.125,-0.25,-1.25,0",
+    "2,move,0.4,0.2,0.6,0.6,0,0,-0.25,-0.117535516,0,1.324644839737",
+    "3,move,0.6,0.1,0.6,0.6,0,0,-0.117535516,-0.025651637,1.324644839737,0.513032740394",
+    "4,blend,0.7,0.1,0.6,0.65,0,1,-0.025651637,0,0.513032740394,0",
+    "5,settle,0.8,0.1,0.65,0.75,1,1,0,0,0,0",
+    "6,measure,0.9,1.5,0.75,2.25,1,1,0,0,0,0",
+    "7,run_out,2.4,0.1,2.25,2.3,1,0,0,0,0,0",
+  ]
+}
+
+test "a motor that the flying level moves takes up none, even if an outer level moves it too"
+    with scenarios {
+  scan = "scan map step y from 0.5 to 0 points 2 fly x from 1 to 2 points 3 snake exposure 0.2"
+  expect run_on("triggers", turned_stage("0.25", "0.25"), scan).stdout.lines()[1..] == [
+    "0,0.449166383,0.2,1.3,0.85,map,0 0,1,0.5",
+    "1,0.649166383,0.2,1.7,1.15,map,0 1,1.5,0.5",
+    "2,0.849166383,0.2,2.1,1.45,map,0 2,2,0.5",
+    "3,1.501912335,0.2,2.8,1.35,map,1 2,2,0",
+    "4,1.701912335,0.2,2.4,1.05,map,1 1,1.5,0",
+    "5,1.901912335,0.2,2,0.75,map,1 0,1,0",
+  ]
+}
+
+test "a flying scan is rejected if there's no room to take up backlash" with scenarios {
+  expect run_on("check", loose_table("-1.25 to 5"), downward_map).exit_code == 0
+
+  limit = each("-1.2", "-1.249999999")
+  need = "to take up backlash from motor my at -1.25, past its travel limit of {limit}"
+  stderr = "scanc: scan:1: scan map: the row that starts at point [1, 2] needs {need}\n"
+  expect run_on(each("check", "segments", "triggers"), loose_table("{limit} to 5"), downward_map)
+    == CommandResult { exit_code: 1, stderr }
+}

@@ -1,5 +1,5 @@
 // Checks the printed CSV against a model case, rule by rule, with none of the compiler's code.
-import ./model { Case, Motor }
+import ./model { Case, Motor, Stop }
 
 // Wide enough for every printed digit, so that limits are compared exactly.
 type Exact = Decimal(12)
@@ -120,17 +120,24 @@ fn expect_within_limits(row: Row, m: Int, motor: Motor) {
   }
 }
 
-// At each stepped exposure, the motor has risen by all of its backlash since it last went down.
+// At each exposure, unless it's flown, the motor has risen by all of its backlash since it last
+// went down. And it only goes down on the way there if it's due to take that up.
 fn expect_no_play(case: Case, rows: [Row], m: Int) {
-  var risen: Exact = 0, done = 0
+  var risen: Exact = 0, went_down = false, done = 0
   for row in rows {
     track = row.tracks[m]
     goes_down = track.to < track.from or min(track.from_velocity, track.to_velocity) < 0
     risen = if goes_down { 0 } else { risen + track.to - track.from }
+    if goes_down { went_down = true }
     if row.kind == "measure" {
-      row_size = case.points[done].row_size
-      if row_size == 1 { expect risen >= exact("{case.motors[m].backlash}") }
-      done += row_size
+      point = case.points[done]
+      if not point.aims[m].is_flown {
+        expect risen >= exact("{case.motors[m].backlash}")
+        expect case.takes_up(done, m) or not went_down
+      }
+
+      went_down = false
+      done += point.row_size
     }
   }
 }
@@ -274,6 +281,29 @@ fn trip_after(case: Case, rows: [Row], times: [Time], points: Int) -> List<Snaps
   trip
 }
 
+// A run-up is worked out from its row as that was printed, since a last digit can be worth a tick.
+fn stopping_place(case: Case, stop: Stop, rows: [Row], times: [Time]) -> List<F64> {
+  if not stop.is_for_row { return stop.place }
+  point = case.points[stop.points_before]
+  row = rows.first_where(row => row.time == times[stop.points_before]) else panic("it's measured")
+  var ramp: Time = 0
+  for m, motor in case.motors {
+    speed = row.tracks[m].from_velocity.abs().units
+    nanoseconds = speed.mul_div(1_000_000_000, exact("{motor.acceleration}").units, :ceiling)
+    ramp = max(ramp, Time.units(nanoseconds else panic("it's under 31 years")))
+  }
+
+  lead = F64(next_tick(case, ramp)) / 2.0 + F64(next_tick(case, time("{point.settle}")))
+  List.filled_by(case.motors.size, m => {
+    track = row.tracks[m]
+    if point.aims[m].is_flown {
+      F64(track.from) - F64(track.from_velocity) * lead
+    } else {
+      stop.place[m]
+    }
+  })
+}
+
 // The moves are carried out in order, between the exposures that they were written between. Each is
 // passed closely enough, or stopped at if it has no leeway or ends the run.
 fn expect_stops(case: Case, rows: [Row], times: [Time]) {
@@ -286,8 +316,9 @@ fn expect_stops(case: Case, rows: [Row], times: [Time]) {
     for i, stop in stops {
       ends_run = points == case.points.size and i == stops.size - 1
       must_stop = stop.within == 0.0 or ends_run
+      place = stopping_place(case, stop, rows, times)
       done = List.filled_by(trip.size, at => at).filter(at => {
-        trip[at].is_near(stop.place, if must_stop { 0.0 } else { stop.within })
+        trip[at].is_near(place, if must_stop { 0.0 } else { stop.within })
           and (trip[at].is_still or not must_stop)
           and done.any(
             from => from <= at and (not (has_stopped and must_stop) or is_straight(trip[from..=at]))

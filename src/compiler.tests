@@ -240,13 +240,20 @@ fn compile_extremes(seed: Int, clock: Str = "", backlash: Str = "") -> Bool {
   var all = List<Event>()
   compile(stage, script, event => all.push(event)) catch _ { return false }
   for m, motor in stage.motors {
-    if motor.backlash > 0 { expect_steps_from_below(script, all, m) }
+    if motor.backlash > 0 { expect_reached_from_below(script, all, m, motor) }
   }
 
   true
 }
 
-fn expect_steps_from_below(script: [Statement], all: [Event], m: Int) {
+fn flies_motor(scan: Scan, motor: Motor) -> Bool {
+  if not scan.flies { return false }
+  spans = scan.spans[scan.spans.size - 1]
+  spans.sum(span => i128(motor.gains[span.axis].units) * span.first.units)
+    != spans.sum(span => i128(motor.gains[span.axis].units) * span.last.units)
+}
+
+fn expect_reached_from_below(script: [Statement], all: [Event], m: Int, motor: Motor) {
   var last_rose = false
   for event in all {
     match event {
@@ -257,7 +264,7 @@ fn expect_steps_from_below(script: [Statement], all: [Event], m: Int) {
       }
       :trigger(trigger) => {
         expect last_rose or any statement in script {
-          statement.action is :scan(scan) and scan.name == trigger.scan and scan.flies
+          statement.action is :scan(scan) and scan.name == trigger.scan and flies_motor(scan, motor)
         }
       }
     }
@@ -283,7 +290,7 @@ test "so are they with the coarsest and finest clocks" {
   expect compiled > 4_000
 }
 
-test "so are they with the most and least backlash, and stepped points are reached from below" {
+test "so are they with the most and least backlash, and a motor that isn't flown comes from below" {
   clock = each("", "clock #")
   var compiled = 0
   for seed in 0..10_000 {
@@ -409,6 +416,25 @@ test "the motors go below a point just as for a move, whatever came before" {
   scan = "scan a step x from 1 to 2, y from 2 to 1 points 2 exposure 1 settle 0.1"
   expect segments("{earlier} {scan}", Stage { ..loose_xy(), clock })
     == segments("{earlier} move x to 0.75, y to 2 {scan}", Stage { ..xy(), clock })
+}
+
+test "they go below a row's run-up just as for a move too" {
+  clock = each(xy().clock, some(0.000000001), some(0.0625))
+  earlier = each(
+    "",
+    "move x to 1, y to 2",
+    "move x to -3 within 0.5",
+    "move x to 0.75, y to -0.625 within 0.5",
+    "scan row fly x from -3 to -2 points 3 exposure 0.25",
+    "scan row fly x from 2 to 3 points 3 exposure 0.25 move y to 1 within 0.1",
+  )
+  row = "fly y from 0 to 1 points 3 exposure 0.5 settle 0.125"
+  rows = [1, 2, 2, 1].map(x => "step x from {x} to {x} points 1 {row}")
+  below = "move x to 0.75, y to -0.625"
+  by_hand = "{below} scan a {rows[0]} scan b {rows[1]} scan c {rows[2]} {below} scan d {rows[3]}"
+  scan = "scan a repeat 2 step x from 1 to 2 points 2 snake {row}"
+  expect segments("{earlier} {scan}", Stage { ..loose_xy(), clock })
+    == segments("{earlier} {by_hand}", Stage { ..xy(), clock })
 }
 
 test "the least step down takes up backlash, but not one that's rounded away" {

@@ -419,8 +419,8 @@ test "a scan is rejected if there's no room to take up backlash" with scenarios 
 }
 
 // Every second one has a clock too. Returns whether the scan was accepted.
-fn audit_loose_scan(seed: Int) -> Bool {
-  free = model.random_case(seed)
+fn audit_loose_scan(seed: Int, cancels: Bool = false) -> Bool {
+  free = model.random_case(seed, cancels)
   var case = free.with_backlash(seed)
   if seed % 2 == 0 { case = case.with_clock(ticks[seed.floor_mod(ticks.size)]) }
   audit_variant(case, free)
@@ -630,4 +630,14 @@ test "a flying scan is rejected if there's no room to take up backlash" with sce
   stderr = "scanc: scan:1: scan map: the row that starts at point [1, 2] needs {need}\n"
   expect run_on(each("check", "segments", "triggers"), loose_table("{limit} to 5"), downward_map)
     == CommandResult { exit_code: 1, stderr }
+}
+
+test "with backlash, where terms cancel, the first 500 keep every rule too" with scenarios {
+  set_time_limit(120s)
+  var accepted = 0
+  for seed in 0..500 {
+    if audit_loose_scan(seed, cancels: true) { accepted += 1 }
+  }
+
+  expect accepted > 200
 }

@@ -33,8 +33,9 @@ pub data Point {
   row_size: Int = 1,  // how many points are exposed in one go, including this one
 }
 
-// A move to these motor positions, which comes after this many points.
-pub data Stop { points_before: Int, place: List<F64>, within: F64 }
+// A move to these motor positions, which comes after this many points. If it takes up backlash for
+// a row, the motors that are flown go to the start of the run-up instead.
+pub data Stop { points_before: Int, place: List<F64>, within: F64, is_for_row: Bool = false }
 
 pub data Case {
   stage_text: Text = "",
@@ -62,25 +63,38 @@ pub fn Case.with_backlash(self, seed: Int) -> Case {
   }
 
   case.stage_text = lines.join("\n") + "\n"
-  for number in 0..@points.size { case.stops += case.approach(number) }
+  var number = 0
+  while number < @points.size {
+    case.stops += case.approach(number)
+    number += @points[number].row_size
+  }
+
   case.stops.sort_by(stop => stop.points_before)
   case
 }
 
-// The stops that end the way to a stepped point: one below it if that's due, and then its own.
+// The stops that end the way to a row or a stepped point: one below it if that's due, and then a
+// stepped point's own.
 fn Case.approach(self, number: Int) -> List<Stop> {
   point = @points[number]
-  if point.row_size > 1 { return [] }
-  is_first = number == 0 or @points[number - 1].scan != point.scan
   below = List.filled_by(@motors.size, m => {
-    motor = @motors[m]
-    takes_up = is_first or point.position(m) < @points[number - 1].position(m)
-    motor.at(point.sample) - (if takes_up { motor.backlash } else { 0.0 })
+    @motors[m].at(point.sample) - (if @takes_up(number, m) { @motors[m].backlash } else { 0.0 })
   })
 
   place = @motors.map(motor => motor.at(point.sample))
-  stop = Stop { points_before: number, place, within: 0.0 }
-  if below == place { [stop] } else { [Stop { ..stop, place: below }, stop] }
+  stop = Stop { points_before: number, place, within: 0.0, is_for_row: point.row_size > 1 }
+  var stops = List<Stop>()
+  if below != place { stops.push(Stop { ..stop, place: below }) }
+  if not stop.is_for_row { stops.push(stop) }
+  stops
+}
+
+// Whether a motor takes up whatever backlash it has before this point.
+pub fn Case.takes_up(self, number: Int, m: Int) -> Bool {
+  point = @points[number]
+  if point.aims[m].is_flown { return false }
+  if number == 0 or @points[number - 1].scan != point.scan { return true }
+  point.position(m) < @points[number - 1].position(m)
 }
 
 // Where a motor that isn't flown stands, in billionths. This is exact, since floats can't tell a

@@ -1,7 +1,7 @@
 # Notes
 
 ## Open questions about the spec
-- What if there's no room to take up backlash above a motor's lower travel limit? The ticket doesn't say. For now the scan is rejected, by rule 3, since a shorter take-up would leave some play with no warning.
+None.
 
 ## Rules that must always hold
 1. Every point that I ask for gets exactly one trigger, with its original grid index, even on a reversed row.
@@ -12,7 +12,7 @@
 6. With a clock, every segment starts and ends on a tick.
 7. A clock changes when my triggers fire, but never which fire, for how long, or where the sample is during each exposure.
 8. Rules 2, 3 and 5 hold however coarse or fine the clock is.
-9. At every stepped exposure, each motor with backlash last moved upward.
+9. At every exposure, each motor with backlash last moved upward, unless the flying level moves it.
 10. Backlash changes a trigger's time, but never its index, point, motor positions or exposure.
 11. A level that doesn't move a motor never changes that motor's position at a trigger. A reversed row's triggers do fire on the other side of their points, but that's the flying level's doing.
 
@@ -48,6 +48,7 @@ With a clock:
 - From one required stop or measurement to the next, the motors stop at every corner if that's quicker than blending. They also stop at a move whose `within` is too small for a blend of one tick, even on a straight line.
 
 With backlash:
-- Every scan that doesn't fly takes it all up before its first point, even if the motors are there already, or came from below. Later, only a motor whose position, rounded to 1e-9, is lower than at the point before does.
-- The place below the point counts as a `move` with no `within`, after any moves that come before the scan. So those, or a run-out, may blend into the way there.
-- A backlash that's larger than the motor's travel is accepted in the stage file, since moves and flying scans don't use it.
+- Every scan takes it all up before its first point or row, even if the motors are there already, or came from below. Later, only a motor whose position, rounded to 1e-9, is lower than at the point or row before does.
+- A motor that the flying level moves takes up none, even if that's by so little that its velocity rounds to 0. A flying level whose ends are equal moves no motor, so they all take it up.
+- The place below the point or row counts as a `move` with no `within`, after any moves that come before the scan. So those, or a run-out, may blend into the way there.
+- A backlash that's larger than the motor's travel is accepted in the stage file, since moves don't use it, nor do rows that fly that motor.

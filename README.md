@@ -92,17 +92,19 @@ On the turned stage, `clock 0.001` takes this map from 66.8 s to 67.3 s:
 
 ## Backlash
 
-A motor with play in its screw leaves the sample in a different place when it arrives from above. Write `backlash` after its acceleration, in its own units, and it reaches every stepped point from below. Zero is the same as none, and it can't be negative.
+A motor with play in its screw leaves the sample in a different place when it arrives from above. Write `backlash` after its acceleration, in its own units, and it reaches every stepped point from below, and every flying row in which it stands still. Zero is the same as none, and it can't be negative.
 
     axis x at 0
     motor m = x  travel -5 to 5  speed 5  acceleration 4  backlash 0.25
 
 On that stage, `scan down step x from 0 to -0.75 points 2 exposure 0.5` goes to -0.25 and up to its first point at 0, and then to -1 and up to its second at -0.75.
 
-- **Before a scan's first point,** every motor with backlash takes it up, even if the scan has no levels. Before a later one, only those do whose own position is lower than at the point before. Flying scans and moves take up none.
+- **Before a scan's first point,** every motor with backlash takes it up, even if the scan has no levels. Before a later one, only those do whose own position is lower than at the point before. Moves take up none.
 - **The motors stop below the point,** just as for a `move`, with each of those its backlash below it and the others at it. Then they go straight on to the point, and any `settle` follows.
+- **A flying scan's rows count as its points,** for each motor that the flying level doesn't move. The motors stop with each one that takes up its backlash that far below its position in the row, and the others where the row's shortest run-up starts. Then they go on just as after a `move` to that place. A row that needs no take-up has no such stop.
+- **A motor that the flying level moves takes up none, so its reversed rows are still shifted** by its play. On a turned stage, that can be every motor.
 - **Only a trigger's time changes.** `check` counts the extra segments and time.
-- **It needs room.** If the stop would be past a motor's lower travel limit, the scan is rejected, as it would be here for a point below -4.75.
+- **It needs room.** If the stop would be past a motor's lower travel limit, the scan is rejected, whether it steps or flies, as it would be here for a point below -4.75.
 
 ## What's proved, checked and tested
 
@@ -118,13 +120,13 @@ The proofs cover the compiler, from the stage and scans as they were read to the
 - A trigger's motor positions are where the motors are when it fires, to the nearest 1e-9.
 - Points that differ only in levels that don't move a motor ask exactly the same of it. In the next two rules, a motor's formula takes such a level at its ends, and the other levels as in the trigger.
 - At a stepped point the motors stand still, where their formulas put that point, to the nearest 1e-9.
-- In a flying row they pass that place halfway through the exposure. They may miss it by 0.5e-9 + 0.5e-18, plus what 0.5e-9 on each of the sample's axes comes to.
+- In a flying row they pass that place halfway through the exposure. They may miss it by 0.5e-9 + 0.5e-18, plus what 0.5e-9 on each of the sample's axes comes to. A motor that the flying level doesn't move stands exactly still.
 - Before each row or stepped point, the motors have held its velocity for the scan's `settle`, rounded up to whole ticks.
 - Every row has room within the travel to run up, settle and run out, including the extra that a clock needs. The test for that room refuses only what doesn't fit, once the row's ends and velocity have been rounded.
 - No segment passes a motor's speed or acceleration limit. This is exact for the segments' velocities, but not for any that you work out from their rounded positions.
 - The run starts at time 0, at rest, at the stage file's position. Each segment starts when, where and as fast as the last one ended.
 - With a clock, every segment starts and ends on a tick, and lasts at least one.
-- A stop to take up backlash is asked for just when and where [Backlash](#backlash) says, and never for a flying row. So no motor with backlash is asked to come down onto a stepped point. The test for room refuses only a stop that's past a travel limit. That the motors then go that way is only tested.
+- A stop to take up backlash is asked for just when and where [Backlash](#backlash) says, with a run-up's start to within 1e-9. So no motor with backlash is asked to come down onto a stepped point, or onto a row whose flying level doesn't move it. The test for room refuses only a stop that's past a travel limit. That the motors then go that way is only tested.
 
 **Checked at run time.** A failure would be a bug, and stops the program before it prints anything.
 - Every segment's ends are within the travel limits. To within the rounding allowance, its velocities lead to its end, and it doesn't overshoot a limit in between. It's proved that no segment skips this check, and that it allows no more than that.
@@ -133,7 +135,7 @@ The proofs cover the compiler, from the stage and scans as they were read to the
 **Only tested**
 - Reading the files, printing each segment and trigger as it was compiled, the totals that `check` prints, and the exit codes.
 - The path between measurements: that the motors reach each `move` and each backlash stop in order, in a straight line, and stop there or pass near enough.
-- That at a stepped exposure, each motor with backlash last moved upward.
+- That at every exposure, each motor with backlash last moved upward, unless the flying level moves it.
 - That a level which doesn't move a motor never changes even the last digit of its position at a trigger.
 - That neither a clock nor backlash changes even the last digit of a trigger's motor positions or a row's velocity.
 - That the motion is no slower than stopping at every corner. It isn't always the quickest possible.

@@ -2,13 +2,13 @@
 //
 // They're handed over as they're made, in order of time, so a long scan needs no more memory than a
 // short one. A rejection can therefore come after some have been handed over.
-import ./backlash { adds_take_up, ends_upward, take_up_place }
-import ./exposure { exposes_its_point, step_exposes_its_point }
+import ./backlash { adds_take_up, can_take_up, ends_upward, take_up_place }
+import ./exposure { exposes_its_point, step_exposes_its_point, sweep_moves_only_flown }
 import ./grid
 import ./planner { Waypoint }
-import ./runway { Runway }
+import ./runway { Runway, starts_run_up }
 import ./script { Action, Move, Scan, Statement, are_left_at }
-import ./stage { Stage }
+import ./stage { Motor, Stage }
 import ./sweep { Sweep, is_steady }
 import ./timeline { Segment, State, Timeline, TooLong, are_still }
 import ./units { Position, Seconds, is_on_tick, is_rounded_up, whole_ticks }
@@ -208,25 +208,27 @@ fn Compiler.scan<E>(edit self, scan: Scan, emit: fn(Event) fails E) {
   claim before Compiler.measure(compiler, sweep, _, _) {
     is_first = fire.calls.size == 0
     moves = (old @via)[..(if is_first { (old @via).size } else { 0 })]
-    if scan.flies {
-      compiler.via == moves
-    } else {
-      (is_first or is_at_last_point(compiler.timeline.states))
-        and adds_take_up(
-          old @stage.motors,
-          is_first,
-          compiler.timeline.states,
-          sweep.start,
-          moves,
-          compiler.via,
-        )
-    }
+    (is_first or is_at_last_point(scan, old @stage.motors, compiler.timeline.states))
+      and adds_take_up(
+        scan,
+        old @stage.motors,
+        is_first,
+        compiler.timeline.states,
+        sweep.run_up.rest,
+        moves,
+        compiler.via,
+      )
   } except [emit]
 
-  // No motor with backlash is ever sent down onto a stepped point.
+  // That stop is counted from where the shortest run-up starts, and only flown motors need one.
+  claim before Compiler.measure(_, sweep, settling, _) {
+    starts_run_up(old @stage.motors, sweep.start, settling, (old @stage).tick(), sweep.run_up.rest)
+      and moves_only_flown(scan, old @stage.motors, sweep)
+  } except [emit]
+
+  // No motor with backlash is ever sent down onto a place where it stands during an exposure.
   claim before Compiler.measure(compiler, sweep, _, _) {
-    scan.flies
-      or ends_upward(old @stage.motors, compiler.timeline.states, compiler.via, sweep.start)
+    ends_upward(scan, old @stage.motors, compiler.timeline.states, compiler.via, sweep.start)
   } except [emit]
 
   claim before drive(segment, _) {
@@ -253,11 +255,11 @@ fn Compiler.scan<E>(edit self, scan: Scan, emit: fn(Event) fails E) {
   size = grid.size(scan.levels) else panic("a scan file's grids can be counted")
   count = scan.points_per_sweep()
   settle = whole_ticks(scan.settle, @stage.tick())
-  takes_up_backlash = not scan.flies and @stage.motors.any(motor => motor.backlash > 0)
+  takes_up_backlash = @stage.motors.any(motor => can_take_up(scan, motor))
   for sweeps_done in 0..size / count {
     invariant fire.calls.size == sweeps_done * count
     invariant if sweeps_done == 0 { @via == old @via } else { @via.is_empty() }
-    invariant scan.flies or sweeps_done == 0 or is_at_last_point(@timeline.states)
+    invariant sweeps_done == 0 or is_at_last_point(scan, @stage.motors, @timeline.states)
     invariant @timeline.now >= old @timeline.now
     invariant is_detector_free(@timeline.now)
     invariant comes_next(old @timeline, @timeline.now, @timeline.states)
@@ -277,15 +279,17 @@ fn Compiler.scan<E>(edit self, scan: Scan, emit: fn(Event) fails E) {
     }
 
     sweep = @sweep(scan, first_index, start, end, settle)
+    proof sweep_moves_only_flown(scan, @stage.motors, old @held, sweeps_done, start, end)
+    prove moves_only_flown(scan, @stage.motors, sweep)
     if takes_up_backlash {
-      @take_up_backlash(scan, first_index, sweep.start, is_first: sweeps_done == 0)
+      @take_up_backlash(scan, first_index, sweep.run_up.rest, is_first: sweeps_done == 0)
     }
 
     time = @measure(sweep, settle, emit)
     for step in 0..count {
       invariant fire.calls.size == first + step
       invariant is_detector_free(time + scan.exposure * step)
-      invariant scan.flies or step == 0 or is_at_last_point(@timeline.states)
+      invariant step == 0 or is_at_last_point(scan, @stage.motors, @timeline.states)
       invariant step > 0 or @held == held_before
       invariant scan.leaves(old @held, @held)
       invariant if step > 0 {
@@ -319,6 +323,7 @@ fn Compiler.scan<E>(edit self, scan: Scan, emit: fn(Event) fails E) {
       prove scan.flies or trigger.point == start
       prove scan.flies or trigger.positions == sweep.start.map(state => state.position)
       prove scan.flies or scan.is_aimed_at(@stage.motors, trigger.point, trigger.positions)
+      proof stays_at_trigger(scan, @stage.motors, sweep, step, count, trigger.positions)
       fire(trigger, emit)
     }
   }
@@ -349,11 +354,32 @@ spec fn is_detector_free(time: Seconds) -> Bool {
       and trigger.time.units + trigger.exposure.units <= time.units)
 }
 
-// Whether the motors are standing where the latest trigger fired.
-spec fn is_at_last_point(states: [State]) -> Bool {
-  last fire(trigger, _) returned _
-    and trigger.positions == states.map(state => state.position)
-    and are_still(states)
+// Whether the motors that aren't flown are standing where the latest trigger fired.
+spec fn is_at_last_point(scan: Scan, motors: [Motor], states: [State]) -> Bool {
+  last fire(trigger, _) returned _ and stand_at(scan, motors, states, trigger.positions)
+}
+
+spec fn stand_at(scan: Scan, motors: [Motor], states: [State], positions: [Position]) -> Bool {
+  states.size == motors.size and positions.size == motors.size and every m, motor in motors {
+    scan.is_flown(motor) or (states[m].position == positions[m] and states[m].velocity == 0)
+  }
+}
+
+spec fn moves_only_flown(scan: Scan, motors: [Motor], sweep: Sweep) -> Bool {
+  every m, motor in motors { scan.is_flown(motor) or sweep.holds_still(m) }
+}
+
+proof fn stays_at_trigger(
+  scan: Scan,
+  motors: [Motor],
+  sweep: Sweep,
+  step: Int,
+  count: Int,
+  positions: [Position],
+) {
+  require count >= 1, sweep.start.size == motors.size, sweep.run_out.states.size == motors.size
+  require moves_only_flown(scan, motors, sweep), sweep.is_at(step, count, positions)
+  claim stand_at(scan, motors, sweep.run_out.states, positions)
 }
 
 spec fn carries_out(row: Segment, sweep: Sweep) -> Bool {
@@ -396,32 +422,45 @@ fn Compiler.sweep(
       and is_steady(@stage.motors, result.start, result.end, result.duration)
       and result.has_runways(@stage, settle)
       and result.ends_on_tick(@stage.tick())
+      and starts_run_up(@stage.motors, result.start, settle, @stage.tick(), result.run_up.rest)
+  }
+
+  claim if succeeds {
+    every m, motor in @stage.motors {
+      scan.aim(motor, start) != scan.aim(motor, end) or result.holds_still(m)
+    }
   }
 
   count = scan.points_per_sweep()
   from = scan.convert(@stage.motors, start)
   to = if start == end { copy from } else { scan.convert(@stage.motors, end) }
   Sweep(@stage, from, to, count, scan.exposure * count, settle) catch obstacle {
-    place = if scan.flies { "the row that starts at point" } else { "point" }
-    fail Rejection {
-      line: @line,
-      message: "scan {scan.name}: {place} {index} {obstacle.message()}",
-    }
+    fail @rejection(scan, index, obstacle.message())
   }
 }
 
-// Adds a stop below a stepped point, if it needs one. The motors haven't left the point before yet.
-fn Compiler.take_up_backlash(edit self, scan: Scan, index: [Int], point: [State], is_first: Bool) {
+// Rejects the scan for a problem with the row or the stepped point at this index.
+fn Compiler.rejection(self, scan: Scan, index: [Int], problem: Str) -> Rejection {
+  place = if scan.flies { "the row that starts at point" } else { "point" }
+  Rejection { line: @line, message: "scan {scan.name}: {place} {index} {problem}" }
+}
+
+// Adds a stop below a sweep whose run-up starts at `rest`, if it needs one. The motors haven't left
+// the sweep before yet.
+fn Compiler.take_up_backlash(
+  edit self,
+  scan: Scan,
+  index: [Int],
+  rest: [Position],
+  is_first: Bool,
+) {
   claim identical(self, Compiler { ..old self, via: @via })
   claim if succeeds {
-    adds_take_up(@stage.motors, is_first, @timeline.states, point, old @via, @via)
+    adds_take_up(scan, @stage.motors, is_first, @timeline.states, rest, old @via, @via)
   }
 
-  below = take_up_place(@stage.motors, is_first, @timeline.states, point) catch e {
-    fail Rejection {
-      line: @line,
-      message: "scan {scan.name}: point {index} needs to take up backlash from {e.message()}",
-    }
+  below = take_up_place(scan, @stage.motors, is_first, @timeline.states, rest) catch e {
+    fail @rejection(scan, index, "needs to take up backlash from {e.message()}")
   }
 
   if below is some(place) { @via.push(Waypoint { place }) }

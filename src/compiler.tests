@@ -442,3 +442,11 @@ test "the least step down takes up backlash, but not one that's rounded away" {
   expect parts.split_where(part => part.starts_with("measure")).map(trip => trip.size)
     == [4, 0, 0, 4, 0, 0]
 }
+
+test "a flying level moves a motor even if its speed rounds to 0, but not if its ends are equal" {
+  stage = stage_file.parse(
+    "axis x at 0 motor m = 0.001*x travel -1 to 1 speed 1 acceleration 1 backlash 0.25"
+  )
+  expect segments("scan a fly x from 0 to 1e-9 points 2 exposure 1", stage) == ["measure 2: 0@0"]
+  expect segments("scan a fly x from 0 to 0 points 2 exposure 1", stage)[1] == "move 0.5: -0.25@0"
+}

@@ -396,6 +396,35 @@ pub proof fn aim_ignores_other_levels(
   prove steadied(scan.spans, motor.gains, point) == steadied(scan.spans, motor.gains, other)
 }
 
+// So only a motor that's flown is asked for anything different at a sweep's two ends.
+pub proof fn sweep_moves_only_flown(
+  scan: Scan,
+  motors: [Motor],
+  held: [Position],
+  pass: Int,
+  start: [Position],
+  end: [Position],
+) {
+  spec count = scan.points_per_sweep()
+  spec first = grid.index_of(scan.levels, pass * count)
+  spec last = grid.index_of(scan.levels, pass * count + count - 1)
+
+  require pass >= 0, scan.asks_for(held, first, start), scan.asks_for(held, last, end)
+
+  claim every motor in motors {
+    scan.is_flown(motor) or scan.aim(motor, start) == scan.aim(motor, end)
+  }
+
+  if scan.flies { grid.pass_is_a_row(scan.levels, count, pass, count - 1) }
+  prove every motor in motors {
+    scan.is_flown(motor) or scan.aim(motor, start) == scan.aim(motor, end)
+  } by {
+    if not scan.is_flown(motor) {
+      aim_ignores_other_levels(scan, motor, held, first, start, last, end)
+    }
+  }
+}
+
 proof fn span_has_one_point(span: Span, count: Int, index: Int, a: Position, b: Position) {
   require span.is_at(index, count, a), span.is_at(index, count, b)
   claim a == b

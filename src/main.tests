@@ -396,7 +396,7 @@ test "with a clock, backlash is taken up in whole ticks" with scenarios {
     == ["0,1.2,0.25,0,down,0,0", "1,3.1,0.25,-0.75,down,1,-0.75"]
 }
 
-test "moves and flying scans take up no backlash" with scenarios {
+test "moves and the motors that a row flies take up no backlash" with scenarios {
   scan = "move x to -1\nscan row fly x from 0 to 1 points 2 exposure 0.5"
   expect run_on("segments", loose_stage(each("0.25", "1e6")), scan).stdout.lines()[1..] == [
     "0,move,0,0.5,0,-0.5,0,-2",

@@ -68,6 +68,26 @@ pub spec fn run_up_fits(motors: [Motor], edge: [State], settle: Seconds, tick: T
   }
 }
 
+// Whether `rest` is where that run-up starts, to within a billionth.
+pub spec fn starts_run_up(
+  motors: [Motor],
+  edge: [State],
+  settle: Seconds,
+  tick: Tick,
+  rest: [Position],
+) -> Bool {
+  edge.size == motors.size and rest.size == motors.size and every i in 0..motors.size {
+    is_behind(edge[i], runway_time(motors, edge, tick) + 2 * settle.units, rest[i])
+  }
+}
+
+// Whether the place is this many half nanoseconds behind the state, to within a billionth.
+spec fn is_behind(state: State, half_nanoseconds: Int, place: Position) -> Bool {
+  miss =
+    2 * trillion * (state.position.units - place.units) - state.velocity.units * half_nanoseconds
+  -2 * trillion < miss < 2 * trillion
+}
+
 // Whether the motors can carry on for `overrun`, and then run out in line, within the travel.
 pub spec fn run_out_fits(motors: [Motor], edge: [State], overrun: Seconds, tick: Tick) -> Bool {
   edge.size == motors.size and every i in 0..motors.size {
@@ -90,6 +110,7 @@ pub fn run_up(motors: [Motor], edge: [State], settle: Seconds, tick: Tick = nano
   }
 
   claim if are_in_travel(motors, edge) { succeeds == run_up_fits(motors, edge, settle, tick) }
+  claim if succeeds { starts_run_up(motors, edge, settle, tick, result.rest) }
   claim if succeeds {
     result.states.size == edge.size
       and every i in 0..edge.size { result.states[i].velocity == edge[i].velocity }
@@ -139,6 +160,7 @@ fn starting_places(motors: [Motor], edge: [State], settle: Seconds, tick: Tick) 
   }
 
   claim if are_in_travel(motors, edge) { succeeds == run_up_fits(motors, edge, settle, tick) }
+  claim if succeeds { starts_run_up(motors, edge, settle, tick, result) }
 
   ramp = shortest_ramp(motors, edge, tick)
   var places = List<Position>()
@@ -172,6 +194,7 @@ fn starting_place(motor: Motor, edge: State, ramp: Seconds, settle: Seconds) -> 
 
   claim if succeeds {
     has_room_behind(motor, edge.position, edge.velocity.units, settle)
+      and is_behind(edge, ramp.units + 2 * settle.units, result)
   }
 
   doubled = i128(edge.velocity.units) * (ramp + settle * 2).units

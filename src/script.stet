@@ -153,6 +153,11 @@ pub spec fn Scan.is_aimed_at(
     and every m, motor in motors { motor.is_at(@aim(motor, point), positions[m]) }
 }
 
+// Whether the scan has a flying level, and that moves the motor.
+pub spec fn Scan.is_flown(self, motor: Motor) -> Bool {
+  @flies and @spans.last() is some(row) and growth(motor.gains, row) != 0
+}
+
 // Whether each level whose ends differ moves some motor.
 pub spec fn Scan.has_no_idle_level(self, motors: [Motor]) -> Bool {
   every spans in @spans {
@@ -241,6 +246,12 @@ fn moves(spans: [Span], motor: Motor) -> Bool {
   }
 
   total != 0
+}
+
+pub fn Scan.flies_motor(self, motor: Motor) -> Bool {
+  claim result == @is_flown(motor)
+
+  @flies and @spans.last() is some(row) and moves(row, motor)
 }
 
 // The values of the motors' formulas at one of the scan's points. A level that doesn't move a motor

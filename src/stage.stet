@@ -1,7 +1,7 @@
 // The motors, their limits, and the conversion from the sample's coordinates to theirs.
 import ./grid { Count }
 import ./units {
-  Number, Position, Tick, billion, billionths_text, is_nearest, nanosecond, nearest, plain,
+  Number, Position, Tick, billion, billionths_text, is_rounded, nanosecond, nearest, plain,
 }
 
 pub type SpeedLimit = Number where it > 0
@@ -71,7 +71,7 @@ pub spec fn Motor.is_in_travel(self, position: Position) -> Bool {
 // Whether the position is this value of the motor's formula, to the nearest billionth, and is
 // within its travel.
 pub spec fn Motor.is_at(self, exact: Int, position: Position) -> Bool {
-  is_nearest(position.units, exact, billion) and @is_in_travel(position)
+  is_rounded(position.units, exact, billion) and @is_in_travel(position)
 }
 
 pub spec fn Stage.is_on(self, sample: [Position], positions: [Position]) -> Bool {
@@ -81,12 +81,14 @@ pub spec fn Stage.is_on(self, sample: [Position], positions: [Position]) -> Bool
 
 // Whether the position is where a sweep of `count` points begins, and is within the travel. The
 // formula is `near` at its first point, and `far` at its last. A row begins half a step before
-// `near`, to within 0.5e-9 + 0.5e-18.
+// `near`, to within 0.5e-9 + 0.5e-18. If `near` and `far` are equal, only one position will do.
 pub spec fn Motor.is_at_edge(self, near: Int, far: Int, count: Int, position: Position) -> Bool {
   if count <= 1 { return @is_at(near, position) }
   steps = count - 1
   miss = (position.units * billion - near) * 2 * steps + far - near
-  -(billion + 1) * steps <= miss <= (billion + 1) * steps and @is_in_travel(position)
+  -(billion + 1) * steps <= miss <= (billion + 1) * steps
+    and @is_in_travel(position)
+    and (near != far or -billion < 2 * (position.units * billion - near) <= billion)
 }
 
 pub fn Motor.exact_position(self, sample: [Position]) -> i128 {

@@ -1,7 +1,10 @@
 // One measurement at constant velocity: a flying row, or a single point, whose velocity is zero.
 import ./exposure { mix }
 import ./grid { Count }
-import ./runway { Runway, coasts, has_room_behind, run_out, run_out_fits, run_up, run_up_fits }
+import ./runway {
+  Runway, are_in_travel, coasts, has_room_behind, run_out, run_out_fits, run_up, run_up_fits,
+  starts_run_up,
+}
 import ./stage { Motor, Overtravel, Stage }
 import ./timeline { State, are_still, keeps_speed, top_speed }
 import ./units {
@@ -87,6 +90,15 @@ pub spec fn Sweep.is_still(self) -> Bool {
   @start == @end and @start == @run_out.states and are_still(@start)
 }
 
+// Whether one motor stays where it is, from the start of the run-up to the start of the run-out.
+pub spec fn Sweep.holds_still(self, m: Int) -> Bool {
+  @start.get(m) is some(state)
+    and state.velocity == 0
+    and @run_up.rest.get(m) == state.position
+    and @end.get(m) == state
+    and @run_out.states.get(m) == state
+}
+
 // `from` and `to` are the values of the motors' formulas at the first and last of its `count`
 // points.
 pub fn Sweep.new(
@@ -97,7 +109,7 @@ pub fn Sweep.new(
   duration: Seconds,
   settle: Seconds,
 ) -> Sweep {
-  require duration > 0, settle >= 0
+  require from.size == stage.motors.size, to.size == stage.motors.size, duration > 0, settle >= 0
   claim if succeeds {
     result.duration == duration
       and result.is_led_into(settle)
@@ -108,6 +120,13 @@ pub fn Sweep.new(
 
   claim if succeeds { result.covers(stage, from, to, count) }
   claim if succeeds and from == to { result.is_still() }
+  claim if succeeds {
+    every m in 0..stage.motors.size { from[m] != to[m] or result.holds_still(m) }
+  }
+
+  claim if succeeds {
+    starts_run_up(stage.motors, result.start, settle, stage.tick(), result.run_up.rest)
+  }
 
   (first, last) = (
     stage.locate_edge(from, to, count),
@@ -116,13 +135,23 @@ pub fn Sweep.new(
     fail Obstacle.out_of_reach(overtravel)
   }
 
+  prove every m, motor in stage.motors {
+    motor.is_in_travel(first[m]) and motor.is_in_travel(last[m])
+  }
+
+  prove every m in 0..stage.motors.size { from[m] != to[m] or first[m] == last[m] }
   var start = List<State>(), end = List<State>()
   for i, motor in stage.motors {
+    invariant every m in 0..i {
+      first[m] != last[m] or (start[m] == end[m] and start[m].velocity == 0)
+    }
+
     velocity = steady_velocity(motor, last[i] - first[i], duration)
     start.push(State { position: first[i], velocity })
     end.push(State { position: last[i], velocity })
   }
 
+  prove are_in_travel(stage.motors, start) and are_in_travel(stage.motors, end)
   tick = stage.tick()
   overrun = whole_ticks(duration, tick) - duration
   before = run_up(stage.motors, start, settle, tick) catch e { fail Obstacle.no_run_up(e) }

@@ -18,6 +18,15 @@ Compiles scans of a sample (lines, grids and back-and-forth snakes) into timed m
 
 First come the sample's axes, each with where it is when the run starts. Then each motor has a formula for its position, its limits, and any [backlash](#backlash). Times are in seconds, and distances in any unit that you like. A [clock](#the-clock) may come last. In both files, `#` starts a comment, and a line break is just a space.
 
+**Warning: nothing keeps motors apart.** Only each motor's own travel is checked, and rows, run-ups, run-outs and backlash take-ups all go beyond the points that you ask for. Take a slit:
+
+    axis c at 0
+    axis gap at 1
+    motor left  = c - 0.5*gap  travel -5 to 5  speed 5  acceleration 4  backlash 0.25
+    motor right = c + 0.5*gap  travel -5 to 5  speed 5  acceleration 4  backlash 0.25
+
+`scan s step gap from 1 to 0.1 points 2 exposure 1` crosses its blades by 0.15 to take up backlash, and `scan s fly gap from 1 to 0.1 points 10 exposure 0.05` by 0.2 to run out. Both are accepted. If your motors can collide, give them travels that keep them apart, or check the segments before you run them.
+
 ## The scan file
 
     scan map

@@ -450,3 +450,20 @@ test "a flying level moves a motor even if its speed rounds to 0, but not if its
   expect segments("scan a fly x from 0 to 1e-9 points 2 exposure 1", stage) == ["measure 2: 0@0"]
   expect segments("scan a fly x from 0 to 0 points 2 exposure 1", stage)[1] == "move 0.5: -0.25@0"
 }
+
+test "only each motor's own travel is checked, so a slit's blades can cross, as README.md warns" {
+  limits = "travel -5 to 5 speed 5 acceleration 4 backlash 0.25"
+  stage = stage_file.parse(
+    "axis c at 0 axis gap at 1 motor left = c - 0.5*gap {limits} motor right = c + 0.5*gap {limits}"
+  )
+  (text, overlap) = each(
+    ("scan s step gap from 1 to 0.1 points 2 exposure 1", "0.15"),
+    ("scan s fly gap from 1 to 0.1 points 10 exposure 0.05", "0.2"),
+  )
+  overlaps = events(text, stage).filter_map(event => {
+    :segment(segment) = event else return none
+    segment.after[0].position - segment.after[1].position
+  })
+
+  expect overlaps.max() is some(most) and plain(most) == overlap
+}

@@ -47,3 +47,14 @@ expect_snake 500
   $9 != $10 { sy_rose = $10 > $9 }
   $2 == "measure" && sx_rose && sy_rose { count++ }
   END { if (count != 500 * 500) { print count " points were reached from below"; exit 1 } }'
+
+# The flying one, downward and square with the motors. sy has to reach every row from below.
+sed 's/0.8\*x - 0.6\*y/x/; s/0.6\*x + 0.8\*y/y/' stage > square
+mv square stage
+echo 'scan map step y from 2 to 0 points 2000 fly x from 0 to 2 points 2000 snake exposure 0.001' > scan
+expect_snake 2000
+"$PROGRAM" segments stage scan | awk -F, '
+  NR == 1 { next }
+  $9 != $10 { sy_rose = $10 > $9 }
+  $2 == "measure" && sy_rose { count++ }
+  END { if (count != 2000) { print count " rows were reached from below"; exit 1 } }'

@@ -220,7 +220,8 @@ fn Compiler.scan<E>(edit self, scan: Scan, emit: fn(Event) fails E) {
       )
   } except [emit]
 
-  // That stop is counted from where the shortest run-up starts, and only flown motors need one.
+  // That stop is counted from where the shortest run-up starts. A motor that isn't flown
+  // stands still from there to the sweep's end.
   claim before Compiler.measure(_, sweep, settling, _) {
     starts_run_up(old @stage.motors, sweep.start, settling, (old @stage).tick(), sweep.run_up.rest)
       and moves_only_flown(scan, old @stage.motors, sweep)

@@ -53,6 +53,7 @@ spec fn crosses(
   whole: Int,
   point: [Position],
 ) -> Bool {
+  opaque
   miss = mix(from, to, part, whole) * billion - motor.formula(point) * whole
   most = (billion + 1 + total_gain(motor.gains)) * whole
   -most <= 2 * miss <= most
@@ -284,7 +285,6 @@ proof fn first_ends_are_between(
 
   if spans.last() is some(span) {
     first_ends_are_between(spans[..spans.size - 1], start, end, part, whole, point)
-    span_stays(span, 1, 0, span.first, span.first, span.first, part, whole)
   }
 }
 
@@ -377,23 +377,11 @@ pub proof fn aim_ignores_other_levels(
 
   claim scan.aim(motor, point) == scan.aim(motor, other)
 
-  prove every i, level in scan.levels {
-    every span in scan.spans[i] {
-      index[i] != other_index[i] or point[span.axis] == other[span.axis]
-    }
-  } by {
-    if index[i] == other_index[i] {
-      span_has_one_point(span, level.count, index[i], point[span.axis], other[span.axis])
-    }
-  }
-
   prove every axis in 0..point.size {
     steadied(scan.spans, motor.gains, point)[axis] == steadied(scan.spans, motor.gains, other)[axis]
   } by {
     steadied_agree(scan.spans, motor.gains, point, other, axis)
   }
-
-  prove steadied(scan.spans, motor.gains, point) == steadied(scan.spans, motor.gains, other)
 }
 
 // So only a motor that's flown is asked for anything different at a sweep's two ends.
@@ -415,6 +403,7 @@ pub proof fn sweep_moves_only_flown(
     scan.is_flown(motor) or scan.aim(motor, start) == scan.aim(motor, end)
   }
 
+  // The two ends differ only in the flying level.
   if scan.flies { grid.pass_is_a_row(scan.levels, count, pass, count - 1) }
   prove every motor in motors {
     scan.is_flown(motor) or scan.aim(motor, start) == scan.aim(motor, end)
@@ -423,11 +412,6 @@ pub proof fn sweep_moves_only_flown(
       aim_ignores_other_levels(scan, motor, held, first, start, last, end)
     }
   }
-}
-
-proof fn span_has_one_point(span: Span, count: Int, index: Int, a: Position, b: Position) {
-  require span.is_at(index, count, a), span.is_at(index, count, b)
-  claim a == b
 }
 
 proof fn steadied_agree(

@@ -102,8 +102,6 @@ pub proof fn growth_is_exact(gains: [Number], spans: [Span], from: [Position], t
     nearer = to[..span.axis] + [from[span.axis]] + to[span.axis + 1..]
     growth_is_exact(gains, spans[..spans.size - 1], from, nearer)
     one_axis_changes(gains, nearer, to, span.axis)
-  } else {
-    prove from == to
   }
 }
 
@@ -267,6 +265,7 @@ fn Scan.point_for(self, motor: Motor, point: [Position]) -> List<Position> {
 
   var sample = copy point
   for level, spans in @spans {
+    // The levels outside this one are done.
     invariant sample == steadied(@spans[..level], motor.gains, point)
 
     if moves(spans, motor) { continue }

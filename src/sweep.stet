@@ -135,17 +135,8 @@ pub fn Sweep.new(
     fail Obstacle.out_of_reach(overtravel)
   }
 
-  prove every m, motor in stage.motors {
-    motor.is_in_travel(first[m]) and motor.is_in_travel(last[m])
-  }
-
-  prove every m in 0..stage.motors.size { from[m] != to[m] or first[m] == last[m] }
   var start = List<State>(), end = List<State>()
   for i, motor in stage.motors {
-    invariant every m in 0..i {
-      first[m] != last[m] or (start[m] == end[m] and start[m].velocity == 0)
-    }
-
     velocity = steady_velocity(motor, last[i] - first[i], duration)
     start.push(State { position: first[i], velocity })
     end.push(State { position: last[i], velocity })

@@ -122,7 +122,7 @@ The proofs cover the compiler, from the stage and scans as they were read to the
 **Proved**
 - Scans and moves are compiled once each, in order. If one is rejected, so is the whole run, and no results are printed.
 - Every point of a scan gets exactly one trigger, with its grid index, whichever levels snake.
-- A scan isn't measured if it has a level whose ends differ but that moves no motor. The test for that refuses no other level.
+- A scan isn't measured if it has a level whose ends differ but that moves no motor. The test for that refuses no other scan.
 - A trigger has its scan's name and exposure, and the point that you asked for at that index, to the nearest 1e-9. An axis that the scan doesn't name is at its last requested point, or else at the stage file's `at`.
 - A row or a stepped point is one `measure` segment, at constant velocity. Its exposures start with the segment and have no gaps. The segment ends with them, or at the clock's next tick.
 - No two exposures overlap, in the whole run.

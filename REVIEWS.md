@@ -45,3 +45,7 @@ The ticket, README.md or NOTES.md allows each of these too.
    `scan s step gap from 1 to 0.1 points 2 exposure 1` never asks for a gap under 0.1, but its take-up sends `right` to -0.2 while `left` is at -0.05, so the blades cross by 0.15. The run-out of `scan s fly gap from 1 to 0.1 points 10 exposure 0.05` crosses them by 0.2, and that has nothing to do with backlash. Both are accepted with no warning. Should an axis be able to have a travel of its own?
 9. **Adding a row to a snake moves the next scan.** On examples/turned.stage, run `scan map step y from 0 to 1 points 2 fly x from 0 to 1 points 3 snake exposure 0.2`, and then `scan line step y from 0 to 1 points 2 exposure 1`. The line is measured at x = 0, but at x = 1 if the map has 3 rows, since an axis stays at its last point. The triggers do show where it was.
 10. **A mistake after a large scan is reported only once that scan has been compiled.** With 361 angles of 1,000 by 1,000 flying points, `check` takes 28 s to say that a `move` on the next line is past a travel limit.
+
+## Since those reviews
+
+The owner has decided points 1, 2, 3, 7 and 8, as README.md now says. Points 4, 5, 6, 9 and 10 are still open.

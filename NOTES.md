@@ -1,8 +1,5 @@
 # Notes
 
-## Open questions about the spec
-None.
-
 ## Rules that must always hold
 1. Every point that I ask for gets exactly one trigger, with its original grid index, even on a reversed row.
 2. No motor goes faster, or accelerates harder, than its limit.
@@ -10,11 +7,9 @@ None.
 4. While the detector is exposed, the sample is on the point that the trigger names: still, or crossing it at constant speed.
 5. The motion has no jumps: each segment starts when, where and as fast as the last one ended, and the whole run starts and ends at rest.
 6. With a clock, every segment starts and ends on a tick.
-7. A clock changes when my triggers fire, but never which fire, for how long, or where the sample is during each exposure.
-8. Rules 2, 3 and 5 hold however coarse or fine the clock is.
-9. At every exposure, each motor with backlash last moved upward, unless the flying level moves it.
-10. Backlash changes a trigger's time, but never its index, point, motor positions or exposure.
-11. A level that doesn't move a motor never changes that motor's position at a trigger. A reversed row's triggers do fire on the other side of their points, but that's the flying level's doing.
+7. A clock or backlash changes when my triggers fire, but never which fire, their indexes, points, motor positions or exposures, or where the sample is during each exposure.
+8. At every exposure, each motor with backlash last moved upward, unless the flying level moves it.
+9. A level that doesn't move a motor never changes that motor's position at a trigger. A reversed row's triggers do fire on the other side of their points, but that's the flying level's doing.
 
 ## Other rules that a user would notice
 - A number in a file has at most 9 decimal places and is at most 1,000,000 in size, and an acceleration limit is at least 0.001. Others are refused, never rounded. A count may be larger.
@@ -34,7 +29,9 @@ None.
 - A level that moves no motor is reported at the line where its scan starts, and is named by its axes.
 - A flying trigger fires half a step before its point, so a reversed row covers the same pixels.
 - Formulas are linear: a motor is a sum of multiples of the sample's axes, plus an offset.
-- The output is CSV, and gives the controller both positions and velocities. Jerk isn't limited. There's no end marker, so only the exit code shows that it was cut short.
+- The output is CSV, and gives the controller both positions and velocities. Jerk isn't limited.
+- An input or output file that's cut short can look whole, since neither has an end marker. Only the exit code shows that output was lost.
+- A scan or move that doesn't fit is reported only once those before it have been compiled.
 - A run-out that would pass a travel limit is rejected, like a run-up.
 - There's no margin at the travel limits. A point may be at one, unless backlash has to be taken up below it, and within a segment the velocities may lead past it by README.md's rounding allowance.
 - Points that coincide are accepted, as in `step x from 0 to 1e-9 points 5`.

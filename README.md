@@ -35,7 +35,7 @@ First come the sample's axes, each with where it is when the run starts. Then ea
       exposure 0.2
     move x to 0, y to 0
 
-Scans and moves are carried out in order. An axis that one doesn't name stays at its last requested point. A scan has a name, any number of nested levels, outermost first, and then its exposure.
+Scans and moves are carried out in order. An axis that one doesn't name stays at its last requested point, which after a snake may be either end of a row. A scan has a name, any number of nested levels, outermost first, and then its exposure.
 
 | Write | To |
 |-|-|
@@ -71,7 +71,7 @@ In each segment, every motor goes from one position and velocity to another at c
     8,blend,1.149156114,0.2,2.8125,2.5,-1.125,-2,1.75,1.75,1.5,-1.5
     9,measure,1.349156114,0.6,2.5,1.3,-2,-2,1.75,0.85,-1.5,-1.5
 
-Times and positions have 9 decimal places, and velocities 12. So a segment's end can differ from where its velocities lead by a *rounding allowance*: 2e-8, plus 3 ns of travel, plus 1e-12 for each second. That's about 0.035 nm at 5 mm/s. Follow the positions, which don't drift, but don't work out velocities from them: a segment can be as short as 1 ns, and then its change of position may be all rounding.
+Times and positions have 9 decimal places, and velocities 12. So a segment's end can differ from where its velocities lead by a *rounding allowance*: 2e-8, plus 3 ns of travel, plus 1e-12 for each second. That's about 0.035 nm at 5 mm/s. Follow the positions, which don't drift, but don't work out velocities from them: a segment can be as short as 1 ns, and then its change of position may be all rounding. With no clock, segments can be too short for your controller.
 
 ## The clock
 

@@ -641,3 +641,55 @@ test "with backlash, where terms cancel, the first 500 keep every rule too" with
 
   expect accepted > 200
 }
+
+const square_stage = """
+  axis x at 0
+  axis y at 0
+  motor mx = x travel -5 to 5 speed 2 acceleration 4
+  motor my = y travel -5 to 5 speed 2 acceleration 4
+  """
+
+test "a move with leeway is blended into the next" with scenarios {
+  scan = "move x to 2 within 0.03125\nmove y to 2\n"
+  expect run_on("segments", square_stage, scan).stdout.lines()[1..] == [
+    "0,move,0,0.5,0,0.5,0,2,0,0,0,0",
+    "1,move,0.5,0.5,0.5,1.5,2,2,0,0,0,0",
+    "2,move,1,0.25,1.5,1.875,2,1,0,0,0,0",
+    "3,blend,1.25,0.25,1.875,2,1,0,0,0.125,0,1",
+    "4,move,1.5,0.25,2,2,0,0,0.125,0.5,1,2",
+    "5,move,1.75,0.5,2,2,0,0,0.5,1.5,2,2",
+    "6,move,2.25,0.5,2,2,0,0,1.5,2,2,0",
+  ]
+}
+
+test "no clock and a clock of 1 ns are planned differently" with scenarios {
+  (clock, peak) = each(("", "2.828427124746"), ("clock 1e-9", "2.828427121492"))
+  stage = "axis x at 0\nmotor m = x travel -5 to 5 speed 5 acceleration 8\n{clock}"
+  expect run_on("segments", stage, "move x to 1").stdout.lines()[1..]
+    == ["0,move,0,0.353553391,0,0.5,0,{peak}", "1,move,0.353553391,0.353553391,0.5,1,{peak},0"]
+}
+
+test "an axis that a scan doesn't name stays where a snake left it" with scenarios {
+  scan = "# a map, and then a line\r\nscan map step y from 0 to 1 points 2  # rows\r"
+    + "  step x from 0 to 1 points 2 snake exposure 5e-1\n"
+    + "scan line step y from 1 to 2 points 2 exposure 1\n"
+  expect run_on("triggers", square_stage, scan).stdout.lines()[1..] == [
+    "0,0,0.5,0,0,map,0 0,0,0",
+    "1,1.5,0.5,1,0,map,0 1,1,0",
+    "2,3,0.5,1,1,map,1 1,1,1",
+    "3,4.5,0.5,0,1,map,1 0,0,1",
+    "4,5,1,0,1,line,0,0,1",
+    "5,7,1,0,2,line,1,0,2",
+  ]
+}
+
+test "a row that's too fast, a repeated name and a tenth decimal place each exit with 1"
+    with scenarios {
+  (scan, problem) = each(
+    ("scan dark exposure 1\nscan row fly x from 0 to 1 points 3 exposure 0.2", "speed 2.5"),
+    ("scan dark exposure 1\nscan dark exposure 2", "already"),
+    ("move x to 0.0000000001", "decimal"),
+  )
+  outcome = run_on(each("check", "triggers"), square_stage, scan)
+  expect outcome.exit_code == 1 and outcome.stdout == "" and outcome.stderr.contains(problem)
+}

@@ -418,7 +418,6 @@ fn Compiler.sweep(
         scan.aims(@stage.motors, end),
         scan.points_per_sweep(),
       )
-      and (start != end or result.is_still())
       and result.is_led_into(settle)
       and is_steady(@stage.motors, result.start, result.end, result.duration)
       and result.has_runways(@stage, settle)

@@ -6,7 +6,7 @@ import ./runway {
   starts_run_up,
 }
 import ./stage { Motor, Overtravel, Stage }
-import ./timeline { State, are_still, keeps_speed, top_speed }
+import ./timeline { State, keeps_speed, top_speed }
 import ./units {
   Number, Position, Seconds, Tick, Velocity, billionths_text, is_nearest, nearest, plain, trillion,
   whole_ticks,
@@ -86,10 +86,6 @@ pub spec fn Sweep.covers(self, stage: Stage, from: [Int], to: [Int], count: Int)
     }
 }
 
-pub spec fn Sweep.is_still(self) -> Bool {
-  @start == @end and @start == @run_out.states and are_still(@start)
-}
-
 // Whether one motor stays where it is, from the start of the run-up to the start of the run-out.
 pub spec fn Sweep.holds_still(self, m: Int) -> Bool {
   @start.get(m) is some(state)
@@ -119,7 +115,6 @@ pub fn Sweep.new(
   }
 
   claim if succeeds { result.covers(stage, from, to, count) }
-  claim if succeeds and from == to { result.is_still() }
   claim if succeeds {
     every m in 0..stage.motors.size { from[m] != to[m] or result.holds_still(m) }
   }

@@ -1,63 +1,51 @@
 // Where the motors stop before a row or a stepped point, so that those with backlash that stand
 // still in it reach it from below.
-//
-// `rest` is where its shortest run-up starts. For a motor that stands still, that's its position in
-// the row, or at the point.
 import ./planner { Waypoint }
 import ./script { Scan }
 import ./stage { Motor }
 import ./timeline { State }
 import ./units { Position }
 
-// How far below `rest` the motor has to stop, in billionths.
-spec fn take_up(scan: Scan, motor: Motor, is_first: Bool, previous: State, rest: Position) -> Int {
-  if scan.is_flown(motor) { return 0 }
-  if is_first or rest < previous.position { motor.backlash.units } else { 0 }
+// The way to one of a scan's rows or stepped points. Its shortest run-up starts at `rest`, so for a
+// motor that stands still, that's its position in the row, or at the point.
+pub data Approach {
+  scan: read Scan,
+  motors: [Motor],
+  previous: [State]?,  // the end of the scan's row or point before, or none if this is its first
+  rest: [Position],
 }
 
-spec fn needs_take_up(
-  scan: Scan,
-  motors: [Motor],
-  is_first: Bool,
-  previous: [State],
-  rest: [Position],
-) -> Bool {
-  previous.size == motors.size
-    and rest.size == motors.size
-    and any m, motor in motors { take_up(scan, motor, is_first, previous[m], rest[m]) > 0 }
+spec fn Approach.has_every_motor(self) -> Bool {
+  @rest.size == @motors.size and if @previous is some(states) { states.size == @motors.size }
 }
 
-spec fn is_take_up_place(
-  scan: Scan,
-  motors: [Motor],
-  is_first: Bool,
-  previous: [State],
-  rest: [Position],
-  place: [Position],
-) -> Bool {
-  previous.size == motors.size
-    and rest.size == motors.size
-    and place.size == motors.size
-    and every m, motor in motors {
-      place[m].units == rest[m].units - take_up(scan, motor, is_first, previous[m], rest[m])
-    }
+// How far below `rest` a motor has to stop, in billionths.
+spec fn Approach.depth(self, m: Int) -> Int {
+  require @has_every_motor(), 0 <= m < @motors.size
+
+  if @scan.is_flown(@motors[m]) { return 0 }
+  if @previous is some(states) and @rest[m] >= states[m].position { return 0 }
+  @motors[m].backlash.units
 }
 
-// Whether `via` is these moves, and then a stop to take up backlash, just if some motor has to.
-pub spec fn adds_take_up(
-  scan: Scan,
-  motors: [Motor],
-  is_first: Bool,
-  previous: [State],
-  rest: [Position],
-  moves: [Waypoint],
-  via: [Waypoint],
-) -> Bool {
-  if not needs_take_up(scan, motors, is_first, previous, rest) { return via == moves }
+spec fn Approach.needs_stop(self) -> Bool {
+  @has_every_motor() and any m in 0..@motors.size { @depth(m) > 0 }
+}
+
+spec fn Approach.stops_at(self, place: [Position]) -> Bool {
+  @has_every_motor()
+    and place.size == @motors.size
+    and every m in 0..@motors.size { place[m].units == @rest[m].units - @depth(m) }
+}
+
+// Whether `via` is the earlier waypoints, and then a stop to take up backlash, just if some motor
+// has to.
+pub spec fn Approach.adds_stop(self, earlier: [Waypoint], via: [Waypoint]) -> Bool {
+  if not @needs_stop() { return via == earlier }
   via.last() is some(stop)
-    and via == moves + [stop]
+    and via == earlier + [stop]
     and stop.within == 0
-    and is_take_up_place(scan, motors, is_first, previous, rest, stop.place)
+    and @stops_at(stop.place)
 }
 
 // Whether no motor with backlash has to go down to a sweep's start from where it last stood still,
@@ -77,44 +65,29 @@ pub spec fn ends_upward(
   }
 }
 
-// `previous` is the end of the row or point before, and is ignored if this is a scan's first.
 // Returns none if no motor has to take up its backlash, and fails if one has no room to.
-pub fn take_up_place(
-  scan: Scan,
-  motors: [Motor],
-  is_first: Bool,
-  previous: [State],
-  rest: [Position],
-) -> List<Position>? {
-  require previous.size == motors.size, rest.size == motors.size
-  claim if succeeds {
-    (result is not none) == needs_take_up(scan, motors, is_first, previous, rest)
+pub fn Approach.stop(self) -> List<Position>? {
+  proved require @has_every_motor()
+  claim if succeeds { (result is not none) == @needs_stop() }
+  claim if succeeds and result is some(place) { @stops_at(place) }
+  claim if (every m, motor in @motors { motor.is_in_travel(@rest[m]) }) {
+    succeeds == every m, motor in @motors { @rest[m].units - @depth(m) >= motor.low.units }
   }
 
-  claim if succeeds and result is some(below) {
-    is_take_up_place(scan, motors, is_first, previous, rest, below)
+  if not (any m in 0..@motors.size { @takes_up(m) }) { return none }
+  var place = copy @rest
+  for m, motor in @motors {
+    if @takes_up(m) { place[m] = motor.reach((@rest[m] - motor.backlash).units) }
   }
 
-  claim if (every m, motor in motors { motor.is_in_travel(rest[m]) }) {
-    succeeds == every m, motor in motors {
-      rest[m].units - take_up(scan, motor, is_first, previous[m], rest[m]) >= motor.low.units
-    }
-  }
-
-  var place = List<Position>(), is_needed = false
-  for m, motor in motors {
-    position = rest[m]
-    if can_take_up(scan, motor) and (is_first or position < previous[m].position) {
-      place.push(motor.reach((position - motor.backlash).units))
-      is_needed = true
-    } else {
-      place.push(position)
-    }
-  }
-
-  if is_needed { place } else { none }
+  place
 }
 
-pub fn can_take_up(scan: Scan, motor: Motor) -> Bool {
-  motor.backlash > 0 and not scan.flies_motor(motor)
+// Whether this motor takes up its backlash on the way.
+fn Approach.takes_up(self, m: Int) -> Bool {
+  proved require @has_every_motor() and 0 <= m < @motors.size
+  claim result == (@depth(m) > 0)
+
+  if @previous is some(states) and @rest[m] >= states[m].position { return false }
+  @motors[m].backlash > 0 and not @scan.flies_motor(@motors[m])
 }

@@ -2,7 +2,7 @@
 //
 // They're handed over as they're made, in order of time, so a long scan needs no more memory than a
 // short one. A rejection can therefore come after some have been handed over.
-import ./backlash { adds_take_up, can_take_up, ends_upward, take_up_place }
+import ./backlash { Approach, ends_upward }
 import ./exposure { exposes_its_point, step_exposes_its_point, sweep_moves_only_flown }
 import ./grid
 import ./planner { Waypoint }
@@ -206,18 +206,13 @@ fn Compiler.scan<E>(edit self, scan: Scan, emit: fn(Event) fails E) {
 
   // The way to a sweep is by the moves before the scan, and then any stop to take up backlash.
   claim before Compiler.measure(compiler, sweep, _, _) {
-    is_first = fire.calls.size == 0
-    moves = (old @via)[..(if is_first { (old @via).size } else { 0 })]
-    (is_first or is_at_last_point(scan, old @stage.motors, compiler.timeline.states))
-      and adds_take_up(
-        scan,
-        old @stage.motors,
-        is_first,
-        compiler.timeline.states,
-        sweep.run_up.rest,
-        moves,
-        compiler.via,
-      )
+    (motors, states, rest) = (old @stage.motors, compiler.timeline.states, sweep.run_up.rest)
+    if fire.calls.size == 0 {
+      Approach { scan, motors, previous: none, rest }.adds_stop(old @via, compiler.via)
+    } else {
+      is_at_last_point(scan, motors, states)
+        and Approach { scan, motors, previous: states, rest }.adds_stop([], compiler.via)
+    }
   } except [emit]
 
   // That stop is counted from where the shortest run-up starts. A motor that isn't flown
@@ -256,7 +251,6 @@ fn Compiler.scan<E>(edit self, scan: Scan, emit: fn(Event) fails E) {
   size = grid.size(scan.levels) else panic("a scan file's grids can be counted")
   count = scan.points_per_sweep()
   settle = whole_ticks(scan.settle, @stage.tick())
-  takes_up_backlash = @stage.motors.any(motor => can_take_up(scan, motor))
   for sweeps_done in 0..size / count {
     invariant fire.calls.size == sweeps_done * count
     invariant if sweeps_done == 0 { @via == old @via } else { @via.is_empty() }
@@ -282,10 +276,18 @@ fn Compiler.scan<E>(edit self, scan: Scan, emit: fn(Event) fails E) {
     sweep = @sweep(scan, first_index, start, end, settle)
     proof sweep_moves_only_flown(scan, @stage.motors, old @held, sweeps_done, start, end)
     prove moves_only_flown(scan, @stage.motors, sweep)
-    if takes_up_backlash {
-      @take_up_backlash(scan, first_index, sweep.run_up.rest, is_first: sweeps_done == 0)
+    approach = Approach {
+      scan,
+      motors: @stage.motors,
+      previous: if sweeps_done == 0 { none } else { @timeline.states },
+      rest: sweep.run_up.rest,
     }
 
+    below = approach.stop() catch e {
+      fail @rejection(scan, first_index, "needs to take up backlash from {e.message()}")
+    }
+
+    if below is some(place) { @via.push(Waypoint { place }) }
     time = @measure(sweep, settle, emit)
     for step in 0..count {
       invariant fire.calls.size == first + step
@@ -443,27 +445,6 @@ fn Compiler.sweep(
 fn Compiler.rejection(self, scan: Scan, index: [Int], problem: Str) -> Rejection {
   place = if scan.flies { "the row that starts at point" } else { "point" }
   Rejection { line: @line, message: "scan {scan.name}: {place} {index} {problem}" }
-}
-
-// Adds a stop below a sweep whose run-up starts at `rest`, if it needs one. The motors haven't left
-// the sweep before yet.
-fn Compiler.take_up_backlash(
-  edit self,
-  scan: Scan,
-  index: [Int],
-  rest: [Position],
-  is_first: Bool,
-) {
-  claim identical(self, Compiler { ..old self, via: @via })
-  claim if succeeds {
-    adds_take_up(scan, @stage.motors, is_first, @timeline.states, rest, old @via, @via)
-  }
-
-  below = take_up_place(scan, @stage.motors, is_first, @timeline.states, rest) catch e {
-    fail @rejection(scan, index, "needs to take up backlash from {e.message()}")
-  }
-
-  if below is some(place) { @via.push(Waypoint { place }) }
 }
 
 // Goes to a sweep and carries it out. Returns the time at which its exposures begin.

@@ -88,6 +88,7 @@ fn Approach.takes_up(self, m: Int) -> Bool {
   proved require @has_every_motor() and 0 <= m < @motors.size
   claim result == (@depth(m) > 0)
 
-  if @previous is some(states) and @rest[m] >= states[m].position { return false }
-  @motors[m].backlash > 0 and not @scan.flies_motor(@motors[m])
+  @motors[m].backlash > 0
+    and (if @previous is some(states) { @rest[m] < states[m].position } else { true })
+    and not @scan.flies_motor(@motors[m])
 }

@@ -2,12 +2,14 @@
 //
 // They're handed over as they're made, in order of time, so a long scan needs no more memory than a
 // short one. A rejection can therefore come after some have been handed over.
+part compiler_terms
+
 import ./backlash { Approach, ends_upward }
 import ./exposure { exposes_its_point, step_exposes_its_point, sweep_moves_only_flown }
 import ./grid
 import ./planner { Waypoint }
 import ./runway { Runway, starts_run_up }
-import ./script { Action, Move, Scan, Statement, are_left_at }
+import ./script { Action, Move, Pass, Scan, Statement, are_left_at }
 import ./stage { Motor, Stage }
 import ./sweep { Sweep, is_steady }
 import ./timeline { Segment, State, Timeline, TooLong, are_still }
@@ -117,16 +119,6 @@ pub fn compile<E>(stage: Stage, script: [Statement], emit: fn(Event) fails E) {
   }
 }
 
-spec fn statements_begun() -> Int { Compiler.scan.calls.size + Compiler.move.calls.size }
-
-spec fn Compiler.is_due(self, stage: Stage, script: [Statement], action: Action) -> Bool {
-  done = statements_begun()
-  done < script.size
-    and script[done].action == action
-    and @stage == stage
-    and are_left_at(stage.axes, script[..done], @held)
-}
-
 fn Compiler.move(edit self, move: Move) {
   claim @stage == old @stage and move.asks_for(old @held, @held)
 
@@ -147,304 +139,146 @@ fn Compiler.move(edit self, move: Move) {
 }
 
 fn Compiler.scan<E>(edit self, scan: Scan, emit: fn(Event) fails E) {
-  // grid.stet proves that these indexes are the requested points, each once.
-  claim before fire(trigger, _) {
-    trigger.index == grid.index_of(scan.levels, fire.calls.size)
-  } except [emit]
+  spec stage = old @stage
+  spec held = old @held
+  spec at_start = old @timeline
 
+  // Each point gets one trigger. grid.stet proves that the indexes are the requested ones.
+  claim before fire(trigger, _) { is_for(trigger, scan, held, fire.calls.size) } except [emit]
   claim if succeeds { fire.calls.size == grid.point_count(scan.levels) } except [emit]
 
   // A level that would give one place several labels is never measured.
-  claim before fire(_, _) { scan.has_no_idle_level(old @stage.motors) } except [emit]
+  claim before fire(_, _) { scan.has_no_idle_level(stage.motors) } except [emit]
 
-  // Each one carries the point that the scan asks for at its index.
+  // Each trigger fires in a steady sweep, and exposes its own point.
+  claim before fire(_, _) { is_in_steady_sweep(stage, scan) } except [emit]
+  claim before fire(trigger, _) { is_centered(trigger, stage, scan) } except [emit]
+  claim before fire(trigger, _) { scan.flies or is_standing(trigger, stage, scan) } except [emit]
+
+  // Backlash is taken up just where it's due, so no motor with any is sent down onto its place.
+  claim before Compiler.measure(compiler, sweep, settle, _) {
+    compiler.has_due_stops(stage, scan, old @via, sweep)
+      and starts_run_up(stage.motors, sweep.start, settle, stage.tick(), sweep.run_up.rest)
+      and moves_only_flown(scan, stage.motors, sweep)
+      and ends_upward(scan, stage.motors, compiler.timeline.states, compiler.via, sweep.start)
+  } except [emit]
+
+  // The scan carries on from the statement before, and the next can carry on from it.
+  claim before drive(segment, _) { extends(at_start, segment) } except [emit]
   claim before fire(trigger, _) {
-    scan.asks_for(old @held, trigger.index, trigger.point)
-      and trigger.scan == scan.name
-      and trigger.exposure == scan.exposure
+    trigger.time >= at_start.now and is_detector_free(trigger.time)
   } except [emit]
 
-  // It fires in the latest segment, whose velocity is constant and had room for its runways. That
-  // segment is a sweep, carried on to the next tick.
-  claim before fire(_, _) {
-    last drive(row, _) returned _
-      and last Compiler.sweep(settle: settling) returned sweep
-      and is_rounded_up(settling, scan.settle, (old @stage).tick())
-      and carries_out(row, sweep)
-      and sweep.ends_on_tick((old @stage).tick())
-      and is_steady(old @stage.motors, sweep.start, sweep.end, sweep.duration)
-      and sweep.has_runways(old @stage, settling)
-      and has_settled(row, settling)
+  claim if succeeds {
+    comes_next(at_start, @timeline.now, @timeline.states) and is_detector_free(@timeline.now)
   } except [emit]
 
-  // The exposures follow each other through that sweep, and each is centered on its point.
-  claim before fire(trigger, _) {
-    count = scan.points_per_sweep()
-    last drive(row, _) returned _
-      and last Compiler.sweep returned sweep
-      and sweep.duration.units == scan.exposure.units * count
-      and trigger.time.units == row.start.units + scan.exposure.units * (fire.calls.size % count)
-      and exposes_its_point(
-        trigger,
-        scan,
-        old @stage.motors,
-        row.start,
-        sweep.duration,
-        sweep.start,
-        sweep.end,
-      )
-  } except [emit]
+  claim @stage == stage and if succeeds { scan.asks_for(held, scan.last_index(), @held) }
 
-  // At a stepped point the motors stand still, at their formulas' values.
-  claim before fire(trigger, _) {
-    scan.flies
-      or (last drive(row, _) returned _
-        and row.before == row.after
-        and row.before == trigger.positions.map(position => State { position })
-        and scan.is_aimed_at(old @stage.motors, trigger.point, trigger.positions))
-  } except [emit]
-
-  // The way to a sweep is by the moves before the scan, and then any stop to take up backlash.
-  claim before Compiler.measure(compiler, sweep, _, _) {
-    (motors, states, rest) = (old @stage.motors, compiler.timeline.states, sweep.run_up.rest)
-    if fire.calls.size == 0 {
-      Approach { scan, motors, previous: none, rest }.adds_stop(old @via, compiler.via)
-    } else {
-      is_at_last_point(scan, motors, states)
-        and Approach { scan, motors, previous: states, rest }.adds_stop([], compiler.via)
-    }
-  } except [emit]
-
-  // That stop is counted from where the shortest run-up starts. A motor that isn't flown
-  // stands still from there to the sweep's end.
-  claim before Compiler.measure(_, sweep, settling, _) {
-    starts_run_up(old @stage.motors, sweep.start, settling, (old @stage).tick(), sweep.run_up.rest)
-      and moves_only_flown(scan, old @stage.motors, sweep)
-  } except [emit]
-
-  // No motor with backlash is ever sent down onto a place where it stands during an exposure.
-  claim before Compiler.measure(compiler, sweep, _, _) {
-    ends_upward(scan, old @stage.motors, compiler.timeline.states, compiler.via, sweep.start)
-  } except [emit]
-
-  claim before drive(segment, _) {
-    comes_next(old @timeline, segment.start, segment.before)
-  } except [emit]
-
-  claim if succeeds { comes_next(old @timeline, @timeline.now, @timeline.states) } except [emit]
-  claim before fire(trigger, _) {
-    trigger.time >= old @timeline.now and is_detector_free(trigger.time)
-  } except [emit]
-
-  claim if succeeds { is_detector_free(@timeline.now) } except [emit]
-  claim @stage == old @stage
-  claim if succeeds { scan.asks_for(old @held, scan.last_index(), @held) }
-
-  if scan.idle_level(@stage.motors) is some(level) {
-    axes = scan.spans[level].map(span => @stage.axes[span.axis].name).join(", ")
-    fail Rejection {
-      line: @line,
-      message: "scan {scan.name}: the level along {axes} moves no motor",
-    }
-  }
-
+  @check_levels(scan)
   size = grid.size(scan.levels) else panic("a scan file's grids can be counted")
-  count = scan.points_per_sweep()
   settle = whole_ticks(scan.settle, @stage.tick())
-  for sweeps_done in 0..size / count {
-    invariant fire.calls.size == sweeps_done * count
-    invariant if sweeps_done == 0 { @via == old @via } else { @via.is_empty() }
-    invariant sweeps_done == 0 or is_at_last_point(scan, @stage.motors, @timeline.states)
-    invariant @timeline.now >= old @timeline.now
-    invariant is_detector_free(@timeline.now)
-    invariant comes_next(old @timeline, @timeline.now, @timeline.states)
-    invariant scan.leaves(old @held, @held)
-    invariant if sweeps_done > 0 {
-      scan.asks_for(old @held, grid.index_of(scan.levels, sweeps_done * count - 1), @held)
-    }
+  count = scan.points_per_sweep()
+  for number in 0..size / count {
+    invariant fire.calls.size == number * count and scan.leaves(held, @held)
+    invariant number > 0 or (@via == old @via and @held == held)
+    invariant number == 0 or @is_after(scan, held, number * count - 1)
+    invariant @timeline.now >= at_start.now and is_detector_free(@timeline.now)
+    invariant comes_next(at_start, @timeline.now, @timeline.states)
 
-    first = sweeps_done * count
-    first_index = grid.index_at(scan.levels, first)
-    spec held_before = @held
-    start = scan.point(@held, first_index)
-    end = if count == 1 {
-      copy start
-    } else {
-      scan.point(@held, grid.index_at(scan.levels, first + count - 1))
-    }
-
-    sweep = @sweep(scan, first_index, start, end, settle)
-    proof sweep_moves_only_flown(scan, @stage.motors, old @held, sweeps_done, start, end)
-    prove moves_only_flown(scan, @stage.motors, sweep)
-    approach = Approach {
-      scan,
-      motors: @stage.motors,
-      previous: if sweeps_done == 0 { none } else { @timeline.states },
-      rest: sweep.run_up.rest,
-    }
-
-    below = approach.stop() catch e {
-      fail @rejection(scan, first_index, "needs to take up backlash from {e.message()}")
-    }
-
-    if below is some(place) { @via.push(Waypoint { place }) }
+    pass = scan.pass(@held, number)
+    sweep = @sweep(scan, pass, settle)
+    @take_up_backlash(scan, pass, sweep)
     time = @measure(sweep, settle, emit)
-    for step in 0..count {
-      invariant fire.calls.size == first + step
-      invariant is_detector_free(time + scan.exposure * step)
-      invariant step == 0 or is_at_last_point(scan, @stage.motors, @timeline.states)
-      invariant step > 0 or @held == held_before
-      invariant scan.leaves(old @held, @held)
-      invariant if step > 0 {
-        scan.asks_for(old @held, grid.index_of(scan.levels, first + step - 1), @held)
-      }
-
-      index = grid.index_at(scan.levels, first + step)
-      @held = scan.point(@held, index)
-      trigger = Trigger {
-        time: time + scan.exposure * step,
-        exposure: scan.exposure,
-        positions: sweep.positions_at(step, count),
-        scan: scan.name,
-        index,
-        point: copy @held,
-      }
-
-      proof step_exposes_its_point(
-        @stage,
-        scan,
-        old @held,
-        sweeps_done,
-        start,
-        end,
-        sweep,
-        time,
-        step,
-        trigger,
-      )
-      prove scan.flies or trigger.index == first_index
-      prove scan.flies or trigger.point == start
-      prove scan.flies or trigger.positions == sweep.start.map(state => state.position)
-      prove scan.flies or scan.is_aimed_at(@stage.motors, trigger.point, trigger.positions)
-      proof stays_at_trigger(scan, @stage.motors, sweep, step, count, trigger.positions)
-      fire(trigger, emit)
-    }
+    @fire_triggers(scan, pass, sweep, time, emit)
+    @held = pass.end
   }
 }
 
-// Every trigger goes through here, so that claims can count them.
-fn fire<E>(take trigger: Trigger, emit: fn(Event) fails E) { emit(:trigger(trigger)) }
+// Rejects the scan if it has a level whose ends differ, but that moves no motor.
+fn Compiler.check_levels(self, scan: Scan) {
+  level = scan.idle_level(@stage.motors) else return
+  axes = scan.spans[level].map(span => @stage.axes[span.axis].name).join(", ")
+  fail Rejection { line: @line, message: "scan {scan.name}: the level along {axes} moves no motor" }
+}
 
-// And every segment goes through here.
-fn drive<E>(take segment: Segment, emit: fn(Event) fails E) { emit(:segment(segment)) }
+// The sweep that measures this pass.
+fn Compiler.sweep(self, scan: Scan, pass: Pass, settle: Seconds) -> Sweep {
+  proved require scan.has_pass(@held, pass)
+  claim if succeeds { measures(result, @stage, scan, pass) }
 
-// Whether this is when and how the latest segment ended, or how `earlier` does if there's been
-// none.
-spec fn comes_next(earlier: Timeline, time: Seconds, states: [State]) -> Bool {
-  if drive called {
-    last drive(segment, _) returned _
-      and time.units == segment.start.units + segment.duration.units
-      and states == segment.after
-  } else {
-    time == earlier.now and states == earlier.states
+  proof sweep_moves_only_flown(scan, @stage.motors, @held, pass)
+  count = scan.points_per_sweep()
+  from = scan.convert(@stage.motors, pass.start)
+  to = if pass.start == pass.end { copy from } else { scan.convert(@stage.motors, pass.end) }
+  Sweep(@stage, from, to, count, scan.exposure * count, settle) catch obstacle {
+    fail @rejection(scan, pass, obstacle.message())
   }
 }
 
-// Whether the latest exposure, if there's been one, has ended by this time.
-spec fn is_detector_free(time: Seconds) -> Bool {
-  not fire called
-    or (last fire(trigger, _) returned _
-      and trigger.time.units + trigger.exposure.units <= time.units)
-}
+// Adds a stop below the sweep, if it needs one. The motors haven't left the sweep before yet.
+fn Compiler.take_up_backlash(edit self, scan: Scan, pass: Pass, sweep: Sweep) {
+  proved require sweep.run_up.rest.size == @stage.motors.size
 
-// Whether the motors that aren't flown are standing where the latest trigger fired.
-spec fn is_at_last_point(scan: Scan, motors: [Motor], states: [State]) -> Bool {
-  last fire(trigger, _) returned _ and stand_at(scan, motors, states, trigger.positions)
-}
-
-spec fn stand_at(scan: Scan, motors: [Motor], states: [State], positions: [Position]) -> Bool {
-  states.size == motors.size and positions.size == motors.size and every m, motor in motors {
-    scan.is_flown(motor) or (states[m].position == positions[m] and states[m].velocity == 0)
+  approach = Approach {
+    scan,
+    motors: @stage.motors,
+    previous: if pass.number == 0 { none } else { @timeline.states },
+    rest: sweep.run_up.rest,
   }
-}
 
-spec fn moves_only_flown(scan: Scan, motors: [Motor], sweep: Sweep) -> Bool {
-  every m, motor in motors { scan.is_flown(motor) or sweep.holds_still(m) }
-}
-
-proof fn stays_at_trigger(
-  scan: Scan,
-  motors: [Motor],
-  sweep: Sweep,
-  step: Int,
-  count: Int,
-  positions: [Position],
-) {
-  require count >= 1, sweep.start.size == motors.size, sweep.run_out.states.size == motors.size
-  require moves_only_flown(scan, motors, sweep), sweep.is_at(step, count, positions)
-  claim stand_at(scan, motors, sweep.run_out.states, positions)
-}
-
-spec fn carries_out(row: Segment, sweep: Sweep) -> Bool {
-  row.kind == :measure
-    and row.duration.units == sweep.duration.units + sweep.overrun.units
-    and row.before == sweep.start
-    and row.after == sweep.run_out.states
-}
-
-// Whether the motors have held the row's velocity for this long when it starts.
-spec fn has_settled(row: Segment, settle: Seconds) -> Bool {
-  settle == 0 or any drive(hold, _) returned _ {
-    hold.duration == settle
-      and hold.start.units + settle.units == row.start.units
-      and hold.after == row.before
-      and hold.before.size == row.before.size
-      and every m, state in hold.before { state.velocity == row.before[m].velocity }
+  below = approach.stop() catch overtravel {
+    fail @rejection(scan, pass, "needs to take up backlash from {overtravel.message()}")
   }
+
+  if below is some(place) { @via.push(Waypoint { place }) }
 }
 
-// The sweep whose first point is `start`, which has this index, and whose last is `end`.
-fn Compiler.sweep(
+// Rejects the scan for a problem with one row or stepped point.
+fn Compiler.rejection(self, scan: Scan, pass: Pass, problem: Str) -> Rejection {
+  place = if scan.flies { "the row that starts at point" } else { "point" }
+  Rejection { line: @line, message: "scan {scan.name}: {place} {pass.index} {problem}" }
+}
+
+// Fires a trigger for each point of the pass, whose exposures begin at `time`.
+fn Compiler.fire_triggers<E>(
   self,
   scan: Scan,
-  index: [Int],
-  start: [Position],
-  end: [Position],
-  settle: Seconds,
-) -> Sweep {
-  claim if succeeds {
-    result.duration == scan.exposure * scan.points_per_sweep()
-      and result.covers(
-        @stage,
-        scan.aims(@stage.motors, start),
-        scan.aims(@stage.motors, end),
-        scan.points_per_sweep(),
-      )
-      and result.is_led_into(settle)
-      and is_steady(@stage.motors, result.start, result.end, result.duration)
-      and result.has_runways(@stage, settle)
-      and result.ends_on_tick(@stage.tick())
-      and starts_run_up(@stage.motors, result.start, settle, @stage.tick(), result.run_up.rest)
-  }
+  pass: Pass,
+  sweep: Sweep,
+  time: Seconds,
+  emit: fn(Event) fails E,
+) {
+  proved require scan.has_pass(@held, pass) and measures(sweep, @stage, scan, pass)
+  claim before fire(trigger, _) {
+    is_next_step(trigger, @stage, scan, @held, pass, sweep, time)
+  } except [emit]
 
   claim if succeeds {
-    every m, motor in @stage.motors {
-      scan.aim(motor, start) != scan.aim(motor, end) or result.holds_still(m)
-    }
-  }
+    fire.calls.size == scan.points_per_sweep()
+      and is_detector_free(time + sweep.duration)
+      and is_at_last_point(scan, @stage.motors, sweep.run_out.states)
+  } except [emit]
 
   count = scan.points_per_sweep()
-  from = scan.convert(@stage.motors, start)
-  to = if start == end { copy from } else { scan.convert(@stage.motors, end) }
-  Sweep(@stage, from, to, count, scan.exposure * count, settle) catch obstacle {
-    fail @rejection(scan, index, obstacle.message())
-  }
-}
+  for step in 0..count {
+    invariant fire.calls.size == step and is_detector_free(time + scan.exposure * step)
+    invariant step == 0 or is_at_last_point(scan, @stage.motors, sweep.run_out.states)
 
-// Rejects the scan for a problem with the row or the stepped point at this index.
-fn Compiler.rejection(self, scan: Scan, index: [Int], problem: Str) -> Rejection {
-  place = if scan.flies { "the row that starts at point" } else { "point" }
-  Rejection { line: @line, message: "scan {scan.name}: {place} {index} {problem}" }
+    index = grid.index_at(scan.levels, pass.number * count + step)
+    trigger = Trigger {
+      time: time + scan.exposure * step,
+      exposure: scan.exposure,
+      positions: sweep.positions_at(step, count),
+      scan: scan.name,
+      point: scan.point(@held, index),
+      index,
+    }
+
+    proof step_exposes_its_point(@stage, scan, @held, pass, sweep, time, step, trigger)
+    proof trigger_finds_motors_still(@stage, scan, @held, pass, sweep, step, trigger)
+    fire(trigger, emit)
+  }
 }
 
 // Goes to a sweep and carries it out. Returns the time at which its exposures begin.
@@ -458,10 +292,7 @@ fn Compiler.measure<E>(
   proved require is_steady(@stage.motors, sweep.start, sweep.end, sweep.duration)
   proved require is_on_tick(settle, @stage.tick()) and sweep.ends_on_tick(@stage.tick())
   claim @stage == old @stage and @held == old @held
-  claim before drive(segment, _) {
-    comes_next(old @timeline, segment.start, segment.before)
-  } except [emit]
-
+  claim before drive(segment, _) { extends(old @timeline, segment) } except [emit]
   claim if succeeds { comes_next(old @timeline, @timeline.now, @timeline.states) } except [emit]
   claim if succeeds {
     last drive(row, _) returned _
@@ -485,10 +316,7 @@ fn Compiler.measure<E>(
 
 fn Compiler.go_to<E>(edit self, arrival: Runway, emit: fn(Event) fails E) {
   claim @stage == old @stage and @held == old @held
-  claim before drive(segment, _) {
-    comes_next(old @timeline, segment.start, segment.before)
-  } except [emit]
-
+  claim before drive(segment, _) { extends(old @timeline, segment) } except [emit]
   claim if succeeds { comes_next(old @timeline, @timeline.now, @timeline.states) } except [emit]
   claim @timeline.now >= old @timeline.now
   claim if succeeds { @timeline.states == arrival.states and @via.is_empty() }
@@ -503,3 +331,9 @@ fn Compiler.go_to<E>(edit self, arrival: Runway, emit: fn(Event) fails E) {
   if @timeline.states != arrival.states { panic("a planned path doesn't reach its end") }
   @via.clear()
 }
+
+// Every trigger goes through here, so that claims can count them.
+fn fire<E>(take trigger: Trigger, emit: fn(Event) fails E) { emit(:trigger(trigger)) }
+
+// And every segment goes through here.
+fn drive<E>(take segment: Segment, emit: fn(Event) fails E) { emit(:segment(segment)) }

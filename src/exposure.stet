@@ -4,7 +4,7 @@
 // its ends to a billionth of theirs. The rest is exact.
 import ./compiler { Trigger }
 import ./grid
-import ./script { Scan, Span, at_first_ends, growth, steadied }
+import ./script { Pass, Scan, Span, at_first_ends, growth, steadied }
 import ./stage { Motor, Stage, weighted_sum }
 import ./sweep { Sweep }
 import ./timeline { State }
@@ -64,34 +64,32 @@ spec fn total_gain(gains: [Number]) -> Int {
   total_gain(gains[..gains.size - 1]) + gain.units.abs()
 }
 
-// The trigger for one step of a sweep, which runs from `start` to `end` and begins at `time`.
+// The trigger for one step of a pass, whose sweep begins at `time`.
 pub proof fn step_exposes_its_point(
   stage: Stage,
   scan: Scan,
   held: [Position],
-  pass: Int,
-  start: [Position],
-  end: [Position],
+  pass: Pass,
   sweep: Sweep,
   time: Seconds,
   step: Int,
   trigger: Trigger,
 ) {
   spec count = scan.points_per_sweep()
+  spec start = pass.start
+  spec end = pass.end
 
-  require pass >= 0, 0 <= step < count
-  require scan.asks_for(held, grid.index_of(scan.levels, pass * count), start)
-  require scan.asks_for(held, grid.index_of(scan.levels, pass * count + count - 1), end)
+  require scan.has_pass(held, pass), 0 <= step < count
   require sweep.covers(stage, scan.aims(stage.motors, start), scan.aims(stage.motors, end), count)
   require sweep.duration.units == scan.exposure.units * count
-  require scan.asks_for(held, grid.index_of(scan.levels, pass * count + step), trigger.point)
+  require scan.asks_for(held, grid.index_of(scan.levels, pass.number * count + step), trigger.point)
   require trigger.exposure == scan.exposure
   require trigger.time.units == time.units + scan.exposure.units * step
   require sweep.is_at(step, count, trigger.positions)
 
   claim exposes_its_point(trigger, scan, stage.motors, time, sweep.duration, sweep.start, sweep.end)
 
-  points_are_even(scan, held, start, end, pass, step, trigger.point)
+  points_are_even(scan, held, start, end, pass.number, step, trigger.point)
   fired = trigger.time.units - time.units
   duration = sweep.duration.units
   prove every m, motor in stage.motors {
@@ -107,7 +105,6 @@ pub proof fn step_exposes_its_point(
     steadied_is_between(scan.spans, motor.gains, start, end, step, max(count - 1, 1), trigger.point)
     prove scan.aims(stage.motors, start)[m] == motor.formula(near)
     prove scan.aims(stage.motors, end)[m] == motor.formula(far)
-    prove count > 1 or start == end
     motor_crosses(motor, near, far, first, last, step, count, at)
     steps_as_time(motor, first, last, step, count, scan.exposure.units, trigger.positions[m], at)
   }
@@ -385,31 +382,24 @@ pub proof fn aim_ignores_other_levels(
 }
 
 // So only a motor that's flown is asked for anything different at a sweep's two ends.
-pub proof fn sweep_moves_only_flown(
-  scan: Scan,
-  motors: [Motor],
-  held: [Position],
-  pass: Int,
-  start: [Position],
-  end: [Position],
-) {
-  spec count = scan.points_per_sweep()
-  spec first = grid.index_of(scan.levels, pass * count)
-  spec last = grid.index_of(scan.levels, pass * count + count - 1)
-
-  require pass >= 0, scan.asks_for(held, first, start), scan.asks_for(held, last, end)
-
+pub proof fn sweep_moves_only_flown(scan: Scan, motors: [Motor], held: [Position], pass: Pass) {
+  require scan.has_pass(held, pass)
   claim every motor in motors {
-    scan.is_flown(motor) or scan.aim(motor, start) == scan.aim(motor, end)
+    scan.is_flown(motor) or scan.aim(motor, pass.start) == scan.aim(motor, pass.end)
   }
 
   // The two ends differ only in the flying level.
-  if scan.flies { grid.pass_is_a_row(scan.levels, count, pass, count - 1) }
+  count = scan.points_per_sweep()
+  last = grid.index_of(scan.levels, pass.number * count + count - 1)
+  if scan.flies {
+    grid.pass_is_a_row(scan.levels, count, pass.number, count - 1)
+  }
+
   prove every motor in motors {
-    scan.is_flown(motor) or scan.aim(motor, start) == scan.aim(motor, end)
+    scan.is_flown(motor) or scan.aim(motor, pass.start) == scan.aim(motor, pass.end)
   } by {
     if not scan.is_flown(motor) {
-      aim_ignores_other_levels(scan, motor, held, first, start, last, end)
+      aim_ignores_other_levels(scan, motor, held, pass.index, pass.start, last, pass.end)
     }
   }
 }

@@ -30,6 +30,14 @@ fn names_each_axis_once(spans: [List<Span>]) -> Bool {
   }
 }
 
+// The points of a scan that one sweep measures: a whole row if it flies, and otherwise one point.
+pub data Pass {
+  number: Int,            // how many passes come before it
+  index: List<Int>,       // of its first point
+  start: List<Position>,  // its first point
+  end: List<Position>,    // its last point
+}
+
 pub data Target { axis: Int, position: Number }
 
 // If `within` is 0 the motors stop there. Otherwise they may pass by, that near to it.
@@ -73,6 +81,16 @@ pub spec fn Scan.asks_for(self, held: [Position], index: [Int], place: [Position
   @leaves(held, place)
     and index.size == @levels.size
     and every i in 0..@levels.size { @is_along(i, index[i], place) }
+}
+
+// Whether the pass has the points that the scan asks for, after this many whole passes.
+pub spec fn Scan.has_pass(self, held: [Position], pass: Pass) -> Bool {
+  count = @points_per_sweep()
+  pass.number >= 0
+    and pass.index == grid.index_of(@levels, pass.number * count)
+    and @asks_for(held, pass.index, pass.start)
+    and @asks_for(held, grid.index_of(@levels, pass.number * count + count - 1), pass.end)
+    and (count > 1 or pass.start == pass.end)
 }
 
 // How much a formula grows from the spans' first ends to their last, in units of 1e-18.
@@ -291,6 +309,22 @@ pub fn Scan.idle_level(self, motors: [Motor]) -> Int? {
 // How many points are measured in one go: a whole row if the scan flies, and otherwise one.
 pub fn Scan.points_per_sweep(self) -> Count {
   if @flies and @levels.last() is some(row) { row.count } else { 1 }
+}
+
+pub fn Scan.pass(self, held: [Position], number: Int) -> Pass {
+  require number >= 0
+  claim result.number == number and @has_pass(held, result)
+
+  count = @points_per_sweep()
+  index = grid.index_at(@levels, number * count)
+  start = @point(held, index)
+  end = if count == 1 {
+    copy start
+  } else {
+    @point(held, grid.index_at(@levels, number * count + count - 1))
+  }
+
+  Pass { number, index, start, end }
 }
 
 pub fn Move.point(self, held: [Position]) -> List<Position> {

@@ -1,5 +1,6 @@
 // Where the motors stop before a row or a stepped point, so that those with backlash that stand
 // still in it reach it from below.
+import ./aim { is_flown, is_flown_spec }
 import ./planner { Waypoint }
 import ./script { Scan }
 import ./stage { Motor }
@@ -23,7 +24,7 @@ spec fn Approach.has_every_motor(self) -> Bool {
 spec fn Approach.depth(self, m: Int) -> Int {
   require @has_every_motor(), 0 <= m < @motors.size
 
-  if @scan.is_flown(@motors[m]) { return 0 }
+  if is_flown_spec(@scan, @motors[m]) { return 0 }
   if @previous is some(states) and @rest[m] >= states[m].position { return 0 }
   @motors[m].backlash.units
 }
@@ -58,7 +59,7 @@ pub spec fn ends_upward(
   start: [State],
 ) -> Bool {
   from.size == motors.size and start.size == motors.size and every m, motor in motors {
-    motor.backlash == 0 or scan.is_flown(motor) or match via.last() {
+    motor.backlash == 0 or is_flown_spec(scan, motor) or match via.last() {
       some(stop) => stop.within == 0 and m < stop.place.size and stop.place[m] <= start[m].position
       none => from[m].velocity == 0 and from[m].position <= start[m].position
     }
@@ -90,5 +91,5 @@ fn Approach.takes_up(self, m: Int) -> Bool {
 
   @motors[m].backlash > 0
     and (if @previous is some(states) { @rest[m] < states[m].position } else { true })
-    and not @scan.flies_motor(@motors[m])
+    and not is_flown(@scan, @motors[m])
 }

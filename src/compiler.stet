@@ -4,8 +4,11 @@
 // short one. A rejection can therefore come after some have been handed over.
 part compiler_terms
 
+import ./aim {
+  aims, aims_spec, are_on_aims, has_no_idle_level, is_flown_spec, is_idle, sweep_moves_only_flown,
+}
 import ./backlash { Approach, ends_upward }
-import ./exposure { exposes_its_point, step_exposes_its_point, sweep_moves_only_flown }
+import ./exposure { exposes_its_point, step_exposes_its_point }
 import ./grid
 import ./planner { Waypoint }
 import ./runway { Runway, starts_run_up }
@@ -148,7 +151,7 @@ fn Compiler.scan<E>(edit self, scan: Scan, emit: fn(Event) fails E) {
   claim if succeeds { fire.calls.size == grid.point_count(scan.levels) } except [emit]
 
   // A level that would give one place several labels is never measured.
-  claim before fire(_, _) { scan.has_no_idle_level(stage.motors) } except [emit]
+  claim before fire(_, _) { has_no_idle_level(scan, stage.motors) } except [emit]
 
   // Each trigger fires in a steady sweep, and exposes its own point.
   claim before fire(_, _) { is_in_steady_sweep(stage, scan) } except [emit]
@@ -197,8 +200,10 @@ fn Compiler.scan<E>(edit self, scan: Scan, emit: fn(Event) fails E) {
 
 // Rejects the scan if it has a level whose ends differ, but that moves no motor.
 fn Compiler.check_levels(self, scan: Scan) {
-  level = scan.idle_level(@stage.motors) else return
-  axes = scan.spans[level].map(span => @stage.axes[span.axis].name).join(", ")
+  claim succeeds == has_no_idle_level(scan, @stage.motors)
+
+  level = scan.spans.first_where(spans => is_idle(spans, @stage.motors)) else return
+  axes = level.map(span => @stage.axes[span.axis].name).join(", ")
   fail Rejection { line: @line, message: "scan {scan.name}: the level along {axes} moves no motor" }
 }
 
@@ -209,8 +214,8 @@ fn Compiler.sweep(self, scan: Scan, pass: Pass, settle: Seconds) -> Sweep {
 
   proof sweep_moves_only_flown(scan, @stage.motors, @held, pass)
   count = scan.points_per_sweep()
-  from = scan.convert(@stage.motors, pass.start)
-  to = if pass.start == pass.end { copy from } else { scan.convert(@stage.motors, pass.end) }
+  from = aims(scan, @stage.motors, pass.start)
+  to = if pass.start == pass.end { copy from } else { aims(scan, @stage.motors, pass.end) }
   Sweep(@stage, from, to, count, scan.exposure * count, settle) catch obstacle {
     fail @rejection(scan, pass, obstacle.message())
   }

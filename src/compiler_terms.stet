@@ -53,12 +53,12 @@ spec fn Compiler.is_after(self, scan: Scan, held: [Position], visit: Int) -> Boo
 
 spec fn stand_at(scan: Scan, motors: [Motor], states: [State], positions: [Position]) -> Bool {
   states.size == motors.size and positions.size == motors.size and every m, motor in motors {
-    scan.is_flown(motor) or (states[m].position == positions[m] and states[m].velocity == 0)
+    is_flown_spec(scan, motor) or (states[m].position == positions[m] and states[m].velocity == 0)
   }
 }
 
 spec fn moves_only_flown(scan: Scan, motors: [Motor], sweep: Sweep) -> Bool {
-  every m, motor in motors { scan.is_flown(motor) or sweep.holds_still(m) }
+  every m, motor in motors { is_flown_spec(scan, motor) or sweep.holds_still(m) }
 }
 
 spec fn carries_out(row: Segment, sweep: Sweep) -> Bool {
@@ -90,7 +90,7 @@ spec fn is_for(trigger: Trigger, scan: Scan, held: [Position], visit: Int) -> Bo
 // Whether the sweep covers the pass's points, with one exposure for each.
 spec fn measures(sweep: Sweep, stage: Stage, scan: Scan, pass: Pass) -> Bool {
   count = scan.points_per_sweep()
-  (from, to) = (scan.aims(stage.motors, pass.start), scan.aims(stage.motors, pass.end))
+  (from, to) = (aims_spec(scan, stage.motors, pass.start), aims_spec(scan, stage.motors, pass.end))
   sweep.duration.units == scan.exposure.units * count
     and sweep.covers(stage, from, to, count)
     and sweep.run_out.states.size == stage.motors.size
@@ -153,7 +153,7 @@ spec fn is_standing(trigger: Trigger, stage: Stage, scan: Scan) -> Bool {
 
 spec fn stand_on_point(trigger: Trigger, stage: Stage, scan: Scan, states: [State]) -> Bool {
   states == trigger.positions.map(position => State { position })
-    and scan.is_aimed_at(stage.motors, trigger.point, trigger.positions)
+    and are_on_aims(scan, stage.motors, trigger.point, trigger.positions)
 }
 
 // Whether the way to the sweep is by the waypoints from before the scan, if this is its first, and

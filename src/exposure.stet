@@ -2,9 +2,11 @@
 //
 // A sweep's points are rounded to a billionth of the sample's units, and the motors' positions at
 // its ends to a billionth of theirs. The rest is exact.
+import ./aim { aims_spec, pinned_is_between, pinned_spec }
+import ./between { is_between, is_near_mix, mix }
 import ./compiler { Trigger }
 import ./grid
-import ./script { Pass, Scan, Span, at_first_ends, growth, steadied }
+import ./script { Pass, Scan, Span }
 import ./stage { Motor, Stage, weighted_sum }
 import ./sweep { Sweep }
 import ./timeline { State }
@@ -31,15 +33,10 @@ pub spec fn exposes_its_point(
     and after.size == motors.size
     and every m, motor in motors {
       (from, to) = (before[m].position, after[m].position)
-      point = steadied(scan.spans, motor.gains, trigger.point)
+      point = pinned_spec(scan.spans, motor, trigger.point)
       is_nearest(trigger.positions[m].units, mix(from, to, fired, duration.units), duration.units)
         and crosses(motor, from, to, middle, 2 * duration.units, point)
     }
-}
-
-// The position that's part / whole of the way between two others, times `whole`.
-pub spec fn mix(from: Position, to: Position, part: Int, whole: Int) -> Int {
-  from.units * (whole - part) + to.units * part
 }
 
 // Whether the motor's formula for the point is met part / whole of the way between two positions.
@@ -80,7 +77,12 @@ pub proof fn step_exposes_its_point(
   spec end = pass.end
 
   require scan.has_pass(held, pass), 0 <= step < count
-  require sweep.covers(stage, scan.aims(stage.motors, start), scan.aims(stage.motors, end), count)
+  require sweep.covers(
+    stage,
+    aims_spec(scan, stage.motors, start),
+    aims_spec(scan, stage.motors, end),
+    count,
+  )
   require sweep.duration.units == scan.exposure.units * count
   require scan.asks_for(held, grid.index_of(scan.levels, pass.number * count + step), trigger.point)
   require trigger.exposure == scan.exposure
@@ -94,17 +96,17 @@ pub proof fn step_exposes_its_point(
   duration = sweep.duration.units
   prove every m, motor in stage.motors {
     (from, to) = (sweep.start[m].position, sweep.end[m].position)
-    point = steadied(scan.spans, motor.gains, trigger.point)
+    point = pinned_spec(scan.spans, motor, trigger.point)
     is_nearest(trigger.positions[m].units, mix(from, to, fired, duration), duration)
       and crosses(motor, from, to, 2 * fired + trigger.exposure.units, 2 * duration, point)
   } by {
     (first, last) = (sweep.start[m].position, sweep.end[m].position)
-    near = steadied(scan.spans, motor.gains, start)
-    far = steadied(scan.spans, motor.gains, end)
-    at = steadied(scan.spans, motor.gains, trigger.point)
-    steadied_is_between(scan.spans, motor.gains, start, end, step, max(count - 1, 1), trigger.point)
-    prove scan.aims(stage.motors, start)[m] == motor.formula(near)
-    prove scan.aims(stage.motors, end)[m] == motor.formula(far)
+    near = pinned_spec(scan.spans, motor, start)
+    far = pinned_spec(scan.spans, motor, end)
+    at = pinned_spec(scan.spans, motor, trigger.point)
+    pinned_is_between(scan.spans, motor, start, end, step, max(count - 1, 1), trigger.point)
+    prove aims_spec(scan, stage.motors, start)[m] == motor.formula(near)
+    prove aims_spec(scan, stage.motors, end)[m] == motor.formula(far)
     motor_crosses(motor, near, far, first, last, step, count, at)
     steps_as_time(motor, first, last, step, count, scan.exposure.units, trigger.positions[m], at)
   }
@@ -128,24 +130,6 @@ proof fn steps_as_time(
   spec duration = exposure * count
   claim is_nearest(position.units, mix(from, to, fired, duration), duration)
   claim crosses(motor, from, to, 2 * fired + exposure, 2 * duration, point)
-}
-
-// Whether the point is part / whole of the way between two places, to the nearest billionth.
-spec fn is_between(
-  start: [Position],
-  end: [Position],
-  part: Int,
-  whole: Int,
-  point: [Position],
-) -> Bool {
-  start.size == point.size and end.size == point.size and every axis in 0..point.size {
-    is_near_mix(start[axis], end[axis], part, whole, point[axis])
-  }
-}
-
-spec fn is_near_mix(from: Position, to: Position, part: Int, whole: Int, point: Position) -> Bool {
-  opaque
-  is_nearest(point.units, mix(from, to, part, whole), whole)
 }
 
 // A sweep's points are evenly spaced, in the order that they're visited.
@@ -230,61 +214,6 @@ proof fn span_stays(
   claim is_near_mix(from, to, part, whole, at)
 }
 
-// Putting a level back at its first end does the same to all three places.
-proof fn steadied_is_between(
-  levels: [List<Span>],
-  gains: [Number],
-  start: [Position],
-  end: [Position],
-  part: Int,
-  whole: Int,
-  point: [Position],
-) {
-  require whole >= 0, is_between(start, end, part, whole, point)
-  claim is_between(
-    steadied(levels, gains, start),
-    steadied(levels, gains, end),
-    part,
-    whole,
-    steadied(levels, gains, point),
-  )
-
-  if levels.last() is some(spans) {
-    outer = levels[..levels.size - 1]
-    steadied_is_between(outer, gains, start, end, part, whole, point)
-    first_ends_are_between(
-      spans,
-      steadied(outer, gains, start),
-      steadied(outer, gains, end),
-      part,
-      whole,
-      steadied(outer, gains, point),
-    )
-  }
-}
-
-proof fn first_ends_are_between(
-  spans: [Span],
-  start: [Position],
-  end: [Position],
-  part: Int,
-  whole: Int,
-  point: [Position],
-) {
-  require whole >= 0, is_between(start, end, part, whole, point)
-  claim is_between(
-    at_first_ends(spans, start),
-    at_first_ends(spans, end),
-    part,
-    whole,
-    at_first_ends(spans, point),
-  )
-
-  if spans.last() is some(span) {
-    first_ends_are_between(spans[..spans.size - 1], start, end, part, whole, point)
-  }
-}
-
 // The formulas are linear, so what's between two places on the sample is between them for a motor.
 proof fn sum_is_between(
   gains: [Number],
@@ -355,82 +284,4 @@ proof fn motor_crosses(
     error_scales(whole, 2 * at_error, total_gain(motor.gains) * steps)
     factor_cancels(steps, 2 * miss, (billion + 1 + total_gain(motor.gains)) * whole)
   }
-}
-
-// A level that doesn't move a motor never changes what's asked of it.
-pub proof fn aim_ignores_other_levels(
-  scan: Scan,
-  motor: Motor,
-  held: [Position],
-  index: [Int],
-  point: [Position],
-  other_index: [Int],
-  other: [Position],
-) {
-  require scan.asks_for(held, index, point), scan.asks_for(held, other_index, other)
-  require every i, spans in scan.spans {
-    index[i] == other_index[i] or growth(motor.gains, spans) == 0
-  }
-
-  claim scan.aim(motor, point) == scan.aim(motor, other)
-
-  prove every axis in 0..point.size {
-    steadied(scan.spans, motor.gains, point)[axis] == steadied(scan.spans, motor.gains, other)[axis]
-  } by {
-    steadied_agree(scan.spans, motor.gains, point, other, axis)
-  }
-}
-
-// So only a motor that's flown is asked for anything different at a sweep's two ends.
-pub proof fn sweep_moves_only_flown(scan: Scan, motors: [Motor], held: [Position], pass: Pass) {
-  require scan.has_pass(held, pass)
-  claim every motor in motors {
-    scan.is_flown(motor) or scan.aim(motor, pass.start) == scan.aim(motor, pass.end)
-  }
-
-  // The two ends differ only in the flying level.
-  count = scan.points_per_sweep()
-  last = grid.index_of(scan.levels, pass.number * count + count - 1)
-  if scan.flies {
-    grid.pass_is_a_row(scan.levels, count, pass.number, count - 1)
-  }
-
-  prove every motor in motors {
-    scan.is_flown(motor) or scan.aim(motor, pass.start) == scan.aim(motor, pass.end)
-  } by {
-    if not scan.is_flown(motor) {
-      aim_ignores_other_levels(scan, motor, held, pass.index, pass.start, last, pass.end)
-    }
-  }
-}
-
-proof fn steadied_agree(
-  levels: [List<Span>],
-  gains: [Number],
-  a: [Position],
-  b: [Position],
-  axis: Int,
-) {
-  require a.size == b.size, 0 <= axis < a.size
-  claim if a[axis] == b[axis]
-      or (any spans in levels {
-        growth(gains, spans) == 0 and any span in spans { span.axis == axis }
-      }) {
-    steadied(levels, gains, a)[axis] == steadied(levels, gains, b)[axis]
-  }
-
-  if levels.last() is some(spans) {
-    outer = levels[..levels.size - 1]
-    steadied_agree(outer, gains, a, b, axis)
-    first_ends_agree(spans, steadied(outer, gains, a), steadied(outer, gains, b), axis)
-  }
-}
-
-proof fn first_ends_agree(spans: [Span], a: [Position], b: [Position], axis: Int) {
-  require a.size == b.size, 0 <= axis < a.size
-  claim if a[axis] == b[axis] or (any span in spans { span.axis == axis }) {
-    at_first_ends(spans, a)[axis] == at_first_ends(spans, b)[axis]
-  }
-
-  if spans.size > 0 { first_ends_agree(spans[..spans.size - 1], a, b, axis) }
 }

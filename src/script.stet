@@ -1,6 +1,6 @@
 // What the scientist asks for, in the sample's own coordinates.
 import ./grid { Count, Level }
-import ./stage { Axis, Motor, weighted_sum }
+import ./stage { Axis }
 import ./units { Number, Position, Seconds, is_rounded, nearest }
 
 // An axis, by its place in the stage file, and where its first and last points are.
@@ -93,95 +93,6 @@ pub spec fn Scan.has_pass(self, held: [Position], pass: Pass) -> Bool {
     and (count > 1 or pass.start == pass.end)
 }
 
-// How much a formula grows from the spans' first ends to their last, in units of 1e-18.
-pub spec fn growth(gains: [Number], spans: [Span]) -> Int {
-  span = spans.last() else return 0
-  growth(gains, spans[..spans.size - 1])
-    + (gains.get(span.axis) else 0).units * (span.last.units - span.first.units)
-}
-
-// That's the formula's value at one end, less its value at the other, wherever the other axes are.
-pub proof fn growth_is_exact(gains: [Number], spans: [Span], from: [Position], to: [Position]) {
-  require from.size == gains.size, to.size == gains.size
-  require every i, span in spans {
-    0 <= span.axis < gains.size
-      and from[span.axis] == span.first
-      and to[span.axis] == span.last
-      and every j in 0..i { spans[j].axis != span.axis }
-  }
-
-  require every axis in 0..gains.size {
-    from[axis] == to[axis] or any span in spans { span.axis == axis }
-  }
-
-  claim growth(gains, spans) == weighted_sum(gains, to) - weighted_sum(gains, from)
-
-  if spans.last() is some(span) {
-    nearer = to[..span.axis] + [from[span.axis]] + to[span.axis + 1..]
-    growth_is_exact(gains, spans[..spans.size - 1], from, nearer)
-    one_axis_changes(gains, nearer, to, span.axis)
-  }
-}
-
-proof fn one_axis_changes(gains: [Number], from: [Position], to: [Position], axis: Int) {
-  require from.size == to.size, gains.size <= from.size, 0 <= axis < from.size
-  require every other in 0..from.size { other == axis or from[other] == to[other] }
-  claim weighted_sum(gains, to) - weighted_sum(gains, from)
-    == (gains.get(axis) else 0).units * (to[axis].units - from[axis].units)
-
-  if gains.size > 0 { one_axis_changes(gains[..gains.size - 1], from, to, axis) }
-}
-
-pub spec fn at_first_ends(spans: [Span], point: [Position]) -> [Position] {
-  claim result.size == point.size
-
-  span = spans.last() else return point
-  place = at_first_ends(spans[..spans.size - 1], point)
-  if not (0 <= span.axis < place.size) { return place }
-  place[..span.axis] + [span.first] + place[span.axis + 1..]
-}
-
-// The point, with each level that doesn't change the formula put back at its first end.
-pub spec fn steadied(levels: [List<Span>], gains: [Number], point: [Position]) -> [Position] {
-  claim result.size == point.size
-
-  spans = levels.last() else return point
-  place = steadied(levels[..levels.size - 1], gains, point)
-  if growth(gains, spans) == 0 { at_first_ends(spans, place) } else { place }
-}
-
-// The value of the motor's formula that a point of the scan asks for, in units of 1e-18.
-pub spec fn Scan.aim(self, motor: Motor, point: [Position]) -> Int {
-  motor.formula(steadied(@spans, motor.gains, point))
-}
-
-pub spec fn Scan.aims(self, motors: [Motor], point: [Position]) -> [Int] {
-  motors.map(motor => @aim(motor, point))
-}
-
-pub spec fn Scan.is_aimed_at(
-  self,
-  motors: [Motor],
-  point: [Position],
-  positions: [Position],
-) -> Bool {
-  positions.size == motors.size
-    and every m, motor in motors { motor.is_at(@aim(motor, point), positions[m]) }
-}
-
-// Whether the scan has a flying level, and that moves the motor.
-pub spec fn Scan.is_flown(self, motor: Motor) -> Bool {
-  @flies and @spans.last() is some(row) and growth(motor.gains, row) != 0
-}
-
-// Whether each level whose ends differ moves some motor.
-pub spec fn Scan.has_no_idle_level(self, motors: [Motor]) -> Bool {
-  every spans in @spans {
-    (every span in spans { span.first == span.last })
-      or any motor in motors { growth(motor.gains, spans) != 0 }
-  }
-}
-
 pub spec fn Move.names(self, axis: Int) -> Bool {
   any target in @targets { target.axis == axis }
 }
@@ -248,62 +159,6 @@ fn Scan.set_level(self, edit sample: List<Position>, level: Int, steps: Int) {
   }
 
   for span in @spans[level] { sample[span.axis] = span.at(steps, @levels[level].count) }
-}
-
-// Whether the motor's formula has different values at a level's two ends, before any rounding.
-fn moves(spans: [Span], motor: Motor) -> Bool {
-  claim result == (growth(motor.gains, spans) != 0)
-
-  var total: i128 = 0
-  for i, span in spans {
-    invariant total == growth(motor.gains, spans[..i])
-
-    total += i128(motor.gains[span.axis].units) * (span.last - span.first).units
-  }
-
-  total != 0
-}
-
-pub fn Scan.flies_motor(self, motor: Motor) -> Bool {
-  claim result == @is_flown(motor)
-
-  @flies and @spans.last() is some(row) and moves(row, motor)
-}
-
-// The values of the motors' formulas at one of the scan's points. A level that doesn't move a motor
-// counts at its first end, since its other points are rounded, and would make that motor wobble.
-pub fn Scan.convert(self, motors: [Motor], point: [Position]) -> List<i128> {
-  claim result == @aims(motors, point)
-
-  motors.map(motor => motor.exact_position(@point_for(motor, point)))
-}
-
-fn Scan.point_for(self, motor: Motor, point: [Position]) -> List<Position> {
-  claim result == steadied(@spans, motor.gains, point)
-
-  var sample = copy point
-  for level, spans in @spans {
-    // The levels outside this one are done.
-    invariant sample == steadied(@spans[..level], motor.gains, point)
-
-    if moves(spans, motor) { continue }
-    for i, span in spans {
-      invariant sample == at_first_ends(spans[..i], steadied(@spans[..level], motor.gains, point))
-
-      sample[span.axis] = span.first
-    }
-  }
-
-  sample
-}
-
-// The first level whose ends differ, but that moves no motor.
-pub fn Scan.idle_level(self, motors: [Motor]) -> Int? {
-  claim (result is none) == @has_no_idle_level(motors)
-
-  @spans.find_where(spans => {
-    spans.any(span => span.first != span.last) and not motors.any(motor => moves(spans, motor))
-  })
 }
 
 // How many points are measured in one go: a whole row if the scan flies, and otherwise one.

@@ -1,5 +1,5 @@
 // One measurement at constant velocity: a flying row, or a single point, whose velocity is zero.
-import ./exposure { mix }
+import ./between { mix }
 import ./grid { Count }
 import ./runway {
   Runway, are_in_travel, coasts, has_room_behind, run_out, run_out_fits, run_up, run_up_fits,

@@ -4,7 +4,7 @@
 // length again. So a blend may leave one leg and join the next at different speeds, which the
 // look-ahead has allowed for. It's still inside its corner's triangle, and the legs are still
 // straight.
-import ./leg { Leg, Mark, Phase, nanoseconds, noise, whole_duration }
+import ./leg { Leg, Mark, Phase, nanoseconds, whole_duration }
 import ./lookahead { Corner, Stretch, choose_speeds, float_margin }
 import ./stage { Motor }
 import ./stopping
@@ -39,6 +39,9 @@ fn keeps_accelerations(motors: [Motor], from: [State], phases: [Phase]) -> Bool 
 data Rounding { tick: Tick, margin: F64 }
 
 fn Rounding.up(self, seconds: F64) -> Seconds { whole_duration(seconds + @margin, @tick) }
+
+// A phase that isn't needed takes no ticks.
+fn Rounding.phase_time(self, seconds: F64?) -> Seconds { @up(seconds else return 0) }
 
 fn Rounding.count(self, time: Seconds) -> Int { time.units / @tick.units }
 
@@ -125,15 +128,15 @@ fn Profile.phases(self, leg: Leg, before: Blend, after: Blend) -> List<Phase> {
 
 fn Rounding.fit_move(self, leg: Leg, before: Blend, after: Blend) -> Profile {
   (entry, exit) = (before.corner.speed(), after.corner.speed())
-  (peak, cruise_start, cruise_end) = leg.cruise(
+  passage = leg.passage(
     Mark { distance: before.corner.cut(), speed: entry },
     Mark { distance: leg.length - after.corner.cut(), speed: exit },
   )
 
-  cruise = cruise_end - cruise_start
-  speeding: Seconds = if peak - entry > peak * noise { @up(peak - entry) } else { 0 }
-  cruising: Seconds = if cruise > leg.length * noise { @up(cruise / peak) } else { 0 }
-  slowing: Seconds = if peak - exit > peak * noise { @up(peak - exit) } else { 0 }
+  peak = passage.peak
+  speeding = @phase_time(passage.speeding)
+  cruising = @phase_time(passage.cruising)
+  slowing = @phase_time(passage.slowing)
 
   overlong = covered(0.0, entry, before.duration)
     + covered(entry, peak, speeding)

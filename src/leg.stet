@@ -133,32 +133,51 @@ pub fn nanoseconds(phases: [Phase]) -> i128 { phases.sum(phase => i128(phase.dur
 // A distance along a leg, and the speed there.
 pub data Mark { distance: F64, speed: F64 }
 
-// The highest speed between two marks, and the distances at which it's reached and left.
-pub fn Leg.cruise(self, entry: Mark, exit: Mark) -> (F64, F64, F64) {
+// The quickest way from one mark to the next: it speeds up, cruises and slows down. Each phase's
+// time is in seconds, and is none if that phase isn't needed.
+pub data Passage {
+  peak: F64,
+  cruise_start: F64,  // the distances at which the peak speed is reached and left
+  cruise_end: F64,
+  speeding: F64?,
+  cruising: F64?,
+  slowing: F64?,
+}
+
+// There has to be room between the marks for their change of speed.
+pub fn Leg.passage(self, entry: Mark, exit: Mark) -> Passage {
   room = exit.distance - entry.distance
   faster = max(entry.speed, exit.speed)
   reachable = min((room + (entry.speed.powi(2) + exit.speed.powi(2)) / 2.0).sqrt(), @top_speed)
   peak = if reachable > faster * (1.0 + noise) { reachable } else { faster }
-  cruise_start = entry.distance + (peak - entry.speed) * (peak + entry.speed) / 2.0
-  cruise_end = exit.distance - (peak - exit.speed) * (peak + exit.speed) / 2.0
-  (peak, cruise_start, cruise_end)
+  (gain, loss) = (peak - entry.speed, peak - exit.speed)
+  cruise_start = entry.distance + gain * (peak + entry.speed) / 2.0
+  cruise_end = exit.distance - loss * (peak + exit.speed) / 2.0
+  cruise = cruise_end - cruise_start
+  Passage {
+    peak,
+    cruise_start,
+    cruise_end,
+    speeding: if gain > peak * noise { gain } else { none },
+    cruising: if cruise > @length * noise { cruise / peak } else { none },
+    slowing: if loss > peak * noise { loss } else { none },
+  }
 }
 
-// Speeds up, cruises and slows down to get from one mark to the next, leaving out what isn't
-// needed. There has to be room between the marks for their change of speed.
+// The passage's phases, each rounded to a nanosecond.
 pub fn Leg.phases(self, entry: Mark, exit: Mark) -> List<Phase> {
-  (peak, cruise_start, cruise_end) = @cruise(entry, exit)
+  passage = @passage(entry, exit)
   var phases = List<Phase>()
-  if peak - entry.speed > peak * noise {
-    phases.push(Phase(@kind, peak - entry.speed, @states_at(cruise_start, peak)))
+  if passage.speeding is some(seconds) {
+    phases.push(Phase(@kind, seconds, @states_at(passage.cruise_start, passage.peak)))
   }
 
-  if cruise_end - cruise_start > @length * noise {
-    phases.push(Phase(@kind, (cruise_end - cruise_start) / peak, @states_at(cruise_end, peak)))
+  if passage.cruising is some(seconds) {
+    phases.push(Phase(@kind, seconds, @states_at(passage.cruise_end, passage.peak)))
   }
 
-  if peak - exit.speed > peak * noise {
-    phases.push(Phase(@kind, peak - exit.speed, @states_at(exit.distance, exit.speed)))
+  if passage.slowing is some(seconds) {
+    phases.push(Phase(@kind, seconds, @states_at(exit.distance, exit.speed)))
   }
 
   phases

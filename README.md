@@ -153,4 +153,4 @@ The tests run over a thousand random scans through all three commands, as many w
 
 ## The code
 
-`stage_file` and `script_file` read the input. `compiler` walks each `grid`, has `aim` say what a point asks of each motor, makes a `sweep` with its `runway`s for each row or point, and has `planner` lay out `leg`s from one to the next, by way of any stop that `backlash` asks for. `lookahead` makes the forward and backward passes, `timeline` enforces the limits, and `report` writes the text. With a clock, `clocked` fits the look-ahead's path to whole ticks, or takes `stopping`'s if that's quicker. The main claims are on `compile` and `Compiler.scan`, in words that `compiler_terms` defines, and `exposure` has the proof that an exposure is centered on its point.
+`stage_file` and `script_file` read the input. `compiler` walks each `grid`, has `aim` say what a point asks of each motor, makes a `sweep` with its `runway`s for each row or point, and has `planner` plan a `trip` of `leg`s from one to the next, by way of any stop that `backlash` asks for. `lookahead` makes the forward and backward passes, `timeline` enforces the limits, and `report` writes the text. With a clock, `clocked` fits the look-ahead's path to whole ticks, or takes `stopping`'s if that's quicker. The main claims are on `compile` and `Compiler.scan`, in words that `compiler_terms` defines, and `exposure` has the proof that an exposure is centered on its point.

@@ -1,10 +1,10 @@
 // Where the motors stop before a row or a stepped point, so that those with backlash that stand
 // still in it reach it from below.
 import ./aim { is_flown, is_flown_spec }
-import ./planner { Waypoint }
 import ./script { Scan }
 import ./stage { Motor }
 import ./timeline { State }
+import ./trip { Waypoint }
 import ./units { Position }
 
 // The way to one of a scan's rows or stepped points. Its shortest run-up starts at `rest`, so for a

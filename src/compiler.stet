@@ -10,12 +10,13 @@ import ./aim {
 import ./backlash { Approach, ends_upward }
 import ./exposure { exposes_its_point, step_exposes_its_point }
 import ./grid
-import ./planner { Waypoint }
+import ./planner
 import ./runway { Runway, starts_run_up }
 import ./script { Action, Move, Pass, Scan, Statement, are_left_at }
 import ./stage { Motor, Stage }
 import ./sweep { Sweep, is_steady }
 import ./timeline { Segment, State, Timeline, TooLong, are_still }
+import ./trip { Waypoint }
 import ./units { Position, Seconds, is_on_tick, is_rounded_up, whole_ticks }
 
 // The start of one exposure, and the requested point that it measures.

@@ -3,10 +3,10 @@
 // Distances are scaled so that the hardest-working motor's acceleration limit is 1. A speed is then
 // the seconds that it takes to stop, and stopping from speed s takes a distance of s² / 2,
 // whichever motors are moving.
-import ./runway { Runway, shortest_ramp }
+import ./runway { Runway }
 import ./stage { Motor }
 import ./timeline { Kind, State, TooLong }
-import ./units { Position, Seconds, Tick, Velocity, longest_run }
+import ./units { Position, Seconds, Velocity, longest_run }
 
 // A segment that's been planned, but isn't on the timeline yet.
 pub data Phase { kind: Kind, duration: Seconds, end: List<State> }
@@ -18,7 +18,6 @@ pub data Leg {
   direction: List<F64>,  // each motor's billionths for each unit of length
   length: F64,
   top_speed: F64,
-  ramp: Seconds = 0,  // with a clock, how long a run-up or run-out takes as one segment
 }
 
 // A difference this small, relative to the numbers that it came from, is only float rounding.
@@ -49,42 +48,36 @@ pub fn Leg.between(motors: [Motor], start: [Position], end: [Position]) -> Leg? 
   Leg { kind: :move, start, end, direction, length, top_speed }
 }
 
-// A run-up or a run-out, or none if the runway has no speed. It's `spare` longer than it has to be,
-// if the motors' travel allows.
-pub fn Leg.along(
-  motors: [Motor],
-  runway: Runway,
-  kind: Kind,
-  spare: F64,
-  clock: Tick? = none,
-) -> Leg? {
-  if runway.states.all(state => state.velocity == 0) { return none }
+// Which way a row goes, and how fast. The ends of a very short runway are too coarse to tell that.
+pub data Heading { direction: List<F64>, speed: F64 }
 
-  // The ends of a very short runway are too coarse to give its direction.
-  velocity = runway.states.map(state => F64(state.velocity.units) / 1000.0)
+// Returns none if the motors are still.
+pub fn Heading.of(motors: [Motor], states: [State]) -> Heading? {
+  if states.all(state => state.velocity == 0) { return none }
+  velocity = states.map(state => F64(state.velocity.units) / 1000.0)
   speed = scaled(motors, velocity)
-  direction = velocity.map(part => part / speed)
+  Heading { direction: velocity.map(part => part / speed), speed }
+}
 
-  // With a clock, one steady ramp over the whole leg has to take whole ticks.
-  var ramp: Seconds = 0, extra_time: Seconds = 0
-  var length = speed * speed / 2.0, extra = spare
-  if clock is some(tick) {
-    ramp = shortest_ramp(motors, runway.states, tick)
-    if spare > 0.0 { extra_time = whole_duration(2.0 * spare / speed, tick) }
-    length = speed * F64(ramp) / 2.0
-    extra = speed * F64(extra_time) / 2.0
-  }
-
-  further = shifted(motors, runway.rest, direction, if kind == :run_up { -extra } else { extra })
-  if further is not none {
-    ramp += extra_time
-    length += extra
-  }
-
-  rest = further else runway.rest
+// A run-up or a run-out, which one steady ramp would cover in this many seconds.
+pub fn Leg.along(runway: Runway, kind: Kind, seconds: F64, take heading: Heading) -> Leg {
+  Heading { direction, speed } = take heading
   edge = runway.states.map(state => state.position)
-  (start, end) = if kind == :run_up { (rest, edge) } else { (edge, rest) }
-  Leg { kind, start, end, direction, length, top_speed: speed, ramp }
+  (start, end) = if kind == :run_up { (copy runway.rest, edge) } else { (edge, copy runway.rest) }
+  Leg { kind, start, end, direction, length: speed * seconds / 2.0, top_speed: speed }
+}
+
+// Moves a run-up's start or a run-out's end further from its row. Returns false, and changes
+// nothing, if the motors' travel doesn't allow that.
+pub fn Leg.lengthen(edit self, motors: [Motor], extra: F64) -> Bool {
+  if @kind == :run_up {
+    @start = shifted(motors, @start, @direction, -extra) else return false
+  } else {
+    @end = shifted(motors, @end, @direction, extra) else return false
+  }
+
+  @length += extra
+  true
 }
 
 // Returns none if that's outside a motor's travel.
@@ -117,14 +110,6 @@ pub fn Phase.new(kind: Kind, seconds: F64, take end: List<State>) -> Phase {
   nanoseconds = (seconds * 1e9).round().to_int(0, longest_run.units)
     else panic("a planned duration is a number, and isn't negative")
   Phase { kind, duration: Seconds.units(max(nanoseconds, 1)), end }
-}
-
-// Rounds up to whole ticks, and at least one.
-pub fn whole_duration(seconds: F64, tick: Tick) -> Seconds {
-  if seconds > F64(longest_run) { fail TooLong {} }
-  ticks = (seconds / F64(tick)).ceil().to_int(0)
-    else panic("a planned duration is a number, and isn't negative")
-  tick * max(ticks, 1)
 }
 
 // This can be far more than the timeline will accept.

@@ -1,11 +1,11 @@
 import random { Rng }
 import ./samples { outline, xy }
 import ./runway { run_out, run_up }
-import ./timeline { State, TooLong, is_on_track, ramp_time }
-import ./units { Velocity, billion, trillion }
+import ./timeline { State, is_on_track, ramp_time }
+import ./units { Number, Position, Velocity, billion, trillion }
 
 // From rest at the first place to rest at the last.
-fn trip(
+fn journey(
   motors: [Motor],
   places: [List<Position>],
   within: Number = 0,
@@ -16,29 +16,29 @@ fn trip(
 }
 
 test "a long move cruises at the speed limit" {
-  expect outline(trip(xy().motors, [[0, 0], [6, 0]]))
+  expect outline(journey(xy().motors, [[0, 0], [6, 0]]))
     == ["move 0.5: 1@4 0@0", "move 1: 5@4 0@0", "move 0.5: 6@0 0@0"]
 }
 
 test "a short move never reaches it" {
-  expect outline(trip(xy().motors, [[0, 0], [-0.5, 0]]))
+  expect outline(journey(xy().motors, [[0, 0], [-0.5, 0]]))
     == ["move 0.25: -0.25@-2 0@0", "move 0.25: -0.5@0 0@0"]
 }
 
 test "a diagonal move is straight, at the pace of the slower motor" {
-  expect outline(trip(xy().motors, [[0, 0], [2, 1]]))
+  expect outline(journey(xy().motors, [[0, 0], [2, 1]]))
     == ["move 0.5: 0.5@2 0.25@1", "move 0.5: 1.5@2 0.75@1", "move 0.5: 2@0 1@0"]
 }
 
-test "staying in place takes no time" { expect trip(xy().motors, [[1, 2], [1, 2]]).is_empty() }
+test "staying in place takes no time" { expect journey(xy().motors, [[1, 2], [1, 2]]).is_empty() }
 
 test "a move that would outlast the clock is refused" {
   motors = xy().motors.map(motor => Motor { ..motor, speed: 0.000000001 })
-  expect trip(motors, [[0, 0], [2, 0]]) fails TooLong {}
+  expect journey(motors, [[0, 0], [2, 0]]) fails TooLong {}
 }
 
 test "a waypoint with no leeway is a full stop, even on a straight line" {
-  expect outline(trip(xy().motors, [[0, 0], [0.5, 0], [1, 0]])) == [
+  expect outline(journey(xy().motors, [[0, 0], [0.5, 0], [1, 0]])) == [
     "move 0.25: 0.25@2 0@0",
     "move 0.25: 0.5@0 0@0",
     "move 0.25: 0.75@2 0@0",
@@ -50,7 +50,7 @@ test "a waypoint with no leeway is a full stop, even on a straight line" {
 // without the backward pass.
 test "the passes speed up and slow down through several short moves" {
   places: List<List<Position>> = [[0, 0], [0.0625, 0], [0.25, 0], [2.75, 0], [2.9375, 0], [3, 0]]
-  expect outline(trip(xy().motors, places, within: 1)) == [
+  expect outline(journey(xy().motors, places, within: 1)) == [
     "move 0.125: 0.0625@1 0@0",
     "move 0.125: 0.25@2 0@0",
     "move 0.25: 1@4 0@0",
@@ -62,13 +62,13 @@ test "the passes speed up and slow down through several short moves" {
 }
 
 test "at a corner, one motor starts while the other stops" {
-  expect outline(trip(xy().motors, [[0, 0], [2, 0], [2, 0.5]], within: 1))
+  expect outline(journey(xy().motors, [[0, 0], [2, 0], [2, 0.5]], within: 1))
     == ["move 0.5: 1@4 0@0", "blend 0.5: 2@0 0.25@1", "move 0.5: 2@0 0.5@0"]
 }
 
 test "less leeway makes a tighter, slower corner" {
   // Halfway through this blend, x is at 1.9375.
-  phases = outline(trip(xy().motors, [[0, 0], [2, 0], [2, 0.5]], within: 0.0625))
+  phases = outline(journey(xy().motors, [[0, 0], [2, 0], [2, 0.5]], within: 0.0625))
   expect phases[1..3] == ["move 0.25: 1.75@2 0@0", "blend 0.25: 2@0 0.0625@0.5"]
 }
 
@@ -103,8 +103,8 @@ type Tenths = Int where -20 <= it <= 20
 test "blending is never slower than stopping at every corner" (corners: List<(Tenths, Tenths)>) {
   var places: List<List<Position>> = [[0, 0]]
   for (x, y) in corners { places.push([Position(0.1) * x, Position(0.1) * y]) }
-  blended = trip(xy().motors, places, within: 0.5)
-  stopping = trip(xy().motors, places)
+  blended = journey(xy().motors, places, within: 0.5)
+  stopping = journey(xy().motors, places)
 
   // Each phase's duration is rounded to a nanosecond.
   rounding = Seconds.units(blended.size + stopping.size)
@@ -116,13 +116,13 @@ test "a corner that's slight for a sluggish motor is still blended for a nimble 
     Motor { ..xy().motors[0], acceleration: 0.001 },
     Motor { ..xy().motors[1], acceleration: 1_000_000 },
   ]
-  phases = trip(motors, [[0, 0], [1, 0], [10, 0.00001]], within: 1)
+  phases = journey(motors, [[0, 0], [1, 0], [10, 0.00001]], within: 1)
   expect phases.map(phase => phase.kind) == [:move, :blend, :move, :move]
 }
 
 test "a spare length far beyond any travel is left out" {
   runway = run_out(xy().motors, [State { position: 0, velocity: 2 }, State { position: 0 }])
-  expect Leg.along(xy().motors, runway, :run_out, spare: 1e12)?.end == runway.rest
+  expect lookahead.run_along(xy().motors, runway, :run_out, spare: 1e12)?.end == runway.rest
 }
 
 // The seconds that a straight move takes from rest to rest.
@@ -293,6 +293,14 @@ test "with a clock, they're joined in whole ticks, and as quickly as by stops th
   for seed in 0..20_000 { expect_joined_in_ticks(seed) }
 }
 
+test "with a clock, a run-out is one segment" {
+  motors = xy().motors
+  edge = [State { position: 0, velocity: 2 }, State { position: 0, velocity: -1 }]
+  departure = run_out(motors, edge, tick: 0.2)
+  expect outline(plan(motors, departure, [], Runway.still(departure.rest), clock: 0.2))
+    == ["run_out 0.6: 0.6@0 -0.3@0"]
+}
+
 test "a phase may be exactly as long as the longest run" {
   expect Phase(:move, 1e9, []).duration == 1_000_000_000
   expect Phase(:move, 1e9 + 0.000001, []) fails TooLong {}
@@ -301,23 +309,24 @@ test "a phase may be exactly as long as the longest run" {
 test "a blend that already fits the clock is kept as it is" {
   places: List<List<Position>> = [[0, 0], [2, 0], [2, 0.5]]
   tick: Tick = each(0.5, 0.1, 0.001)
-  expect trip(xy().motors, places, within: 1, clock: tick) == trip(xy().motors, places, within: 1)
+  expect journey(xy().motors, places, within: 1, clock: tick)
+    == journey(xy().motors, places, within: 1)
 }
 
 test "one that doesn't fit is slowed" {
-  expect outline(trip(xy().motors, [[0, 0], [2, 0], [2, 0.5]], within: 1, clock: 0.16))
+  expect outline(journey(xy().motors, [[0, 0], [2, 0], [2, 0.5]], within: 1, clock: 0.16))
     == ["move 0.64: 1@3.125 0@0", "blend 0.64: 2@0 0.25@0.78125", "move 0.64: 2@0 0.5@0"]
 }
 
 test "a corner is a stop if a blend of one tick would need more leeway" {
   places: List<List<Position>> = [[0, 0], [2, 0], [2, 0.5]]
-  expect trip(xy().motors, places, within: 0.001, clock: 0.1) == trip(xy().motors, places)
+  expect journey(xy().motors, places, within: 0.001, clock: 0.1) == journey(xy().motors, places)
 }
 
 test "with a fine clock, the passes still carry the speed through several short moves" {
   places: List<List<Position>> = [[0, 0], [0.0625, 0], [0.25, 0], [2.75, 0], [2.9375, 0], [3, 0]]
 
   // It takes 1.25 s with no clock, and 2.09 s with stops.
-  phases = trip(xy().motors, places, within: 1, clock: 0.0001)
+  phases = journey(xy().motors, places, within: 1, clock: 0.0001)
   expect phases.sum(phase => phase.duration) < 1.26
 }

@@ -6,14 +6,14 @@ import ./stage { Motor }
 import ./timeline { State, TooLong }
 import ./units { Position, Seconds, Tick, Velocity, billion, longest_run, nearest, trillion }
 
-pub fn phases(motors: [Motor], leg: Leg, tick: Tick) -> List<Phase> {
-  if leg.kind == :move { return move(motors, leg.start, leg.end, tick) }
+// A run-up or a run-out is one steady ramp, which takes this long.
+pub fn run(leg: Leg, ramp: Seconds) -> List<Phase> {
   speed = if leg.kind == :run_up { leg.top_speed } else { 0.0 }
-  [Phase { kind: leg.kind, duration: leg.ramp, end: leg.states_at(leg.length, speed) }]
+  [Phase { kind: leg.kind, duration: ramp, end: leg.states_at(leg.length, speed) }]
 }
 
 // Speeds up, cruises if it has to, and slows down.
-fn move(motors: [Motor], start: [Position], end: [Position], tick: Tick) -> List<Phase> {
+pub fn move(motors: [Motor], start: [Position], end: [Position], tick: Tick) -> List<Phase> {
   distances = List.filled_by(motors.size, i => i128((end[i] - start[i]).units))
   (ramp, cruise) = move_times(motors, distances, tick)
 

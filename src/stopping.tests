@@ -1,4 +1,3 @@
-import ./runway { run_out }
 import ./samples { outline, xy }
 
 fn move_to(place: [Position], tick: Tick) -> List<Text> {
@@ -24,12 +23,4 @@ test "the least move takes two ticks" {
 test "a move that would take over 31 years is refused" {
   motors = xy().motors.map(motor => Motor { ..motor, speed: 0.000000001 })
   expect move(motors, [-10, 0], [10, 0], each(0.000000001, 1_000_000)) fails TooLong {}
-}
-
-test "a run-out is one segment" {
-  motors = xy().motors
-  edge = [State { position: 0, velocity: 2 }, State { position: 0, velocity: -1 }]
-  leg = Leg.along(motors, run_out(motors, edge, tick: 0.2), :run_out, spare: 0.0, clock: 0.2)
-    else panic("it has a speed")
-  expect outline(phases(motors, leg, 0.2)) == ["run_out 0.6: 0.6@0 -0.3@0"]
 }

@@ -10,8 +10,9 @@ import ./runway { Runway, shortest_ramp }
 import ./stage { Motor }
 import ./stopping
 import ./timeline { Kind, State, TooLong, ramp_time }
+import ./timing { Tick }
 import ./trip { Plan, Stretch, Trip }
-import ./units { Seconds, Tick, longest_run }
+import ./units { Seconds, longest_run }
 
 // The seconds that a ramp may need, beyond its planned time, for its velocities' last digits.
 const float_margin = 3e-9
@@ -41,7 +42,7 @@ fn run_along(
   tick: Tick,
 ) -> (Leg?, Seconds) {
   heading = Heading.of(motors, runway.states) else return (none, 0)
-  var ramp = shortest_ramp(motors, runway.states, tick)
+  var ramp = shortest_ramp(motors, runway.states, :clocked(tick))
   var leg = Leg.along(runway, kind, F64(ramp), heading)
   if spare > 0.0 {
     extra = whole_duration(2.0 * spare / leg.top_speed, tick)

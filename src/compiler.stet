@@ -17,7 +17,7 @@ import ./stage { Motor, Stage }
 import ./sweep { Sweep, is_steady }
 import ./timeline { Segment, State, Timeline, TooLong, are_still }
 import ./trip { Waypoint }
-import ./units { Position, Seconds, is_on_tick, is_rounded_up, whole_ticks }
+import ./units { Position, Seconds }
 
 // The start of one exposure, and the requested point that it measures.
 pub data Trigger {
@@ -42,7 +42,7 @@ type Compiler {
   departure: Runway,         // how to stop after the last measurement
   via: List<Waypoint> = [],  // the moves since then, which wait for what comes next
 }
-  claim @timeline.motors == @stage.motors and @timeline.tick == @stage.tick()
+  claim @timeline.motors == @stage.motors and @timeline.timing == @stage.timing
 
 pub fn compile<E>(stage: Stage, script: [Statement], emit: fn(Event) fails E) {
   // Each statement is carried out once and in order, from where the earlier ones left the axes.
@@ -88,15 +88,15 @@ pub fn compile<E>(stage: Stage, script: [Statement], emit: fn(Event) fails E) {
 
   // Each starts and ends on a tick of its clock.
   claim before drive(segment, _) {
-    if stage.clock is some(tick) {
-      is_on_tick(segment.start, tick) and is_on_tick(segment.duration, tick)
+    if stage.timing is :clocked(tick) {
+      segment.start.units % tick.units == 0 and segment.duration.units % tick.units == 0
     }
   } except [emit]
 
   start = stage.locate(stage.start()) catch _ { panic("a stage file's start is within its travel") }
   var compiler = Compiler {
     stage,
-    timeline: Timeline(stage.motors, start, stage.tick()),
+    timeline: Timeline(stage.motors, start, stage.timing),
     held: stage.start(),
     departure: Runway.still(start),
   }
@@ -162,7 +162,7 @@ fn Compiler.scan<E>(edit self, scan: Scan, emit: fn(Event) fails E) {
   // Backlash is taken up just where it's due, so no motor with any is sent down onto its place.
   claim before Compiler.measure(compiler, sweep, settle, _) {
     compiler.has_due_stops(stage, scan, old @via, sweep)
-      and starts_run_up(stage.motors, sweep.start, settle, stage.tick(), sweep.run_up.rest)
+      and starts_run_up(stage.motors, sweep.start, settle, stage.timing, sweep.run_up.rest)
       and moves_only_flown(scan, stage.motors, sweep)
       and ends_upward(scan, stage.motors, compiler.timeline.states, compiler.via, sweep.start)
   } except [emit]
@@ -181,7 +181,7 @@ fn Compiler.scan<E>(edit self, scan: Scan, emit: fn(Event) fails E) {
 
   @check_levels(scan)
   size = grid.size(scan.levels) else panic("a scan file's grids can be counted")
-  settle = whole_ticks(scan.settle, @stage.tick())
+  settle = @stage.timing.round_up(scan.settle)
   count = scan.points_per_sweep()
   for number in 0..size / count {
     invariant fire.calls.size == number * count and scan.leaves(held, @held)
@@ -296,7 +296,7 @@ fn Compiler.measure<E>(
 ) -> Seconds {
   proved require settle >= 0 and sweep.is_led_into(settle)
   proved require is_steady(@stage.motors, sweep.start, sweep.end, sweep.duration)
-  proved require is_on_tick(settle, @stage.tick()) and sweep.ends_on_tick(@stage.tick())
+  proved require @stage.timing.is_on_tick(settle) and sweep.ends_on_tick(@stage.timing)
   claim @stage == old @stage and @held == old @held
   claim before drive(segment, _) { extends(old @timeline, segment) } except [emit]
   claim if succeeds { comes_next(old @timeline, @timeline.now, @timeline.states) } except [emit]
@@ -327,7 +327,7 @@ fn Compiler.go_to<E>(edit self, arrival: Runway, emit: fn(Event) fails E) {
   claim @timeline.now >= old @timeline.now
   claim if succeeds { @timeline.states == arrival.states and @via.is_empty() }
 
-  for phase in planner.plan(@stage.motors, @departure, @via, arrival, @stage.clock) {
+  for phase in planner.plan(@stage.motors, @departure, @via, arrival, @stage.timing) {
     invariant comes_next(old @timeline, @timeline.now, @timeline.states)
 
     drive(@timeline.advance(phase.kind, phase.duration, phase.end), emit)

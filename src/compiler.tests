@@ -4,6 +4,7 @@ import ./samples { outline, xy, xy_text }
 import ./script_file
 import ./stage { Axis, Motor }
 import ./stage_file
+import ./timing { Timing }
 import ./units { Number, billion, plain }
 
 fn events(text: Str, stage: Stage = xy()) -> List<Event> {
@@ -365,7 +366,7 @@ test "a row crosses one step for each exposure, and needs no more of the motor t
   axes: List<Axis> = [Axis { name: "x", start: first }]
   row = "fly x from {first} to {first + length} points {steps + 1} snake"
   text = "scan a repeat 2 {row} exposure 0.001"
-  for event in events(text, Stage { axes, motors: [motor] }) {
+  for event in events(text, Stage { axes, motors: [motor], timing: :unclocked }) {
     if event is :segment(segment) and segment.kind == :measure {
       expect segment.after[0].velocity.units.abs() == pitch * 1_000_000
     }
@@ -377,13 +378,14 @@ test "a row crosses one step for each exposure, and needs no more of the motor t
     Motor { ..motor, high: motor.high - last_digit * (1 + room - pitch) },
     Motor { ..motor, speed: motor.speed - last_digit },
   ] {
-    expect events(text, Stage { axes, motors: [lesser] }) fails Rejection { .. }
+    expect events(text, Stage { axes, motors: [lesser], timing: :unclocked }) fails Rejection { .. }
   }
 }
 
 test "a snake's turn that already fits the clock is kept as it is" {
   text = "scan a step y from 0 to 0.125 points 2 fly x from 0.5 to 1.5 points 3 snake exposure 0.25"
-  expect segments(text, Stage { ..xy(), clock: each(0.25, 0.05, 0.001) }) == segments(text)
+  expect segments(text, Stage { ..xy(), timing: :clocked(each(0.25, 0.05, 0.001)) })
+    == segments(text)
 }
 
 test "with a clock, rows in line with each other are still joined without stopping" {
@@ -391,7 +393,7 @@ test "with a clock, rows in line with each other are still joined without stoppi
     scan slow fly x from 0.5 to 1 points 2 exposure 0.25
     scan fast fly x from 4 to 5 points 2 exposure 0.25
     """
-  parts = segments(text, Stage { ..xy(), clock: each(0.000000001, 0.0007, 0.03) })
+  parts = segments(text, Stage { ..xy(), timing: :clocked(each(0.000000001, 0.0007, 0.03)) })
   between = parts.split_where(part => part.starts_with("measure"))[1]
   expect between.size > 0 and not between.any(part => part.ends_with("@0 0@0"))
 }
@@ -404,7 +406,7 @@ fn loose_xy() -> Stage {
 }
 
 test "the motors go below a point just as for a move, whatever came before" {
-  clock = each(xy().clock, some(0.000000001), some(0.03))
+  timing = each(Timing.unclocked, :clocked(0.000000001), :clocked(0.03))
   earlier = each(
     "",
     "move x to 1, y to 2",
@@ -414,12 +416,12 @@ test "the motors go below a point just as for a move, whatever came before" {
     "scan row fly x from 2 to 3 points 3 exposure 0.25 move y to 1 within 0.1",
   )
   scan = "scan a step x from 1 to 2, y from 2 to 1 points 2 exposure 1 settle 0.1"
-  expect segments("{earlier} {scan}", Stage { ..loose_xy(), clock })
-    == segments("{earlier} move x to 0.75, y to 2 {scan}", Stage { ..xy(), clock })
+  expect segments("{earlier} {scan}", Stage { ..loose_xy(), timing })
+    == segments("{earlier} move x to 0.75, y to 2 {scan}", Stage { ..xy(), timing })
 }
 
 test "they go below a row's run-up just as for a move too" {
-  clock = each(xy().clock, some(0.000000001), some(0.0625))
+  timing = each(Timing.unclocked, :clocked(0.000000001), :clocked(0.0625))
   earlier = each(
     "",
     "move x to 1, y to 2",
@@ -433,8 +435,8 @@ test "they go below a row's run-up just as for a move too" {
   below = "move x to 0.75, y to -0.625"
   by_hand = "{below} scan a {rows[0]} scan b {rows[1]} scan c {rows[2]} {below} scan d {rows[3]}"
   scan = "scan a repeat 2 step x from 1 to 2 points 2 snake {row}"
-  expect segments("{earlier} {scan}", Stage { ..loose_xy(), clock })
-    == segments("{earlier} {by_hand}", Stage { ..xy(), clock })
+  expect segments("{earlier} {scan}", Stage { ..loose_xy(), timing })
+    == segments("{earlier} {by_hand}", Stage { ..xy(), timing })
 }
 
 test "the least step down takes up backlash, but not one that's rounded away" {

@@ -27,8 +27,8 @@ spec fn comes_next(earlier: Timeline, time: Seconds, states: [State]) -> Bool {
 spec fn extends(earlier: Timeline, segment: Segment) -> Bool {
   comes_next(earlier, segment.start, segment.before)
     and segment.keeps_limits(earlier.motors)
-    and is_on_tick(segment.start, earlier.tick)
-    and is_on_tick(segment.duration, earlier.tick)
+    and earlier.timing.is_on_tick(segment.start)
+    and earlier.timing.is_on_tick(segment.duration)
 }
 
 // Whether the latest exposure, if there's been one, has ended by this time.
@@ -122,9 +122,9 @@ spec fn is_next_step(
 spec fn is_in_steady_sweep(stage: Stage, scan: Scan) -> Bool {
   last drive(row, _) returned _
     and last Compiler.sweep(settle: settling) returned sweep
-    and is_rounded_up(settling, scan.settle, stage.tick())
+    and stage.timing.is_rounded_up(settling, scan.settle)
     and carries_out(row, sweep)
-    and sweep.ends_on_tick(stage.tick())
+    and sweep.ends_on_tick(stage.timing)
     and is_steady(stage.motors, sweep.start, sweep.end, sweep.duration)
     and sweep.has_runways(stage, settling)
     and has_settled(row, settling)

@@ -6,8 +6,9 @@ import ./lookahead { spare_wanted }
 import ./runway { Runway }
 import ./stage { Motor }
 import ./timeline { TooLong }
+import ./timing { Timing }
 import ./trip { Plan, Trip, Waypoint }
-import ./units { Seconds, Tick }
+import ./units { Seconds }
 
 // A smaller saving than this may be only the rounding of durations.
 const least_saving: Seconds = 0.000001
@@ -18,12 +19,13 @@ pub fn plan(
   departure: Runway,
   via: [Waypoint],
   arrival: Runway,
-  clock: Tick? = none,
+  timing: Timing,
 ) -> List<Phase> {
   trip = Trip { motors, departure, via, arrival }
-  var phases = match clock {
-    none => quickest(motors, reserve: 0.0, plan_with: spare => lookahead.plan(trip, spare))
-    some(tick) => quickest(motors, clocked.reserve(tick), spare => clocked.plan(trip, spare, tick))
+  var phases = match timing {
+    :unclocked => quickest(motors, reserve: 0.0, plan_with: spare => lookahead.plan(trip, spare))
+    :clocked(tick) =>
+      quickest(motors, clocked.reserve(tick), spare => clocked.plan(trip, spare, tick))
   }
 
   // A measurement starts from its exact states, and not from floats that round nearly to them.

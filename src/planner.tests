@@ -2,6 +2,7 @@ import random { Rng }
 import ./samples { outline, xy }
 import ./runway { run_out, run_up }
 import ./timeline { State, is_on_track, ramp_time }
+import ./timing { Tick }
 import ./units { Number, Position, Velocity, billion, trillion }
 
 // From rest at the first place to rest at the last.
@@ -9,10 +10,10 @@ fn journey(
   motors: [Motor],
   places: [List<Position>],
   within: Number = 0,
-  clock: Tick? = none,
+  timing: Timing = :unclocked,
 ) -> List<Phase> {
   via = places[1..].map(place => Waypoint { place, within })
-  plan(motors, Runway.still(places[0]), via, Runway.still(places[places.size - 1]), clock)
+  plan(motors, Runway.still(places[0]), via, Runway.still(places[places.size - 1]), timing)
 }
 
 test "a long move cruises at the speed limit" {
@@ -77,7 +78,15 @@ fn diagonal_turn(x: Position) -> List<Text> {
   motors = xy().motors.map(motor => Motor { ..motor, speed: 4, acceleration: 2 })
   end = [State { position: x, velocity: 1 }, State { position: 0, velocity: 1 }]
   start = [State { position: x - 0.125, velocity: -1 }, State { position: 0.125, velocity: -1 }]
-  outline(plan(motors, run_out(motors, end), [], run_up(motors, start, 0)))
+  outline(
+    plan(
+      motors,
+      run_out(motors, end, 0, :unclocked),
+      [],
+      run_up(motors, start, 0, :unclocked),
+      :unclocked,
+    )
+  )
 }
 
 test "a sharp corner gets a longer run-up, so that it can be blended" {
@@ -121,7 +130,8 @@ test "a corner that's slight for a sluggish motor is still blended for a nimble 
 }
 
 test "a spare length far beyond any travel is left out" {
-  runway = run_out(xy().motors, [State { position: 0, velocity: 2 }, State { position: 0 }])
+  runway =
+    run_out(xy().motors, [State { position: 0, velocity: 2 }, State { position: 0 }], 0, :unclocked)
   expect lookahead.run_along(xy().motors, runway, :run_out, spare: 1e12)?.end == runway.rest
 }
 
@@ -190,12 +200,12 @@ test "any two measurements are joined, at least as quickly as by stopping at eve
   for seed in 0..10_000 {
     var rng = random.new(seed)
     motors = random_motors(edit rng)
-    departure = run_out(motors, random_edge(edit rng))
-    arrival = run_up(motors, random_edge(edit rng), 0)
+    departure = run_out(motors, random_edge(edit rng), 0, :unclocked)
+    arrival = run_up(motors, random_edge(edit rng), 0, :unclocked)
     via = random_waypoints(edit rng)
 
     // Each phase's duration is rounded to a nanosecond.
-    phases = plan(motors, departure, via, arrival)
+    phases = plan(motors, departure, via, arrival, :unclocked)
     expect F64(phases.sum(phase => phase.duration) - Seconds.units(phases.size))
       <= time_with_stops(motors, departure, via, arrival)
   }
@@ -267,10 +277,10 @@ fn expect_joined_in_ticks(seed: Int) {
   var rng = random.new(seed)
   tick = pick<Tick>(edit rng, [0.000000001, 0.000000007, 0.000001, 0.001, 0.03, 0.25, 1, 300])
   motors = random_motors(edit rng)
-  departure = run_out(motors, random_edge(edit rng), 0, tick)
-  arrival = run_up(motors, random_edge(edit rng), 0, tick)
+  departure = run_out(motors, random_edge(edit rng), 0, :clocked(tick))
+  arrival = run_up(motors, random_edge(edit rng), 0, :clocked(tick))
   via = random_waypoints(edit rng)
-  phases = plan(motors, departure, via, arrival, tick)
+  phases = plan(motors, departure, via, arrival, :clocked(tick))
 
   // The timeline has nothing to lengthen.
   var states = departure.states
@@ -296,8 +306,8 @@ test "with a clock, they're joined in whole ticks, and as quickly as by stops th
 test "with a clock, a run-out is one segment" {
   motors = xy().motors
   edge = [State { position: 0, velocity: 2 }, State { position: 0, velocity: -1 }]
-  departure = run_out(motors, edge, tick: 0.2)
-  expect outline(plan(motors, departure, [], Runway.still(departure.rest), clock: 0.2))
+  departure = run_out(motors, edge, 0, :clocked(0.2))
+  expect outline(plan(motors, departure, [], Runway.still(departure.rest), :clocked(0.2)))
     == ["run_out 0.6: 0.6@0 -0.3@0"]
 }
 
@@ -309,24 +319,26 @@ test "a phase may be exactly as long as the longest run" {
 test "a blend that already fits the clock is kept as it is" {
   places: List<List<Position>> = [[0, 0], [2, 0], [2, 0.5]]
   tick: Tick = each(0.5, 0.1, 0.001)
-  expect journey(xy().motors, places, within: 1, clock: tick)
+  expect journey(xy().motors, places, within: 1, timing: :clocked(tick))
     == journey(xy().motors, places, within: 1)
 }
 
 test "one that doesn't fit is slowed" {
-  expect outline(journey(xy().motors, [[0, 0], [2, 0], [2, 0.5]], within: 1, clock: 0.16))
-    == ["move 0.64: 1@3.125 0@0", "blend 0.64: 2@0 0.25@0.78125", "move 0.64: 2@0 0.5@0"]
+  expect outline(
+    journey(xy().motors, [[0, 0], [2, 0], [2, 0.5]], within: 1, timing: :clocked(0.16))
+  ) == ["move 0.64: 1@3.125 0@0", "blend 0.64: 2@0 0.25@0.78125", "move 0.64: 2@0 0.5@0"]
 }
 
 test "a corner is a stop if a blend of one tick would need more leeway" {
   places: List<List<Position>> = [[0, 0], [2, 0], [2, 0.5]]
-  expect journey(xy().motors, places, within: 0.001, clock: 0.1) == journey(xy().motors, places)
+  expect journey(xy().motors, places, within: 0.001, timing: :clocked(0.1))
+    == journey(xy().motors, places)
 }
 
 test "with a fine clock, the passes still carry the speed through several short moves" {
   places: List<List<Position>> = [[0, 0], [0.0625, 0], [0.25, 0], [2.75, 0], [2.9375, 0], [3, 0]]
 
   // It takes 1.25 s with no clock, and 2.09 s with stops.
-  phases = journey(xy().motors, places, within: 1, clock: 0.0001)
+  phases = journey(xy().motors, places, within: 1, timing: :clocked(0.0001))
   expect phases.sum(phase => phase.duration) < 1.26
 }

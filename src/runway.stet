@@ -1,7 +1,8 @@
 // The room that the motors need to reach a constant speed, or to stop from it.
 import ./stage { Motor }
 import ./timeline { State, ramp_time }
-import ./units { Position, Seconds, Tick, is_nearest, nanosecond, nearest, trillion, whole_ticks }
+import ./timing { Timing }
+import ./units { Position, Seconds, is_nearest, nearest, trillion }
 
 // A straight stretch between standing still at `rest` and moving as in `states`. It has no length
 // if those are still too.
@@ -40,8 +41,8 @@ pub spec fn slowest_ramp(motors: [Motor], edge: [State]) -> Int {
 }
 
 // The nanoseconds that the shortest run-up or run-out takes.
-spec fn runway_time(motors: [Motor], edge: [State], tick: Tick) -> Int {
-  slowest_ramp(motors, edge).ceil_div(tick.units) * tick.units
+spec fn runway_time(motors: [Motor], edge: [State], timing: Timing) -> Int {
+  slowest_ramp(motors, edge).ceil_div(timing.period()) * timing.period()
 }
 
 // Whether holding their velocities for this long takes the motors from one set of states to the
@@ -62,9 +63,9 @@ pub spec fn can_coast(motor: Motor, state: State, half_nanoseconds: Int) -> Bool
 }
 
 // Whether a run-up that's in line with these states, and then settles, starts within the travel.
-pub spec fn run_up_fits(motors: [Motor], edge: [State], settle: Seconds, tick: Tick) -> Bool {
+pub spec fn run_up_fits(motors: [Motor], edge: [State], settle: Seconds, timing: Timing) -> Bool {
   edge.size == motors.size and every i in 0..motors.size {
-    can_coast(motors[i], edge[i], -runway_time(motors, edge, tick) - 2 * settle.units)
+    can_coast(motors[i], edge[i], -runway_time(motors, edge, timing) - 2 * settle.units)
   }
 }
 
@@ -73,11 +74,11 @@ pub spec fn starts_run_up(
   motors: [Motor],
   edge: [State],
   settle: Seconds,
-  tick: Tick,
+  timing: Timing,
   rest: [Position],
 ) -> Bool {
   edge.size == motors.size and rest.size == motors.size and every i in 0..motors.size {
-    is_behind(edge[i], runway_time(motors, edge, tick) + 2 * settle.units, rest[i])
+    is_behind(edge[i], runway_time(motors, edge, timing) + 2 * settle.units, rest[i])
   }
 }
 
@@ -89,9 +90,9 @@ spec fn is_behind(state: State, half_nanoseconds: Int, place: Position) -> Bool 
 }
 
 // Whether the motors can carry on for `overrun`, and then run out in line, within the travel.
-pub spec fn run_out_fits(motors: [Motor], edge: [State], overrun: Seconds, tick: Tick) -> Bool {
+pub spec fn run_out_fits(motors: [Motor], edge: [State], overrun: Seconds, timing: Timing) -> Bool {
   edge.size == motors.size and every i in 0..motors.size {
-    can_coast(motors[i], edge[i], runway_time(motors, edge, tick) + 2 * overrun.units)
+    can_coast(motors[i], edge[i], runway_time(motors, edge, timing) + 2 * overrun.units)
   }
 }
 
@@ -101,7 +102,7 @@ pub spec fn are_in_travel(motors: [Motor], states: [State]) -> Bool {
 }
 
 // The run-up to the states in `edge`, which ends `settle` early. Fails if it passes a travel limit.
-pub fn run_up(motors: [Motor], edge: [State], settle: Seconds, tick: Tick = nanosecond) -> Runway {
+pub fn run_up(motors: [Motor], edge: [State], settle: Seconds, timing: Timing) -> Runway {
   require edge.size == motors.size, settle >= 0
   claim if succeeds {
     every i in 0..motors.size {
@@ -109,24 +110,19 @@ pub fn run_up(motors: [Motor], edge: [State], settle: Seconds, tick: Tick = nano
     }
   }
 
-  claim if are_in_travel(motors, edge) { succeeds == run_up_fits(motors, edge, settle, tick) }
-  claim if succeeds { starts_run_up(motors, edge, settle, tick, result.rest) }
+  claim if are_in_travel(motors, edge) { succeeds == run_up_fits(motors, edge, settle, timing) }
+  claim if succeeds { starts_run_up(motors, edge, settle, timing, result.rest) }
   claim if succeeds {
     result.states.size == edge.size
       and every i in 0..edge.size { result.states[i].velocity == edge[i].velocity }
       and (settle > 0 or result.states == edge)
   }
 
-  Runway { rest: starting_places(motors, edge, settle, tick), states: coast(edge, -settle) }
+  Runway { rest: starting_places(motors, edge, settle, timing), states: coast(edge, -settle) }
 }
 
 // A run-out is a run-up played backward. It starts `overrun` after the states in `edge`.
-pub fn run_out(
-  motors: [Motor],
-  edge: [State],
-  overrun: Seconds = 0,
-  tick: Tick = nanosecond,
-) -> Runway {
+pub fn run_out(motors: [Motor], edge: [State], overrun: Seconds, timing: Timing) -> Runway {
   require edge.size == motors.size, overrun >= 0
   claim if succeeds {
     every i in 0..motors.size {
@@ -134,11 +130,11 @@ pub fn run_out(
     }
   }
 
-  claim if are_in_travel(motors, edge) { succeeds == run_out_fits(motors, edge, overrun, tick) }
+  claim if are_in_travel(motors, edge) { succeeds == run_out_fits(motors, edge, overrun, timing) }
   claim if succeeds { coasts(edge, result.states, overrun) }
 
   backward = edge.map(state => State { ..state, velocity: -state.velocity })
-  Runway { rest: starting_places(motors, backward, overrun, tick), states: coast(edge, overrun) }
+  Runway { rest: starting_places(motors, backward, overrun, timing), states: coast(edge, overrun) }
 }
 
 fn coast(states: [State], time: Seconds) -> List<State> {
@@ -151,7 +147,12 @@ fn coast(states: [State], time: Seconds) -> List<State> {
   })
 }
 
-fn starting_places(motors: [Motor], edge: [State], settle: Seconds, tick: Tick) -> List<Position> {
+fn starting_places(
+  motors: [Motor],
+  edge: [State],
+  settle: Seconds,
+  timing: Timing,
+) -> List<Position> {
   require edge.size == motors.size, settle >= 0
   claim if succeeds {
     every i in 0..motors.size {
@@ -159,19 +160,19 @@ fn starting_places(motors: [Motor], edge: [State], settle: Seconds, tick: Tick) 
     }
   }
 
-  claim if are_in_travel(motors, edge) { succeeds == run_up_fits(motors, edge, settle, tick) }
-  claim if succeeds { starts_run_up(motors, edge, settle, tick, result) }
+  claim if are_in_travel(motors, edge) { succeeds == run_up_fits(motors, edge, settle, timing) }
+  claim if succeeds { starts_run_up(motors, edge, settle, timing, result) }
 
-  ramp = shortest_ramp(motors, edge, tick)
+  ramp = shortest_ramp(motors, edge, timing)
   var places = List<Position>()
   for i, motor in motors { places.push(starting_place(motor, edge[i], ramp, settle)) }
   places
 }
 
 // All take as long as the slowest, so that the runway is in line with the row.
-pub fn shortest_ramp(motors: [Motor], edge: [State], tick: Tick) -> Seconds {
+pub fn shortest_ramp(motors: [Motor], edge: [State], timing: Timing) -> Seconds {
   require edge.size == motors.size
-  claim result.units == runway_time(motors, edge, tick)
+  claim result.units == runway_time(motors, edge, timing)
 
   var ramp: Seconds = 0
   for i, motor in motors {
@@ -180,7 +181,7 @@ pub fn shortest_ramp(motors: [Motor], edge: [State], tick: Tick) -> Seconds {
     ramp = max(ramp, ramp_time(motor, edge[i].velocity))
   }
 
-  whole_ticks(ramp, tick)
+  timing.round_up(ramp)
 }
 
 fn starting_place(motor: Motor, edge: State, ramp: Seconds, settle: Seconds) -> Position {

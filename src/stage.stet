@@ -1,8 +1,7 @@
 // The motors, their limits, and the conversion from the sample's coordinates to theirs.
 import ./grid { Count }
-import ./units {
-  Number, Position, Tick, billion, billionths_text, is_rounded, nanosecond, nearest, plain,
-}
+import ./timing { Timing }
+import ./units { Number, Position, billion, billionths_text, is_rounded, nearest, plain }
 
 pub type SpeedLimit = Number where it > 0
 
@@ -26,14 +25,7 @@ pub data Motor {
   backlash: Backlash = 0,
 }
 
-pub data Stage { axes: List<Axis>, motors: List<Motor>, clock: Tick? = none }
-
-// Every segment lasts a whole number of these.
-pub fn Stage.tick(self) -> Tick {
-  claim if @clock is some(tick) { result == tick } else { result.units == 1 }
-
-  @clock else nanosecond
-}
+pub data Stage { axes: List<Axis>, motors: List<Motor>, timing: Timing }
 
 // A motor would have to go to `needed`, in billionths, which is outside its travel.
 pub data Overtravel { motor: Text, needed: i128, limit: Number }

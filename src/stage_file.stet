@@ -4,7 +4,8 @@
 //     motor sx = 0.5*x + 1  travel -10 to 10  speed 5  acceleration 50  backlash 0.25
 //     clock 0.001
 import ./stage { AccelerationLimit, Axis, Backlash, Motor, SpeedLimit, Stage }
-import ./units { Number, Seconds, Tick }
+import ./timing { Tick }
+import ./units { Number, Seconds }
 import ./words { Mistake, Words }
 
 pub fn parse(text: Str) -> Stage {
@@ -19,7 +20,7 @@ pub fn parse(text: Str) -> Stage {
     if not words.eat("axis") { break }
   }
 
-  var stage = Stage { axes, motors: [] }
+  var stage = Stage { axes, motors: [], timing: :unclocked }
   while not words.is_done() {
     words.keyword("motor")
     line = words.line()
@@ -28,7 +29,7 @@ pub fn parse(text: Str) -> Stage {
       fail Mistake { line, message: "the starting position needs {overtravel.message()}" }
     }
 
-    if words.eat("clock") { stage.clock = read_clock(edit words) }
+    if words.eat("clock") { stage.timing = :clocked(read_clock(edit words)) }
   }
 
   // A scan along such an axis would measure the same place again and again.

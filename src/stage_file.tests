@@ -71,7 +71,8 @@ test "a number is never rounded or cut short" {
 
 test "a clock may come last, and has to be above 0" {
   stage = "axis x at 0\nmotor m = x {limits}\n"
-  expect parse(stage).clock is none and parse("{stage}clock 1e-3 # 1 kHz").clock == 0.001
+  expect parse(stage).timing is :unclocked
+    and parse("{stage}clock 1e-3 # 1 kHz").timing == :clocked(0.001)
   expect mistake_in("{stage}clock {each("0", "-0.001")}\n\n") == "3: clock must be above 0"
   expect mistake_in("{stage}clock") == "3: expected a number, but the file ends"
   expect mistake_in("{stage}clock 1e-10")
@@ -84,7 +85,7 @@ test "a clock may come last, and has to be above 0" {
 }
 
 test "an axis or a motor may still be named clock" {
-  expect parse("axis clock at 0 motor clock = clock {limits} clock 2").clock == 2
+  expect parse("axis clock at 0 motor clock = clock {limits} clock 2").timing == :clocked(2)
 }
 
 test "backlash may follow a motor's acceleration, and can't be negative" {

@@ -4,7 +4,8 @@
 import ./leg { Leg, Phase }
 import ./stage { Motor }
 import ./timeline { State, TooLong }
-import ./units { Position, Seconds, Tick, Velocity, billion, longest_run, nearest, trillion }
+import ./timing { Tick }
+import ./units { Position, Seconds, Velocity, billion, longest_run, nearest, trillion }
 
 // A run-up or a run-out is one steady ramp, which takes this long.
 pub fn run(leg: Leg, ramp: Seconds) -> List<Phase> {

@@ -7,9 +7,9 @@ import ./runway {
 }
 import ./stage { Motor, Overtravel, Stage }
 import ./timeline { State, keeps_speed, top_speed }
+import ./timing { Timing }
 import ./units {
-  Number, Position, Seconds, Tick, Velocity, billionths_text, is_nearest, nearest, plain, trillion,
-  whole_ticks,
+  Number, Position, Seconds, Velocity, billionths_text, is_nearest, nearest, plain, trillion,
 }
 
 // The exposures go from the states in `start` to those in `end`, which takes `duration`.
@@ -52,8 +52,8 @@ pub spec fn is_steady(motors: [Motor], start: [State], end: [State], duration: S
 // That's said both of the runways that are in line with the row, and of each motor's own
 // acceleration.
 pub spec fn Sweep.has_runways(self, stage: Stage, settle: Seconds) -> Bool {
-  run_up_fits(stage.motors, @start, settle, stage.tick())
-    and run_out_fits(stage.motors, @end, @overrun, stage.tick())
+  run_up_fits(stage.motors, @start, settle, stage.timing)
+    and run_out_fits(stage.motors, @end, @overrun, stage.timing)
     and every m, motor in stage.motors {
       has_room_behind(motor, @start[m].position, @start[m].velocity.units, settle)
         and has_room_behind(motor, @end[m].position, -@end[m].velocity.units, @overrun)
@@ -61,9 +61,9 @@ pub spec fn Sweep.has_runways(self, stage: Stage, settle: Seconds) -> Bool {
 }
 
 // Whether the motors carry on from the end of the exposures just as far as the next tick.
-pub spec fn Sweep.ends_on_tick(self, tick: Tick) -> Bool {
-  0 <= @overrun < tick
-    and (@duration.units + @overrun.units) % tick.units == 0
+pub spec fn Sweep.ends_on_tick(self, timing: Timing) -> Bool {
+  0 <= @overrun.units < timing.period()
+    and (@duration.units + @overrun.units) % timing.period() == 0
     and coasts(@end, @run_out.states, @overrun)
 }
 
@@ -111,7 +111,7 @@ pub fn Sweep.new(
       and result.is_led_into(settle)
       and is_steady(stage.motors, result.start, result.end, duration)
       and result.has_runways(stage, settle)
-      and result.ends_on_tick(stage.tick())
+      and result.ends_on_tick(stage.timing)
   }
 
   claim if succeeds { result.covers(stage, from, to, count) }
@@ -120,7 +120,7 @@ pub fn Sweep.new(
   }
 
   claim if succeeds {
-    starts_run_up(stage.motors, result.start, settle, stage.tick(), result.run_up.rest)
+    starts_run_up(stage.motors, result.start, settle, stage.timing, result.run_up.rest)
   }
 
   (first, last) = (
@@ -138,10 +138,10 @@ pub fn Sweep.new(
   }
 
   prove are_in_travel(stage.motors, start) and are_in_travel(stage.motors, end)
-  tick = stage.tick()
-  overrun = whole_ticks(duration, tick) - duration
-  before = run_up(stage.motors, start, settle, tick) catch e { fail Obstacle.no_run_up(e) }
-  after = run_out(stage.motors, end, overrun, tick) catch e { fail Obstacle.no_run_out(e) }
+  timing = stage.timing
+  overrun = timing.round_up(duration) - duration
+  before = run_up(stage.motors, start, settle, timing) catch e { fail Obstacle.no_run_up(e) }
+  after = run_out(stage.motors, end, overrun, timing) catch e { fail Obstacle.no_run_out(e) }
   Sweep { run_up: before, start, duration, end, overrun, run_out: after }
 }
 

@@ -1,8 +1,7 @@
 // The only source of segments, so every segment that's printed has been through `advance`.
 import ./stage { Motor }
-import ./units {
-  Position, Seconds, Tick, Velocity, is_on_tick, longest_run, nanosecond, trillion, whole_ticks,
-}
+import ./timing { Timing }
+import ./units { Position, Seconds, Velocity, longest_run, trillion }
 
 pub data State { position: Position, velocity: Velocity = 0 }
 
@@ -21,12 +20,12 @@ pub data TooLong {}
 
 pub type Timeline {
   pub readonly motors: List<Motor>,
-  pub readonly tick: Tick,
+  pub readonly timing: Timing,
   pub readonly now: Seconds,
   pub readonly states: List<State>,
 }
   claim @states.size == @motors.size
-  claim is_on_tick(@now, @tick)
+  claim @timing.is_on_tick(@now)
   claim every i in 0..@motors.size { keeps_speed(@motors[i], @states[i].velocity) }
 
 // A Velocity has three more decimal places than a speed limit.
@@ -80,15 +79,11 @@ pub spec fn are_still(states: [State]) -> Bool {
 }
 
 // Starts at rest, at time 0.
-pub fn Timeline.new(
-  take motors: List<Motor>,
-  positions: [Position],
-  tick: Tick = nanosecond,
-) -> Timeline {
+pub fn Timeline.new(take motors: List<Motor>, positions: [Position], timing: Timing) -> Timeline {
   require positions.size == motors.size
   claim result.now == 0 and result.states.all(state => state.velocity == 0)
 
-  Timeline { motors, tick, now: 0, states: positions.map(position => State { position }) }
+  Timeline { motors, timing, now: 0, states: positions.map(position => State { position }) }
 }
 
 // Adds a segment that ends in the states `aim`.
@@ -99,7 +94,7 @@ pub fn Timeline.new(
 // lengthened by a whole tick, so there the planner has to keep the acceleration limits itself.
 pub fn Timeline.advance(edit self, kind: Kind, duration: Seconds, aim: [State]) -> Segment {
   require aim.size == @motors.size, duration > 0
-  claim @motors == old @motors and @tick == old @tick
+  claim @motors == old @motors and @timing == old @timing
   claim if succeeds { result.start == old @now and result.before == old @states }
   claim if succeeds {
     @now == result.start + result.duration and @states == result.after
@@ -115,7 +110,7 @@ pub fn Timeline.advance(edit self, kind: Kind, duration: Seconds, aim: [State]) 
   }
 
   claim if succeeds and (every i in 0..aim.size { aim[i].velocity == (old @states)[i].velocity }) {
-    result.duration == duration or not is_on_tick(duration, @tick)
+    result.duration == duration or not @timing.is_on_tick(duration)
   }
 
   after = List.filled_by(aim.size, i => within_speed(@motors[i], aim[i]))
@@ -128,7 +123,7 @@ pub fn Timeline.advance(edit self, kind: Kind, duration: Seconds, aim: [State]) 
     needed = max(needed, ramp_time(motor, after[i].velocity - @states[i].velocity))
   }
 
-  needed = whole_ticks(needed, @tick)
+  needed = @timing.round_up(needed)
   if needed > longest_run - @now { fail TooLong {} }
   for i, motor in @motors {
     if not is_on_track(motor, @states[i], after[i], needed) {

@@ -11,7 +11,7 @@ const motor = Motor {
 fn state(position: Position, velocity: Velocity) -> State { State { position, velocity } }
 
 test "each segment starts where the last one ended" {
-  var timeline = Timeline([motor], [0])
+  var timeline = Timeline([motor], [0], :unclocked)
   _ = timeline.advance(:move, 1, [state(0.25, 0.5)])
   segment = timeline.advance(:move, 0.5, [state(0.375, 0)])
   expect segment.start == 1 and segment.duration == 0.5 and timeline.now == 1.5
@@ -19,7 +19,7 @@ test "each segment starts where the last one ended" {
 }
 
 test "rounding never takes a motor over its limits" {
-  var timeline = Timeline([motor], [0])
+  var timeline = Timeline([motor], [0], :unclocked)
   segment = timeline.advance(:move, 0.666666666, [state(0.666666667, 2.000000000001)])
   expect segment.duration == 0.666666667 and segment.after[0].velocity == 2
 }
@@ -39,7 +39,7 @@ test "passing a travel limit is off track, even if the motor comes back in time"
 }
 
 test "a run can't outlast the clock" {
-  var timeline = Timeline([motor], [0])
+  var timeline = Timeline([motor], [0], :unclocked)
   _ = timeline.advance(:measure, longest_run, [state(0, 0)])
   expect timeline.advance(:measure, 0.000000001, [state(0, 0)]) fails TooLong {}
 }

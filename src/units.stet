@@ -13,12 +13,6 @@ pub type Velocity = Decimal(12)
 
 pub type Seconds = Decimal(9)
 
-// The period of a controller's clock.
-pub type Tick = Seconds where 0 < it <= 1_000_000
-
-// Every time is a whole number of these, so rounding to one changes nothing.
-pub const nanosecond: Tick = 0.000000001
-
 // About 31 years, which leaves room to add a few times together in nanoseconds.
 pub const longest_run: Seconds = 1_000_000_000
 
@@ -44,21 +38,6 @@ pub fn nearest(numerator: i128, denominator: i128) -> i128 {
   claim is_rounded(result, numerator, denominator)
 
   numerator.div_round(denominator, :half_even) else never
-}
-
-pub spec fn is_on_tick(time: Seconds, tick: Tick) -> Bool { time.units % tick.units == 0 }
-
-// Whether `rounded` is the fewest whole ticks that are at least `time`.
-pub spec fn is_rounded_up(rounded: Seconds, time: Seconds, tick: Tick) -> Bool {
-  is_on_tick(rounded, tick) and time.units <= rounded.units < time.units + tick.units
-}
-
-pub fn whole_ticks(time: Seconds, tick: Tick) -> Seconds {
-  claim is_rounded_up(result, time, tick)
-
-  // This spares a stage with no clock several divisions for each point.
-  if tick == nanosecond { return time }
-  Seconds.units(time.units.round_up(tick.units))
 }
 
 pub fn plain<D: Decimal>(number: D) -> Text { number.text().without_trailing_zeros() }

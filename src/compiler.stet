@@ -216,7 +216,9 @@ fn Compiler.sweep(self, scan: Scan, pass: Pass, settle: Seconds) -> Sweep {
   proof sweep_moves_only_flown(scan, @stage.motors, @held, pass)
   count = scan.points_per_sweep()
   from = aims(scan, @stage.motors, pass.start)
-  to = if pass.start == pass.end { copy from } else { aims(scan, @stage.motors, pass.end) }
+
+  // A stepped point is both ends of its pass, so its aims are only worked out once.
+  to = if pass.start == pass.end { from[..] } else { aims(scan, @stage.motors, pass.end)[..] }
   Sweep(@stage, from, to, count, scan.exposure * count, settle) catch obstacle {
     fail @rejection(scan, pass, obstacle.message())
   }

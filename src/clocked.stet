@@ -118,7 +118,8 @@ fn Rounding.quickest(self, motors: [Motor], path: [Stretch], ramps: Ramps) -> Li
 fn fastest_corner(motors: [Motor], before: Leg, after: Stretch, tick: Tick) -> Corner {
   change = widest_change(before, after.leg, tick)
   turn = scaled(motors, change)
-  var limit = min(leg_limit(before, turn, reserve(tick)), leg_limit(after.leg, turn, reserve(tick)))
+  kept = reserve(tick)
+  var limit = min(leg_limit(before, turn, kept), leg_limit(after.leg, turn, kept))
 
   // Halfway through a blend that takes t, a motor is at most part * t² / (8 * turn) from the
   // corner.

@@ -36,9 +36,9 @@ pub fn scaled(motors: [Motor], vector: [F64]) -> F64 {
 // Returns none if there's nowhere to go.
 pub fn Leg.between(motors: [Motor], start: [Position], end: [Position]) -> Leg? {
   if start == end { return none }
-  displacement = List.filled_by(motors.size, i => F64((end[i] - start[i]).units))
-  length = scaled(motors, displacement)
-  direction = displacement.map(distance => distance / length)
+  var direction = List.filled_by(motors.size, i => F64((end[i] - start[i]).units))
+  length = scaled(motors, direction)
+  for edit part in direction { part /= length }
 
   var top_speed = F64.infinity()
   for i, motor in motors {
@@ -54,9 +54,10 @@ pub data Heading { direction: List<F64>, speed: F64 }
 // Returns none if the motors are still.
 pub fn Heading.of(motors: [Motor], states: [State]) -> Heading? {
   if states.all(state => state.velocity == 0) { return none }
-  velocity = states.map(state => F64(state.velocity.units) / 1000.0)
-  speed = scaled(motors, velocity)
-  Heading { direction: velocity.map(part => part / speed), speed }
+  var direction = states.map(state => F64(state.velocity.units) / 1000.0)
+  speed = scaled(motors, direction)
+  for edit part in direction { part /= speed }
+  Heading { direction, speed }
 }
 
 // A run-up or a run-out, which one steady ramp would cover in this many seconds.

@@ -6,14 +6,37 @@ import ./model
 import ./samples { xy_text }
 
 // Runs a test's commands on a machine with the files "stage" and "scan".
-fn with_scan(text: Str, scene: fn()) {
-  scenarios.run(main, autostart: false, files: [("stage", xy_text), ("scan", text)], scene)
+fn with_files(stage_text: Str, scan_text: Str, scene: fn()) {
+  scenarios.run(main, autostart: false, files: [("stage", stage_text), ("scan", scan_text)], scene)
+}
+
+fn run_on(command: Str, stage_text: Str, scan_text: Str) -> CommandResult {
+  var outcome = CommandResult {}
+  with_files(stage_text, scan_text, () => { outcome = run_command("{command} stage scan") })
+  outcome
+}
+
+const turned_file: [u8] = embed "../examples/turned.stage"
+const map_file: [u8] = embed "../examples/map.scan"
+
+fn turned_stage() -> Text { turned_file.utf8_lossy() }
+
+// The test fails unless there's exactly one place to make the change.
+fn edited(text: Str, from: Str, to: Str) -> Text {
+  expect text.count(from) == 1
+  text.replace(from, to)
+}
+
+// The stage in examples/, with this backlash on each motor.
+fn turned_with_backlash(sx: Str = "0", sy: Str = "0") -> Text {
+  stage = edited(turned_stage(), "acceleration 20", "acceleration 20 backlash {sx}")
+  edited(stage, "acceleration 15", "acceleration 15 backlash {sy}")
 }
 
 const two_points = "scan pair\n  repeat 1\n  step x from 0 to 0.5 points 2\n  exposure 1\n"
 
 test "check prints the totals" with scenarios {
-  with_scan(two_points, () => {
+  with_files(xy_text, two_points, () => {
     expect run_command("check stage scan")
       == CommandResult { stdout: "2 triggers, 4 segments, 2.5 s in all, 2 s exposed\n" }
   })
@@ -21,7 +44,7 @@ test "check prints the totals" with scenarios {
 
 test "check adds up scans whose exposures differ, and doesn't count settling as exposed"
     with scenarios {
-  with_scan("scan a repeat 2 exposure 1 scan b repeat 3 exposure 0.25 settle 0.5", () => {
+  with_files(xy_text, "scan a repeat 2 exposure 1 scan b repeat 3 exposure 0.25 settle 0.5", () => {
     expect run_command("check stage scan").stdout
       == "5 triggers, 8 segments, 4.25 s in all, 2.75 s exposed\n"
   })
@@ -35,7 +58,7 @@ test "segments prints each motor's motion" with scenarios {
     2,move,1.25,0.25,0.25,0.5,2,0,0,0,0,0
     3,measure,1.5,1,0.5,0.5,0,0,0,0,0,0
     """
-  with_scan(two_points, () => {
+  with_files(xy_text, two_points, () => {
     expect run_command("segments stage scan") == CommandResult { stdout: expected + "\n" }
   })
 }
@@ -46,21 +69,21 @@ test "triggers prints each one's place in the scan" with scenarios {
     0,0,1,0,0,pair,0 0,0,0
     1,1.5,1,0.5,0,pair,0 1,0.5,0
     """
-  with_scan(two_points, () => {
+  with_files(xy_text, two_points, () => {
     expect run_command("triggers stage scan") == CommandResult { stdout: expected + "\n" }
   })
 }
 
 test "a scan that's rejected at its very end prints nothing" with scenarios {
   command = each("check", "segments", "triggers")
-  with_scan(two_points + "move x to 11", () => {
+  with_files(xy_text, two_points + "move x to 11", () => {
     stderr = "scanc: scan:5: the move needs motor sx at 11, past its travel limit of 10\n"
     expect run_command("{command} stage scan") == CommandResult { exit_code: 1, stderr }
   })
 }
 
 test "a mistake names its file" with scenarios {
-  with_scan("\nscan 5", () => {
+  with_files(xy_text, "\nscan 5", () => {
     expect run_command("check stage scan")
       == CommandResult { exit_code: 1, stderr: "scanc: scan:2: expected a name, but found '5'\n" }
     expect run_command("check scan stage") == CommandResult {
@@ -71,14 +94,14 @@ test "a mistake names its file" with scenarios {
 }
 
 test "a comment ends at a line break that's only a carriage return" with scenarios {
-  with_scan("scan a exposure 1 # dark\rscan b exposure 2\r", () => {
+  with_files(xy_text, "scan a exposure 1 # dark\rscan b exposure 2\r", () => {
     expect run_command("check stage scan")
       == CommandResult { stdout: "2 triggers, 2 segments, 3 s in all, 3 s exposed\n" }
   })
 }
 
 test "a missing file or operand exits with 2" with scenarios {
-  with_scan(two_points, () => {
+  with_files(xy_text, two_points, () => {
     expect run_command("check stage x")
       == CommandResult { exit_code: 2, stderr: "scanc: \"x\": no such file or folder\n" }
     expect run_command("check stage").exit_code == 2
@@ -87,56 +110,70 @@ test "a missing file or operand exits with 2" with scenarios {
 }
 
 test "a reader that goes away ends the tool with 141" with scenarios {
-  with_scan(two_points, () => {
+  with_files(xy_text, two_points, () => {
     process = start_command("segments stage scan")
     process.close_output()
     expect process.wait_for_exit(1m) == 141
   })
 }
 
-// Returns whether the scan was accepted.
-fn audit_random_scan(seed: Int) -> Bool { audit_case(model.random_case(seed)) }
+data Outputs { segments: CommandResult, triggers: CommandResult, totals: CommandResult }
 
-fn audit_case(case: model.Case) -> Bool {
-  var is_accepted = false
-  files = [("stage", case.stage_text[..]), ("scan", case.scan_text[..])]
-  scenarios.run(main, autostart: false, files: files.map(x => (x.0, x.1.bytes)), () => {
-    segments = run_command("segments stage scan")
-    (triggers, totals) = (run_command("triggers stage scan"), run_command("check stage scan"))
-    expect triggers.exit_code == segments.exit_code and totals.exit_code == segments.exit_code
-    is_accepted = segments.exit_code == 0
-    if is_accepted {
-      // Rounding decides a case that's right at a limit.
-      expect case.excess() < 1e-5 and case.idle_scan is none
-      audit(case, segments.stdout, triggers.stdout, totals.stdout)
-    } else {
-      expect segments.exit_code == 1 and segments.stdout == ""
-      expect triggers == segments and totals == segments
-      if case.idle_scan is some(name) and segments.stderr.contains("moves no motor") {
-        expect segments.stderr.contains(": scan {name}: ")
-      } else {
-        expect segments.stderr.contains("limit of") and case.excess() > -1e-5
-      }
-    }
-  })
+fn outputs(stage_text: Str, scan_text: Str) -> Outputs {
+  Outputs {
+    segments: run_on("segments", stage_text, scan_text),
+    triggers: run_on("triggers", stage_text, scan_text),
+    totals: run_on("check", stage_text, scan_text),
+  }
+}
 
-  is_accepted
+// Checks what's printed against the model. Returns it, or none if the scan was rejected.
+fn audit_case(case: model.Case) -> Outputs? {
+  printed = outputs(case.stage_text, case.scan_text)
+  (segments, triggers, totals) = (printed.segments, printed.triggers, printed.totals)
+  expect triggers.exit_code == segments.exit_code and totals.exit_code == segments.exit_code
+  if segments.exit_code == 0 {
+    // Rounding decides a case that's right at a limit.
+    expect case.excess() < 1e-5 and case.idle_scan is none
+    audit(case, segments.stdout, triggers.stdout, totals.stdout)
+    return printed
+  }
+
+  expect segments.exit_code == 1 and segments.stdout == ""
+  expect triggers == segments and totals == segments
+  if case.idle_scan is some(name) and segments.stderr.contains("moves no motor") {
+    expect segments.stderr.contains(": scan {name}: ")
+  } else {
+    expect segments.stderr.contains("limit of") and case.excess() > -1e-5
+  }
+
+  none
+}
+
+// Each function that audits a seed's scan returns whether it was accepted.
+fn audit_plain_scan(seed: Int, cancels: Bool = false) -> Bool {
+  audit_case(model.random_case(seed, cancels)) is not none
+}
+
+// A quick run gives a test only a few generated seeds, and it would pass if all were rejected. So
+// each kind of scan also has a test of its first seeds, which counts them.
+fn count_seeds(seeds: Int, counts: fn(Int) -> Bool) -> Int {
+  var count = 0
+  for seed in 0..seeds {
+    if counts(seed) { count += 1 }
+  }
+
+  count
 }
 
 test "a random scan keeps every rule, or is rejected for a limit that it passes" (seed: Int)
     with scenarios {
-  _ = audit_random_scan(seed)
+  _ = audit_plain_scan(seed)
 }
 
-// A quick run gives the test above only a few seeds, and it would pass if all were rejected.
 test "so do the first 1,000, of which many are accepted and many rejected" with scenarios {
   set_time_limit(120s)
-  var accepted = 0
-  for seed in 0..1_000 {
-    if audit_random_scan(seed) { accepted += 1 }
-  }
-
-  expect 500 < accepted < 900
+  expect 500 < count_seeds(1_000, seed => audit_plain_scan(seed)) < 900
 }
 
 // The same words on the same lines, with any spaces, comments and kinds of line break.
@@ -153,15 +190,6 @@ fn laid_out_again(text: Str, edit rng: Rng) -> Text {
   again
 }
 
-fn outputs(stage_text: Str, scan_text: Str) -> List<CommandResult> {
-  var results = List<CommandResult>()
-  scenarios.run(main, autostart: false, files: [("stage", stage_text), ("scan", scan_text)], () => {
-    results = ["segments", "triggers"].map(command => run_command("{command} stage scan"))
-  })
-
-  results
-}
-
 test "spaces, comments and line breaks change neither the output nor a rejection's line"
     with scenarios {
   for seed in 0..100 {
@@ -173,30 +201,12 @@ test "spaces, comments and line breaks change neither the output nor a rejection
   }
 }
 
-const example_stage: [u8] = embed "../examples/turned.stage"
-const example_scan: [u8] = embed "../examples/map.scan"
-
 test "the example in README.md" with scenarios {
-  scenarios.run(
-    main,
-    autostart: false,
-    files: [("stage", example_stage), ("scan", example_scan)],
-    () => {
-      expect run_command("check stage scan").stdout
-        == "6 triggers, 14 segments, 2.398322497 s in all, 1.2 s exposed\n"
-      expect run_command("triggers stage scan").stdout
-        .contains("\n3,1.349156114,0.2,2.5,1.75,map,1 2,2,0.5\n")
-    },
-  )
-}
-
-fn run_on(command: Str, stage_text: Str, scan_text: Str) -> CommandResult {
-  var outcome = CommandResult {}
-  scenarios.run(main, autostart: false, files: [("stage", stage_text), ("scan", scan_text)], () => {
-    outcome = run_command("{command} stage scan")
-  })
-
-  outcome
+  scan = map_file.utf8_lossy()
+  expect run_on("check", turned_stage(), scan).stdout
+    == "6 triggers, 14 segments, 2.398322497 s in all, 1.2 s exposed\n"
+  expect run_on("triggers", turned_stage(), scan).stdout
+    .contains("\n3,1.349156114,0.2,2.5,1.75,map,1 2,2,0.5\n")
 }
 
 fn clocked_stage(start: Str, travel: Str, tick: Str = "0.1") -> Text {
@@ -280,19 +290,20 @@ test "a clock can make a run too long" with scenarios {
 
 const ticks = [0.000000001, 0.000000007, 0.00005, 0.001, 0.001, 0.004, 0.03, 0.1, 0.25, 1.0, 7.0]
 
-// Returns whether the scan was accepted.
 fn audit_clocked_scan(seed: Int) -> Bool {
-  free = model.random_case(seed)
-  audit_variant(free.with_clock(ticks[seed.floor_mod(ticks.size)]), free)
+  plain = model.random_case(seed)
+  audit_variant(plain.with_clock(ticks[seed.floor_mod(ticks.size)]), plain)
 }
 
-// If the case is accepted, it also has to have the same exposures as `free`.
-fn audit_variant(case: model.Case, free: model.Case) -> Bool {
-  if not audit_case(case) { return false }
-
-  (before, after) =
-    (outputs(free.stage_text, free.scan_text), outputs(case.stage_text, case.scan_text))
-  expect_same_exposures((before[0].stdout, after[0].stdout), (before[1].stdout, after[1].stdout))
+// `plain` is the same case with no clock and no backlash. If `case` is accepted, the two have to
+// have the same exposures.
+fn audit_variant(case: model.Case, plain: model.Case) -> Bool {
+  after = audit_case(case) else return false
+  before = outputs(plain.stage_text, plain.scan_text)
+  expect_same_exposures(
+    (before.segments.stdout, after.segments.stdout),
+    (before.triggers.stdout, after.triggers.stdout),
+  )
   true
 }
 
@@ -303,16 +314,11 @@ test "with a clock, a random scan keeps every rule, and has the same exposures" 
 
 test "with a clock, so do the first 1,000" with scenarios {
   set_time_limit(120s)
-  var accepted = 0
-  for seed in 0..1_000 {
-    if audit_clocked_scan(seed) { accepted += 1 }
-  }
-
-  expect 500 < accepted < 900
+  expect 500 < count_seeds(1_000, seed => audit_clocked_scan(seed)) < 900
 }
 
 test "a clock of 1 ms costs a large map less than a second" with scenarios {
-  stage = example_stage.utf8_lossy()
+  stage = turned_stage()
   scan = "scan map step y from 0 to 1 points 101 fly x from 0 to 1 points 101 snake exposure 0.0045"
   expect run_on("check", stage, scan).stdout
     == "10,201 triggers, 705 segments, 66.800914048 s in all, 45.9045 s exposed\n"
@@ -321,23 +327,27 @@ test "a clock of 1 ms costs a large map less than a second" with scenarios {
   expect totals.words().get(4)?.to_float() is some(seconds) and seconds <= 67.8
 }
 
-fn loose_stage(backlash: Str = "0.25", formula: Str = "x") -> Text {
+// One motor with backlash.
+fn one_motor_stage(backlash: Str = "0.25", formula: Str = "x") -> Text {
   "axis x at 0\nmotor m = {formula} travel -5 to 5 speed 5 acceleration 4 backlash {backlash}\n"
 }
 
 test "a negative backlash is a mistake" with scenarios {
-  expect run_on("check", loose_stage("-0.25"), "scan dark exposure 1")
+  expect run_on("check", one_motor_stage("-0.25"), "scan dark exposure 1")
     == CommandResult { exit_code: 1, stderr: "scanc: stage:2: backlash can't be negative\n" }
 }
 
 test "a backlash of 0 is the same as none" with scenarios {
-  expect run_on("check", loose_stage("0"), "scan down step x from 0 to -1 points 2 exposure 0.5")
-    == CommandResult { stdout: "2 triggers, 4 segments, 2 s in all, 1 s exposed\n" }
+  expect run_on(
+    "check",
+    one_motor_stage("0"),
+    "scan down step x from 0 to -1 points 2 exposure 0.5",
+  ) == CommandResult { stdout: "2 triggers, 4 segments, 2 s in all, 1 s exposed\n" }
 }
 
 test "a motor with backlash goes below its first point, and below a lower one" with scenarios {
   scan = "scan down step x from 0 to -0.75 points 2 exposure 0.5"
-  expect run_on("segments", loose_stage(), scan).stdout.lines() == [
+  expect run_on("segments", one_motor_stage(), scan).stdout.lines() == [
     "segment,kind,time,duration,m.from,m.to,m.from_velocity,m.to_velocity",
     "0,move,0,0.25,0,-0.125,0,-1",
     "1,move,0.25,0.25,-0.125,-0.25,-1,0",
@@ -350,13 +360,13 @@ test "a motor with backlash goes below its first point, and below a lower one" w
     "8,move,2.75,0.25,-0.875,-0.75,1,0",
     "9,measure,3,0.5,-0.75,-0.75,0,0",
   ]
-  expect run_on("check", loose_stage(), scan)
+  expect run_on("check", one_motor_stage(), scan)
     == CommandResult { stdout: "2 triggers, 10 segments, 3.5 s in all, 1 s exposed\n" }
 }
 
 test "each scan takes up backlash once if it only steps upward, or has no levels" with scenarios {
   scan = "scan up step x from 1.25 to 3.25 points 3 exposure 0.5\nscan again exposure 0.5"
-  expect run_on("triggers", loose_stage(), scan).stdout.lines()[1..] == [
+  expect run_on("triggers", one_motor_stage(), scan).stdout.lines()[1..] == [
     "0,1.5,0.5,1.25,up,0,1.25",
     "1,3,0.5,2.25,up,1,2.25",
     "2,4.5,0.5,3.25,up,2,3.25",
@@ -366,7 +376,7 @@ test "each scan takes up backlash once if it only steps upward, or has no levels
 
 test "it's the motor's direction that counts, and a repeat takes up no backlash" with scenarios {
   scan = "scan geared step x from 0 to 0.375 points 2 repeat 2 exposure 0.5 settle 0.1"
-  expect run_on("triggers", loose_stage(formula: "-2*x"), scan).stdout.lines()[1..] == [
+  expect run_on("triggers", one_motor_stage(formula: "-2*x"), scan).stdout.lines()[1..] == [
     "0,1.1,0.5,0,geared,0 0,0",
     "1,1.7,0.5,0,geared,0 1,0",
     "2,3.8,0.5,-0.75,geared,1 0,0.375",
@@ -392,13 +402,13 @@ test "in a snake, only the motor that steps down takes up its backlash again" wi
 
 test "with a clock, backlash is taken up in whole ticks" with scenarios {
   scan = "scan down step x from 0 to -0.75 points 2 exposure 0.25"
-  expect run_on("triggers", "{loose_stage()}clock 0.1", scan).stdout.lines()[1..]
+  expect run_on("triggers", "{one_motor_stage()}clock 0.1", scan).stdout.lines()[1..]
     == ["0,1.2,0.25,0,down,0,0", "1,3.1,0.25,-0.75,down,1,-0.75"]
 }
 
 test "moves and the motors that a row flies take up no backlash" with scenarios {
   scan = "move x to -1\nscan row fly x from 0 to 1 points 2 exposure 0.5"
-  expect run_on("segments", loose_stage(each("0.25", "1e6")), scan).stdout.lines()[1..] == [
+  expect run_on("segments", one_motor_stage(each("0.25", "1e6")), scan).stdout.lines()[1..] == [
     "0,move,0,0.5,0,-0.5,0,-2",
     "1,move,0.5,0.5,-0.5,-1,-2,0",
     "2,run_up,1,0.5,-1,-0.5,0,2",
@@ -410,35 +420,30 @@ test "moves and the motors that a row flies take up no backlash" with scenarios 
 test "a scan is rejected if there's no room to take up backlash" with scenarios {
   (span, index) = each(("-4.75 to 0", 0), ("0 to -4.75", 1))
   scan = "\nscan low step x from {span} points 2 exposure 1"
-  expect run_on("check", loose_stage(), scan).exit_code == 0
+  expect run_on("check", one_motor_stage(), scan).exit_code == 0
 
   need = "to take up backlash from motor m at -5.000000001, past its travel limit of -5"
   stderr = "scanc: scan:2: scan low: point [{index}] needs {need}\n"
-  expect run_on(each("check", "segments", "triggers"), loose_stage("0.250000001"), scan)
+  expect run_on(each("check", "segments", "triggers"), one_motor_stage("0.250000001"), scan)
     == CommandResult { exit_code: 1, stderr }
 }
 
-// Every second one has a clock too. Returns whether the scan was accepted.
-fn audit_loose_scan(seed: Int, cancels: Bool = false) -> Bool {
-  free = model.random_case(seed, cancels)
-  var case = free.with_backlash(seed)
+// Every second one has a clock too.
+fn audit_backlash_scan(seed: Int, cancels: Bool = false) -> Bool {
+  plain = model.random_case(seed, cancels)
+  var case = plain.with_backlash(seed)
   if seed % 2 == 0 { case = case.with_clock(ticks[seed.floor_mod(ticks.size)]) }
-  audit_variant(case, free)
+  audit_variant(case, plain)
 }
 
 test "with backlash, a random scan keeps every rule, and has the same exposures" (seed: Int)
     with scenarios {
-  _ = audit_loose_scan(seed)
+  _ = audit_backlash_scan(seed)
 }
 
 test "with backlash, so do the first 1,000" with scenarios {
   set_time_limit(120s)
-  var accepted = 0
-  for seed in 0..1_000 {
-    if audit_loose_scan(seed) { accepted += 1 }
-  }
-
-  expect 500 < accepted < 900
+  expect 500 < count_seeds(1_000, seed => audit_backlash_scan(seed)) < 900
 }
 
 const shared_motor = """
@@ -480,30 +485,14 @@ test "a level may move a motor by less than its last digit" with scenarios {
 
 test "a random scan along which terms cancel keeps every rule, or is rightly rejected" (seed: Int)
     with scenarios {
-  _ = audit_case(model.random_case(seed, cancels: true))
+  _ = audit_plain_scan(seed, cancels: true)
 }
 
 test "where terms cancel, so do the first 1,000, of which some move no motor" with scenarios {
   set_time_limit(120s)
-  var accepted = 0, idle = 0
-  for seed in 0..1_000 {
-    case = model.random_case(seed, cancels: true)
-    if audit_case(case) { accepted += 1 }
-    if case.idle_scan is not none { idle += 1 }
-  }
-
-  expect accepted > 500 and idle > 30
-}
-
-// The stage in examples/, with this backlash on each motor.
-fn turned_stage(sx: Str = "0", sy: Str = "0") -> Text {
-  """
-    axis x at 0
-    axis y at 0
-    motor sx = 0.8*x - 0.6*y + 1 travel -5 to 5 speed 5 acceleration 20 backlash {sx}
-    motor sy = 0.6*x + 0.8*y travel -5 to 5 speed 5 acceleration 15 backlash {sy}
-
-    """
+  expect count_seeds(1_000, seed => audit_plain_scan(seed, cancels: true)) > 500
+  expect count_seeds(1_000, seed => model.random_case(seed, cancels: true).idle_scan is not none)
+    > 30
 }
 
 // The different values in one column of the triggers, in the order that they first appear.
@@ -520,7 +509,7 @@ const along_sx = "x from 0 to 0.8, y from 0 to -0.6"
 
 test "a motor that a level doesn't move takes up its backlash only once" with scenarios {
   scan = "scan line step {along_sx} points 8 exposure 0.01"
-  expect run_on("triggers", turned_stage(sy: "0.25"), scan).stdout.lines()[1..] == [
+  expect run_on("triggers", turned_with_backlash(sy: "0.25"), scan).stdout.lines()[1..] == [
     "0,0.51639778,0.01,1,0,line,0,0,0",
     "1,0.695428632,0.01,1.142857143,0,line,1,0.114285714,-0.085714286",
     "2,0.874459484,0.01,1.285714286,0,line,2,0.228571429,-0.171428571",
@@ -534,7 +523,8 @@ test "a motor that a level doesn't move takes up its backlash only once" with sc
 
 test "it stays at exactly one position, with or without backlash, and from row to row"
     with scenarios {
-  stage = turned_stage(sy: each("0", "0.25")).replace("axis y at 0", "axis y at 0 axis z at 0")
+  turned = turned_with_backlash(sy: each("0", "0.25"))
+  stage = edited(turned, "axis y at 0", "axis y at 0 axis z at 0")
     + "motor sz = z travel -5 to 5 speed 5 acceleration 20"
   inner = each("", "repeat 2", "fly z from 0 to 0.01 points 2 snake")
   scan = "scan line step {along_sx} points 100 {inner} exposure 0.01"
@@ -542,11 +532,13 @@ test "it stays at exactly one position, with or without backlash, and from row t
 }
 
 test "it may stay at a travel limit" with scenarios {
-  stage = turned_stage().replace("0.8*y travel -5 to 5", "0.8*y travel 0 to 0")
+  stage =
+    edited(turned_stage(), "-5 to 5  speed 5  acceleration 15", "0 to 0 speed 5 acceleration 15")
   expect trigger_values(4, stage, "scan line step {along_sx} points 100 exposure 0.01") == ["0"]
 }
 
-fn loose_table(y_travel: Str = "-5 to 5") -> Text {
+// Two motors with backlash, which are square with the sample's axes.
+fn two_motor_stage(y_travel: Str = "-5 to 5") -> Text {
   """
     axis x at -0.375
     axis y at 0
@@ -560,7 +552,7 @@ const downward_map =
 
 test "a motor that stands still in a row takes up backlash before the first, and a lower one"
     with scenarios {
-  expect run_on("segments", loose_table(), downward_map).stdout.lines()[1..] == [
+  expect run_on("segments", two_motor_stage(), downward_map).stdout.lines()[1..] == [
     "0,move,0,0.25,-0.375,-0.375,0,0,0,-0.125,0,-1",
     "1,move,0.25,0.25,-0.375,-0.375,0,0,-0.125,-0.25,-1,0",
     "2,move,0.5,0.25,-0.375,-0.375,0,0,-0.25,-0.125,0,1",
@@ -578,7 +570,7 @@ test "a motor that stands still in a row takes up backlash before the first, and
 
 test "it takes up none before a row where it's higher, or where it was" with scenarios {
   scan = "scan a repeat 2 step y from 0 to 1 points 2 snake fly x from 0 to 1 points 3 snake exposure 0.5"
-  expect run_on("triggers", loose_table(), scan).stdout.lines()[1..] == [
+  expect run_on("triggers", two_motor_stage(), scan).stdout.lines()[1..] == [
     "0,1,0.5,-0.25,0,a,0 0 0,0,0",
     "1,1.5,0.5,0.25,0,a,0 0 1,0.5,0",
     "2,2,0.5,0.75,0,a,0 0 2,1,0",
@@ -595,7 +587,7 @@ test "it takes up none before a row where it's higher, or where it was" with sce
 }
 
 test "so does one whose terms cancel along the row, here with a clock and settling" with scenarios {
-  stage = "{turned_stage("0.25", "0.25")}clock 0.1"
+  stage = "{turned_with_backlash("0.25", "0.25")}clock 0.1"
   scan = "scan row fly {along_sx} points 3 exposure 0.5 settle 0.05"
   expect run_on("segments", stage, scan).stdout.lines()[1..] == [
     "0,move,0,0.2,1,0.8,0,-2,0,-0.125,0,-1.25",
@@ -612,7 +604,7 @@ test "so does one whose terms cancel along the row, here with a clock and settli
 test "a motor that the flying level moves takes up none, even if an outer level moves it too"
     with scenarios {
   scan = "scan map step y from 0.5 to 0 points 2 fly x from 1 to 2 points 3 snake exposure 0.2"
-  expect run_on("triggers", turned_stage("0.25", "0.25"), scan).stdout.lines()[1..] == [
+  expect run_on("triggers", turned_with_backlash("0.25", "0.25"), scan).stdout.lines()[1..] == [
     "0,0.449166383,0.2,1.3,0.85,map,0 0,1,0.5",
     "1,0.649166383,0.2,1.7,1.15,map,0 1,1.5,0.5",
     "2,0.849166383,0.2,2.1,1.45,map,0 2,2,0.5",
@@ -623,23 +615,21 @@ test "a motor that the flying level moves takes up none, even if an outer level 
 }
 
 test "a flying scan is rejected if there's no room to take up backlash" with scenarios {
-  expect run_on("check", loose_table("-1.25 to 5"), downward_map).exit_code == 0
+  expect run_on("check", two_motor_stage("-1.25 to 5"), downward_map).exit_code == 0
 
   limit = each("-1.2", "-1.249999999")
   need = "to take up backlash from motor my at -1.25, past its travel limit of {limit}"
   stderr = "scanc: scan:1: scan map: the row that starts at point [1, 2] needs {need}\n"
-  expect run_on(each("check", "segments", "triggers"), loose_table("{limit} to 5"), downward_map)
-    == CommandResult { exit_code: 1, stderr }
+  expect run_on(
+    each("check", "segments", "triggers"),
+    two_motor_stage("{limit} to 5"),
+    downward_map,
+  ) == CommandResult { exit_code: 1, stderr }
 }
 
 test "with backlash, where terms cancel, the first 500 keep every rule too" with scenarios {
   set_time_limit(120s)
-  var accepted = 0
-  for seed in 0..500 {
-    if audit_loose_scan(seed, cancels: true) { accepted += 1 }
-  }
-
-  expect accepted > 200
+  expect count_seeds(500, seed => audit_backlash_scan(seed, cancels: true)) > 200
 }
 
 const square_stage = """

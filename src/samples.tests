@@ -23,3 +23,25 @@ pub fn outline(phases: [Phase]) -> List<Text> {
     "{phase.kind} {plain(phase.duration)}: {states.join(" ")}"
   })
 }
+
+const turned_file: [u8] = embed "../examples/turned.stage"
+const map_file: [u8] = embed "../examples/map.scan"
+
+pub fn turned_stage() -> Text { turned_file.utf8_lossy() }
+
+pub fn map_scan() -> Text { map_file.utf8_lossy() }
+
+// The test fails unless there's exactly one place to make the change.
+pub fn edited(text: Str, from: Str, to: Str) -> Text {
+  expect text.count(from) == 1
+  text.replace(from, to)
+}
+
+// The stage in examples/, with this backlash on each motor.
+pub fn turned_with_backlash(sx: Str = "0", sy: Str = "0") -> Text {
+  stage = edited(turned_stage(), "acceleration 20", "acceleration 20 backlash {sx}")
+  edited(stage, "acceleration 15", "acceleration 15 backlash {sy}")
+}
+
+// A line on that stage along which the terms of sy cancel, so that only sx moves.
+pub const along_sx = "x from 0 to 0.8, y from 0 to -0.6"

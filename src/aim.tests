@@ -50,7 +50,7 @@ fn trigger_values(column: Int, stage_text: Str, scan_text: Str) -> List<Text> {
   values
 }
 
-test "it stays at exactly one position, with or without backlash, and from row to row"
+test "a motor that a level doesn't move keeps one position, even with backlash or between rows"
     with scenarios {
   turned = turned_with_backlash(sy: each("0", "0.25"))
   stage = edited(turned, "axis y at 0", "axis y at 0 axis z at 0")
@@ -60,7 +60,7 @@ test "it stays at exactly one position, with or without backlash, and from row t
   expect trigger_values(4, stage, scan) == ["0"]
 }
 
-test "it may stay at a travel limit" with scenarios {
+test "a motor that a level doesn't move may stay at a travel limit" with scenarios {
   stage =
     edited(turned_stage(), "-5 to 5  speed 5  acceleration 15", "0 to 0 speed 5 acceleration 15")
   expect trigger_values(4, stage, "scan line step {along_sx} points 100 exposure 0.01") == ["0"]

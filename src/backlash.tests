@@ -50,7 +50,8 @@ test "each scan takes up backlash once if it only steps upward, or has no levels
   ]
 }
 
-test "it's the motor's direction that counts, and a repeat takes up no backlash" with scenarios {
+test "backlash goes by the motor's direction and not the axis's, and a repeat takes up none"
+    with scenarios {
   scan = "scan geared step x from 0 to 0.375 points 2 repeat 2 exposure 0.5 settle 0.1"
   expect run_on("triggers", one_motor_stage(formula: "-2*x"), scan).stdout.lines()[1..] == [
     "0,1.1,0.5,0,geared,0 0,0",
@@ -149,7 +150,7 @@ test "a motor that stands still in a row takes up backlash before the first, and
   ]
 }
 
-test "it takes up none before a row where it's higher, or where it was" with scenarios {
+test "a motor takes up no backlash before a row where it's higher, or where it was" with scenarios {
   scan = "scan a repeat 2 step y from 0 to 1 points 2 snake fly x from 0 to 1 points 3 snake exposure 0.5"
   expect run_on("triggers", two_motor_stage(), scan).stdout.lines()[1..] == [
     "0,1,0.5,-0.25,0,a,0 0 0,0,0",
@@ -167,7 +168,8 @@ test "it takes up none before a row where it's higher, or where it was" with sce
   ]
 }
 
-test "so does one whose terms cancel along the row, here with a clock and settling" with scenarios {
+test "a motor whose terms cancel along a row takes up backlash, with a clock and settling"
+    with scenarios {
   stage = "{turned_with_backlash("0.25", "0.25")}clock 0.1"
   scan = "scan row fly {along_sx} points 3 exposure 0.5 settle 0.05"
   expect run_on("segments", stage, scan).stdout.lines()[1..] == [
@@ -182,7 +184,7 @@ test "so does one whose terms cancel along the row, here with a clock and settli
   ]
 }
 
-test "a motor that the flying level moves takes up none, even if an outer level moves it too"
+test "a motor that's flown takes up no backlash, even if an outer level moves it too"
     with scenarios {
   scan = "scan map step y from 0.5 to 0 points 2 fly x from 1 to 2 points 3 snake exposure 0.2"
   expect run_on("triggers", turned_with_backlash("0.25", "0.25"), scan).stdout.lines()[1..] == [

@@ -282,7 +282,7 @@ test "the largest and smallest numbers are compiled or rejected, and never panic
   expect compiled > 2_000
 }
 
-test "so are they with the coarsest and finest clocks" {
+test "extreme numbers never panic with the coarsest and finest clocks" {
   var compiled = 0
   for seed in 0..20_000 {
     if compile_extremes(seed, "clock #") { compiled += 1 }
@@ -291,7 +291,7 @@ test "so are they with the coarsest and finest clocks" {
   expect compiled > 4_000
 }
 
-test "so are they with the most and least backlash, and a motor that isn't flown comes from below" {
+test "extreme numbers never panic with backlash, and a motor that isn't flown comes from below" {
   clock = each("", "clock #")
   var compiled = 0
   for seed in 0..10_000 {
@@ -301,7 +301,7 @@ test "so are they with the most and least backlash, and a motor that isn't flown
   expect compiled > 2_000
 }
 
-test "moves that together outlast the clock many times over are rejected" {
+test "moves that together take 31 years many times over are rejected" {
   stage = stage_file.parse("""
     axis x at 0 axis y at 0
     motor a = x travel -9 to 9 speed 1 acceleration 1
@@ -399,13 +399,13 @@ test "with a clock, rows in line with each other are still joined without stoppi
 }
 
 // Only the x motor has backlash.
-fn loose_xy() -> Stage {
+fn xy_with_backlash() -> Stage {
   var stage = xy()
   stage.motors[0].backlash = 0.25
   stage
 }
 
-test "the motors go below a point just as for a move, whatever came before" {
+test "to take up backlash, the motors go below a point just as for a move, whatever came before" {
   timing = each(Timing.unclocked, :clocked(0.000000001), :clocked(0.03))
   earlier = each(
     "",
@@ -416,11 +416,11 @@ test "the motors go below a point just as for a move, whatever came before" {
     "scan row fly x from 2 to 3 points 3 exposure 0.25 move y to 1 within 0.1",
   )
   scan = "scan a step x from 1 to 2, y from 2 to 1 points 2 exposure 1 settle 0.1"
-  expect segments("{earlier} {scan}", Stage { ..loose_xy(), timing })
+  expect segments("{earlier} {scan}", Stage { ..xy_with_backlash(), timing })
     == segments("{earlier} move x to 0.75, y to 2 {scan}", Stage { ..xy(), timing })
 }
 
-test "they go below a row's run-up just as for a move too" {
+test "to take up backlash, the motors go below a row's run-up just as for a move" {
   timing = each(Timing.unclocked, :clocked(0.000000001), :clocked(0.0625))
   earlier = each(
     "",
@@ -435,12 +435,12 @@ test "they go below a row's run-up just as for a move too" {
   below = "move x to 0.75, y to -0.625"
   by_hand = "{below} scan a {rows[0]} scan b {rows[1]} scan c {rows[2]} {below} scan d {rows[3]}"
   scan = "scan a repeat 2 step x from 1 to 2 points 2 snake {row}"
-  expect segments("{earlier} {scan}", Stage { ..loose_xy(), timing })
+  expect segments("{earlier} {scan}", Stage { ..xy_with_backlash(), timing })
     == segments("{earlier} {by_hand}", Stage { ..xy(), timing })
 }
 
 test "the least step down takes up backlash, but not one that's rounded away" {
-  parts = segments("scan a step x from 1e-9 to 0 points 5 exposure 1", loose_xy())
+  parts = segments("scan a step x from 1e-9 to 0 points 5 exposure 1", xy_with_backlash())
   expect parts.split_where(part => part.starts_with("measure")).map(trip => trip.size)
     == [4, 0, 0, 4, 0, 0]
 }

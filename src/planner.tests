@@ -21,7 +21,7 @@ test "a long move cruises at the speed limit" {
     == ["move 0.5: 1@4 0@0", "move 1: 5@4 0@0", "move 0.5: 6@0 0@0"]
 }
 
-test "a short move never reaches it" {
+test "a short move never reaches the speed limit" {
   expect outline(journey(xy().motors, [[0, 0], [-0.5, 0]]))
     == ["move 0.25: -0.25@-2 0@0", "move 0.25: -0.5@0 0@0"]
 }
@@ -33,7 +33,7 @@ test "a diagonal move is straight, at the pace of the slower motor" {
 
 test "staying in place takes no time" { expect journey(xy().motors, [[1, 2], [1, 2]]).is_empty() }
 
-test "a move that would outlast the clock is refused" {
+test "a move that would take over 31 years is refused, with no clock" {
   motors = xy().motors.map(motor => Motor { ..motor, speed: 0.000000001 })
   expect journey(motors, [[0, 0], [2, 0]]) fails TooLong {}
 }
@@ -98,7 +98,7 @@ test "a sharp corner gets a longer run-up, so that it can be blended" {
   ]
 }
 
-test "with no travel to spare for that, the motors stop at the corner" {
+test "with no travel to spare for a longer run-up, the motors stop at a sharp corner" {
   expect diagonal_turn(9.75) == [
     "run_out 0.5: 10@0 0.25@0",
     "move 0.25: 9.9375@-0.5 0.3125@0.5",
@@ -299,7 +299,7 @@ fn expect_joined_in_ticks(seed: Int) {
     <= ticks_with_stops(motors, departure, via, arrival, tick)
 }
 
-test "with a clock, they're joined in whole ticks, and as quickly as by stops that are rounded up" {
+test "with a clock, any two measurements are joined in whole ticks, no slower than by stopping" {
   for seed in 0..20_000 { expect_joined_in_ticks(seed) }
 }
 
@@ -323,7 +323,7 @@ test "a blend that already fits the clock is kept as it is" {
     == journey(xy().motors, places, within: 1)
 }
 
-test "one that doesn't fit is slowed" {
+test "a blend that doesn't fit the clock is slowed" {
   expect outline(
     journey(xy().motors, [[0, 0], [2, 0], [2, 0.5]], within: 1, timing: :clocked(0.16))
   ) == ["move 0.64: 1@3.125 0@0", "blend 0.64: 2@0 0.25@0.78125", "move 0.64: 2@0 0.5@0"]

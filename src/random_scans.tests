@@ -71,7 +71,8 @@ test "a random scan keeps every rule, or is rejected for a limit that it passes"
   _ = audit_plain_scan(seed)
 }
 
-test "so do the first 1,000, of which many are accepted and many rejected" with scenarios {
+test "the first 1,000 random scans keep every rule, and many are accepted and many rejected"
+    with scenarios {
   set_time_limit(120s)
   expect 500 < count_seeds(1_000, seed => audit_plain_scan(seed)) < 900
 }
@@ -81,7 +82,8 @@ test "a random scan along which terms cancel keeps every rule, or is rightly rej
   _ = audit_plain_scan(seed, cancels: true)
 }
 
-test "where terms cancel, so do the first 1,000, of which some move no motor" with scenarios {
+test "the first 1,000 random scans whose terms cancel keep every rule, and some move no motor"
+    with scenarios {
   set_time_limit(120s)
   expect count_seeds(1_000, seed => audit_plain_scan(seed, cancels: true)) > 500
   expect count_seeds(1_000, seed => model.random_case(seed, cancels: true).idle_scan is not none)
@@ -100,7 +102,8 @@ test "with a clock, a random scan keeps every rule, and has the same exposures" 
   _ = audit_clocked_scan(seed)
 }
 
-test "with a clock, so do the first 1,000" with scenarios {
+test "the first 1,000 random scans with a clock keep every rule, and the same exposures"
+    with scenarios {
   set_time_limit(120s)
   expect 500 < count_seeds(1_000, seed => audit_clocked_scan(seed)) < 900
 }
@@ -118,12 +121,14 @@ test "with backlash, a random scan keeps every rule, and has the same exposures"
   _ = audit_backlash_scan(seed)
 }
 
-test "with backlash, so do the first 1,000" with scenarios {
+test "the first 1,000 random scans with backlash keep every rule, and the same exposures"
+    with scenarios {
   set_time_limit(120s)
   expect 500 < count_seeds(1_000, seed => audit_backlash_scan(seed)) < 900
 }
 
-test "with backlash, where terms cancel, the first 500 keep every rule too" with scenarios {
+test "the first 500 random scans with backlash and terms that cancel keep every rule"
+    with scenarios {
   set_time_limit(120s)
   expect count_seeds(500, seed => audit_backlash_scan(seed, cancels: true)) > 200
 }

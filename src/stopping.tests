@@ -9,7 +9,7 @@ test "a move that already fits the clock loses no tick" {
     == ["move 0.5: 1@4 0@0", "move 1: 5@4 0@0", "move 0.5: 6@0 0@0"]
 }
 
-test "one that doesn't is slowed to fit, and is still straight" {
+test "a move that doesn't fit the clock is slowed to fit, and is still straight" {
   expect move_to([-0.5, 0.1], 0.1)
     == ["move 0.3: -0.25@-1.666666666666 0.05@0.333333333333", "move 0.3: -0.5@0 0.1@0"]
   expect move_to([6.000000001, 0], 0.5)[1].starts_with("move 1.5:")

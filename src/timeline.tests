@@ -38,7 +38,7 @@ test "passing a travel limit is off track, even if the motor comes back in time"
   expect is_on_track(motor, state(0, speed), state(0, -speed), 1)
 }
 
-test "a run can't outlast the clock" {
+test "a run can't last over 31 years" {
   var timeline = Timeline([motor], [0], :unclocked)
   _ = timeline.advance(:measure, longest_run, [state(0, 0)])
   expect timeline.advance(:measure, 0.000000001, [state(0, 0)]) fails TooLong {}

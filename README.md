@@ -1,24 +1,73 @@
 # scanc
 
-Compiles scans of a sample (lines, grids and back-and-forth snakes) into timed motor segments and detector triggers. It converts the sample's coordinates to the motors', adds run-ups before constant-speed rows, and looks ahead to blend the moves between them.
+scanc is for scientists who move a sample through a beam on a motorized stage. You describe the lines and grids that you want to measure, in the sample's own coordinates. It works out how each motor has to move, and when the detector has to fire. If a scan doesn't fit the motors' limits, it's rejected. scanc only prints the plan, and doesn't drive any hardware.
 
-    stet build    # writes tmp/main
-    tmp/main check    examples/turned.stage examples/map.scan
-    tmp/main triggers examples/turned.stage examples/map.scan
-    tmp/main segments examples/turned.stage examples/map.scan
+## A first scan
 
-`check` prints the counts and the total time, and the other two print CSV. The exit code is 1 if a file has a mistake or the scan is rejected, and then nothing goes to standard output. It's 2 for a wrong command line or a file that can't be read, 3 if output was lost, 101 if a run-time check finds a bug, and 141 if its reader went away.
-
-## The stage file
+You give it two files. The stage file says how the motors move the sample, and what their limits are. In examples/turned.stage, the sample is mounted at an angle to its two motors:
 
     axis x at 0
     axis y at 0
+
     motor sx = 0.8*x - 0.6*y + 1  travel -5 to 5  speed 5  acceleration 20
     motor sy = 0.6*x + 0.8*y      travel -5 to 5  speed 5  acceleration 15
 
-First come the sample's axes, each with where it is when the run starts. Then each motor has a formula for its position, its limits, and any [backlash](#backlash). Times are in seconds, and distances in any unit that you like. A [clock](#the-clock) may come last. In both files, `#` starts a comment, and a line break is just a space.
+The scan file says what to measure. examples/map.scan asks for two rows of three points, and then goes back to the origin. The rows *fly*, which means that the sample keeps moving while it's exposed. They also *snake*, so the second one runs backward.
 
-**Warning: nothing keeps motors apart.** Only each motor's own travel is checked, and rows, run-ups, run-outs and backlash take-ups all go beyond the points that you ask for. Take a slit:
+    scan map
+      step y from 0 to 0.5 points 2
+      fly x from 1 to 2 points 3 snake
+      exposure 0.2
+
+    move x to 0, y to 0
+
+Run `stet build` in this folder, which writes the program to tmp/main. Then `check` tells you whether the scan fits, and how long it takes:
+
+    $ tmp/main check examples/turned.stage examples/map.scan
+    6 triggers, 14 segments, 2.398322497 s in all, 1.2 s exposed
+
+A *trigger* starts one exposure. `triggers` prints them as CSV:
+
+    $ tmp/main triggers examples/turned.stage examples/map.scan
+    trigger,time,exposure,motor.sx,motor.sy,scan,index,sample.x,sample.y
+    0,0.296410162,0.2,1.6,0.45,map,0 0,1,0
+    1,0.496410162,0.2,2,0.75,map,0 1,1.5,0
+    2,0.696410162,0.2,2.4,1.05,map,0 2,2,0
+    3,1.349156114,0.2,2.5,1.75,map,1 2,2,0.5
+    4,1.549156114,0.2,2.1,1.45,map,1 1,1.5,0.5
+    5,1.749156114,0.2,1.7,1.15,map,1 0,1,0.5
+
+Each has its time, its exposure and where the motors are when it fires. The rest is its place in your request: the scan's name, its index in the grid, and the point on the sample. The indexes of the second row count down, since each point keeps its own. In a flying row, the exposures follow each other with no gap, and each trigger fires half a step early, so that its exposure is centered on the point.
+
+A *segment* is one piece of the motion, in which every motor goes from one position and velocity to another at constant acceleration. `segments` prints them for your controller:
+
+    $ tmp/main segments examples/turned.stage examples/map.scan | head -n 7
+    segment,kind,time,duration,sx.from,sx.to,sx.from_velocity,sx.to_velocity,sy.from,sy.to,sy.from_velocity,sy.to_velocity
+    0,move,0,0.173205081,1,1.3,0,3.464101615138,0,0.225,0,2.598076211353
+    1,move,0.173205081,0.073205081,1.3,1.5,3.464101615138,2,0.225,0.375,2.598076211353,1.5
+    2,run_up,0.246410162,0.05,1.5,1.6,2,2,0.375,0.45,1.5,1.5
+    3,measure,0.296410162,0.6,1.6,2.8,2,2,0.45,1.35,1.5,1.5
+    4,run_out,0.896410162,0.021875,2.8,2.84375,2,2,1.35,1.3828125,1.5,1.5
+    5,blend,0.918285162,0.15625,2.84375,2.912109375,2,-1.125,1.3828125,1.6171875,1.5,1.5
+
+| Kind | What the motors do |
+|-|-|
+| `move` | They go in a straight line toward the next place. |
+| `run_up` | They come up to a flying row, in line with it, with room to reach its speed before it starts. |
+| `settle` | They hold the measuring speed, or stand still, for a time that you ask for. |
+| `measure` | They cross one row at constant velocity, or stand at one point, while the detector is exposed. |
+| `run_out` | They carry on past the end of a row, with room to slow down. |
+| `blend` | They round off a corner, so that they don't have to stop at it. |
+
+A scan is rejected if a row would be too fast for a motor, or if a point, a run-up or a run-out would pass a travel limit. Then, as for a mistake in a file, you get a message, nothing goes to standard output, and the exit code is 1. It's 2 for a wrong command line or a file that can't be read, 3 if output was lost, 101 if a run-time check finds a bug, and 141 if the output's reader went away.
+
+## The stage file
+
+First come the sample's axes, each with where it is when the run starts. Then each motor has a formula for its position, its limits, and any [backlash](#backlash). A formula adds up multiples of the axes and an offset. A [clock](#the-clock) may come last.
+
+Times are in seconds, and distances are in any unit that you like. In both files, `#` starts a comment, and a line break is just a space.
+
+**Warning: nothing keeps motors apart.** Only each motor's own travel is checked, and rows, run-ups, run-outs and the moves that take up backlash all go beyond the points that you ask for. Take a slit:
 
     axis c at 0
     axis gap at 1
@@ -29,13 +78,7 @@ First come the sample's axes, each with where it is when the run starts. Then ea
 
 ## The scan file
 
-    scan map
-      step y from 0 to 0.5 points 2
-      fly x from 1 to 2 points 3 snake
-      exposure 0.2
-    move x to 0, y to 0
-
-Scans and moves are carried out in order. An axis that one doesn't name stays at its last requested point, which after a snake may be either end of a row. A scan has a name, any number of nested levels, outermost first, and then its exposure.
+Scans and moves are carried out in order. A scan has a name, any number of nested *levels*, outermost first, and then its exposure.
 
 | Write | To |
 |-|-|
@@ -46,36 +89,15 @@ Scans and moves are carried out in order. An axis that one doesn't name stays at
 | `repeat 3` | do the levels inside it three times |
 | `exposure 0.2 settle 0.05` | hold the measuring speed, or stand still, for 0.05 s before each row or stepped point |
 | `move x to 1, y to 2` | go there in a straight line, and stop |
-| `move x to 1 within 0.1` | pass by without stopping, with each motor within 0.1 of its own units |
+| `move x to 1 within 0.1` | blend that corner and pass by without stopping, with each motor within 0.1 of its own units |
 
-A level *doesn't move* a motor if that motor's formula has exactly the same value at both ends of the level, before any rounding. If a level's ends differ but it moves no motor, the scan is rejected, as `step x from 0 to 1, y from 0 to -1 points 3` is with the one motor `a = x + y`.
+An axis that a scan or a move doesn't name stays at its last requested point, which after a snake may be either end of a row.
 
-A level that doesn't move a motor leaves it at exactly one position, the one that the level's ends give. The `sample` columns are rounded to 1e-9, so that motor's formula may not give its last digits from them.
-
-## The output
-
-Each trigger has its time, where the motors are when it fires, and its place in the request: the scan's name, an index for each level, and the point in the sample's coordinates. In a flying row it fires half a step early, so that the exposure is centered on the point.
-
-    trigger,time,exposure,motor.sx,motor.sy,scan,index,sample.x,sample.y
-    0,0.296410162,0.2,1.6,0.45,map,0 0,1,0
-    1,0.496410162,0.2,2,0.75,map,0 1,1.5,0
-    2,0.696410162,0.2,2.4,1.05,map,0 2,2,0
-    3,1.349156114,0.2,2.5,1.75,map,1 2,2,0.5
-    4,1.549156114,0.2,2.1,1.45,map,1 1,1.5,0.5
-    5,1.749156114,0.2,1.7,1.15,map,1 0,1,0.5
-
-In each segment, every motor goes from one position and velocity to another at constant acceleration. Its kind is `move`, `blend`, `run_up`, `settle`, `measure` or `run_out`.
-
-    segment,kind,time,duration,sx.from,sx.to,sx.from_velocity,sx.to_velocity,sy.from,sy.to,sy.from_velocity,sy.to_velocity
-    …
-    8,blend,1.149156114,0.2,2.8125,2.5,-1.125,-2,1.75,1.75,1.5,-1.5
-    9,measure,1.349156114,0.6,2.5,1.3,-2,-2,1.75,0.85,-1.5,-1.5
-
-Times and positions have 9 decimal places, and velocities 12. So a segment's end can differ from where its velocities lead by a *rounding allowance*: 2e-8, plus 3 ns of travel, plus 1e-12 for each second. That's about 0.035 nm at 5 mm/s. Follow the positions, which don't drift, but don't work out velocities from them: a segment can be as short as 1 ns, and then its change of position may be all rounding. With no clock, segments can be too short for your controller.
+A level *doesn't move* a motor if that motor's formula has exactly the same value at both ends of the level, before any rounding. Such a level leaves the motor at exactly one position, the one that the level's ends give. If a level's ends differ but it moves no motor, the scan is rejected, as `step x from 0 to 1, y from 0 to -1 points 3` is with the one motor `a = x + y`.
 
 ## The clock
 
-If your controller takes segments in whole ticks, end the stage file with the length of a tick, in seconds. Every segment then starts and ends on a tick.
+If your controller takes segments in whole ticks, end the stage file with the length of a tick, in seconds. Every segment then starts and ends on a tick. With no clock, segments can be as short as 1 ns, which may be too short for a controller.
 
     axis x at -0.75
     motor m = x  travel -0.75 to 1.65  speed 5  acceleration 8
@@ -93,7 +115,8 @@ On that stage, `scan row fly x from 0 to 1 points 3 exposure 0.25 settle 0.05` f
 - **A `measure` segment carries on to the next tick,** at the same velocity, as this one does for 0.05 s. Each stepped or repeated exposure starts on a tick, and stands still until one. `check` counts the extra time in the total, but not as exposed.
 - **Settling, run-ups and run-outs are rounded up** to whole ticks, here from 0.05 s and 0.25 s.
 - **So a row needs more room.** This one just fits. If its travel ended at 1.64, it would be rejected for its run-out, which includes the extra travel until the tick.
-- **Moves are still straight, and corners are still blended,** unless stopping is quicker or a blend of one tick might not keep to a move's `within`. The path is never slower than stopping at every corner, with each speeding up, cruise and slowing down rounded up to whole ticks. A chain of moves that are each only a few ticks long can be much slower than with no clock.
+- **Moves are still straight, and corners are still blended,** unless stopping is quicker or a blend of one tick might not keep to a move's `within`. The path is never slower than stopping at every corner, with each speeding up, cruise and slowing down rounded up to whole ticks.
+- **A clock slows a chain of short moves.** If each is only a few ticks long, the chain can take many times as long as with no clock.
 
 On the turned stage, `clock 0.001` takes this map from 66.8 s to 67.3 s:
 
@@ -111,46 +134,50 @@ On that stage, `scan down step x from 0 to -0.75 points 2 exposure 0.5` goes to 
 - **Before a scan's first point,** every motor with backlash takes it up, even if the scan has no levels. Before a later one, only those do whose own position is lower than at the point before. Moves take up none.
 - **The motors stop below the point,** just as for a `move`, with each of those its backlash below it and the others at it. Then they go straight on to the point, and any `settle` follows.
 - **A flying scan's rows count as its points,** for each motor that the flying level doesn't move. The motors stop with each one that takes up its backlash that far below its position in the row, and the others where the row's shortest run-up starts. Then they go on just as after a `move` to that place. A row that needs no take-up has no such stop.
-- **A motor that the flying level moves takes up none, so its reversed rows are still shifted** by its play. On a turned stage, that can be every motor.
 - **Only a trigger's time changes.** `check` counts the extra segments and time.
 - **It needs room.** If the stop would be past a motor's lower travel limit, the scan is rejected, whether it steps or flies, as it would be here for a point below -4.75.
+- **A stepped raster can be quicker than a snake,** whose reversed rows take up backlash at every point. With a second motor like the one above for y, a map of 11 by 11 points from 0 to 1, exposed for 0.1 s each, takes 64 s as a raster and 90 s as a snake.
+
+**Warning: reversed flying rows are still shifted.** A motor that the flying level moves takes up no backlash, so its play shifts the rows that run the other way. On a turned stage, that can be every motor.
+
+## Rounding
+
+Times and positions have 9 decimal places, and velocities have 12. So a segment's end can differ from where its velocities lead by a *rounding allowance*: 2e-8, plus 3 ns of travel, plus 1e-12 for each second. That's about 0.035 nm at 5 mm/s. Follow the positions, which don't drift, but don't work out velocities from them, since a very short segment's change of position may be all rounding.
+
+A trigger's point is rounded to 1e-9 on each of the sample's axes. A motor's *place* for that point is its formula's value there, with any level that doesn't move the motor taken at its ends. So the formula may not give that motor's last digits from the `sample` columns.
+
+At a stepped point, each motor is at its place to the nearest 1e-9. Halfway through a flying exposure, it may miss its place by 0.5e-9 + 0.5e-18, plus what 0.5e-9 on each of the sample's axes comes to.
 
 ## What's proved, checked and tested
 
-The proofs cover the compiler, from the stage and scans as they were read to the segments and triggers that it hands over to be printed. They hold with any clock and any backlash, or none. They say that what's accepted is right: that a scan which fits is accepted is only tested.
+The proofs cover the compiler, from the stage and scans as they were read to the segments and triggers that it hands over to be printed. They hold with any clock and any backlash, or none. They're about the scans that are accepted: that a scan which fits is accepted is only tested.
 
 **Proved**
-- Scans and moves are compiled once each, in order. If one is rejected, so is the whole run, and no results are printed.
-- Every point of a scan gets exactly one trigger, with its grid index, whichever levels snake.
-- A scan isn't measured if it has a level whose ends differ but that moves no motor. The test for that refuses no other scan.
-- A trigger has its scan's name and exposure, and the point that you asked for at that index, to the nearest 1e-9. An axis that the scan doesn't name is at its last requested point, or else at the stage file's `at`.
-- A row or a stepped point is one `measure` segment, at constant velocity. Its exposures start with the segment and have no gaps. The segment ends with them, or at the clock's next tick.
-- No two exposures overlap, in the whole run.
-- A trigger's motor positions are where the motors are when it fires, to the nearest 1e-9.
-- Points that differ only in levels that don't move a motor ask exactly the same of it. In the next two rules, a motor's formula takes such a level at its ends, and the other levels as in the trigger.
-- At a stepped point the motors stand still, where their formulas put that point, to the nearest 1e-9.
-- In a flying row they pass that place halfway through the exposure. They may miss it by 0.5e-9 + 0.5e-18, plus what 0.5e-9 on each of the sample's axes comes to. A motor that the flying level doesn't move stands exactly still.
-- Before each row or stepped point, the motors have held its velocity for the scan's `settle`, rounded up to whole ticks.
-- Every row has room within the travel to run up, settle and run out, including the extra that a clock needs. The test for that room refuses only what doesn't fit, once the row's ends and velocity have been rounded.
-- No segment passes a motor's speed or acceleration limit. This is exact for the segments' velocities, but not for any that you work out from their rounded positions.
-- The run starts at time 0, at rest, at the stage file's position. Each segment starts when, where and as fast as the last one ended.
-- With a clock, every segment starts and ends on a tick, and lasts at least one.
-- A stop to take up backlash is asked for just when and where [Backlash](#backlash) says, with a run-up's start to within 1e-9. So no motor with backlash is asked to come down onto a stepped point, or onto a row whose flying level doesn't move it. The test for room refuses only a stop that's past a travel limit. That the motors then go that way is only tested.
+- **Every point is measured once, under its own label.** Scans are compiled in order, and each point gets exactly one trigger, with its scan's name and exposure, its coordinates and its grid index, even on a reversed row. No two exposures overlap.
+- **The sample is on that point while it's exposed,** apart from [rounding](#rounding). At a stepped point the motors stand still. In a flying row they cross it at constant velocity, halfway through the exposure, and a motor that the flying level doesn't move stands still. They've settled for as long as you asked, and the trigger says where they are when it fires.
+- **No segment passes a motor's speed or acceleration limit.** This is exact for the segments' velocities, but not for any that you work out from their rounded positions.
+- **The segments join up.** The run starts at rest at the stage file's position, and each segment starts when, where and as fast as the last one ended. With a clock, each starts and ends on a tick.
+- **A row is only measured if it has room** within the travel to run up, settle and run out. If any scan or move is rejected, so is the whole run, and no results are printed.
+- **The plan asks for a stop to take up backlash** just when and where [Backlash](#backlash) says, to within 1e-9. That the motors then go that way is only tested.
 
-**Checked at run time.** A failure would be a bug, and stops the program before it prints anything.
-- Every segment's ends are within the travel limits. To within the rounding allowance, its velocities lead to its end, and it doesn't overshoot a limit in between. It's proved that no segment skips this check, and that it allows no more than that.
+**Checked on every run.** A failure would be a bug, and stops the program before it prints anything.
+- Every segment's ends are within the travel limits. To within the rounding allowance, its velocities lead to its end, and it doesn't overshoot a limit in between. It's proved that no segment skips this check.
 - The motors arrive where and as fast as each measurement needs, and the run ends at rest. The proofs about exposures and settling rely on this.
 
 **Only tested**
-- Reading the files, printing each segment and trigger as it was compiled, the totals that `check` prints, and the exit codes.
-- The path between measurements: that the motors reach each `move` and each backlash stop in order, in a straight line, and stop there or pass near enough.
-- That at every exposure, each motor with backlash last moved upward, unless the flying level moves it.
-- That a level which doesn't move a motor never changes even the last digit of its position at a trigger.
-- That neither a clock nor backlash changes even the last digit of a trigger's motor positions or a row's velocity.
-- That the motion is no slower than stopping at every corner. It isn't always the quickest possible.
+- The files are read correctly, each segment and trigger is printed as it was compiled, and `check`'s totals and the exit codes are right.
+- Between measurements, the motors reach each `move` and each backlash stop in order, in a straight line, and stop there or pass near enough.
+- At every exposure, each motor with backlash last moved upward, unless the flying level moves it.
+- A level that doesn't move a motor never changes even the last digit of its position at a trigger.
+- Neither a clock nor backlash changes even the last digit of a trigger's motor positions or a row's velocity.
+- The motion is no slower than stopping at every corner. It isn't always the quickest possible.
 
 The tests run over a thousand random scans through all three commands, as many with clocks from 1 ns to 7 s, as many with backlash, and as many along lines where a motor's terms cancel. A separate model audits the output, and says whether the scan should have been rejected, unless it's within 0.001% of a limit. Another test has rows that fit their limits to the last digit.
 
 ## The code
 
-`stage_file` and `script_file` read the input. `compiler` walks each `grid`, has `aim` say what a point asks of each motor, makes a `sweep` with its `runway`s for each row or point, and has `planner` plan a `trip` of `leg`s from one to the next, by way of any stop that `backlash` asks for. `lookahead` makes the forward and backward passes, `timeline` enforces the limits, and `report` writes the text. With a clock, `clocked` fits the look-ahead's path to whole ticks, or takes `stopping`'s if that's quicker. The main claims are on `compile` and `Compiler.scan`, in words that `compiler_terms` defines, and `exposure` has the proof that an exposure is centered on its point.
+`stage_file` and `script_file` read the input, and `report` writes the output. In between, `compiler` takes each scan's `grid` one row or stepped point at a time. `aim` says what that asks of each motor, `sweep` and `runway` make its measurement, and `backlash` adds any stop on the way there.
+
+`planner` plans each `trip` between measurements as straight `leg`s. With no clock, `lookahead` chooses their speeds by a forward and a backward pass. With one, `clocked` fits those passes to whole ticks, or takes `stopping`'s path if that's quicker. `timing` says which it is, and `timeline` enforces the limits on every segment.
+
+The main claims are on `compile` and `Compiler.scan`, in words that `compiler_terms` defines. `exposure` has the proof that an exposure is centered on its point.

@@ -77,6 +77,19 @@ test "in a snake, only the motor that steps down takes up its backlash again" wi
   ]
 }
 
+test "with backlash, a stepped raster can be quicker than a snake, as README.md says"
+    with scenarios {
+  stage = """
+    axis x at 0
+    axis y at 0
+    motor mx = x travel -5 to 5 speed 5 acceleration 4 backlash 0.25
+    motor my = y travel -5 to 5 speed 5 acceleration 4 backlash 0.25
+    """
+  (order, seconds) = each(("", "64.06539438"), ("snake", "89.81634276"))
+  scan = "scan map step y from 0 to 1 points 11 step x from 0 to 1 points 11 {order} exposure 0.1"
+  expect run_on("check", stage, scan).stdout.contains(" {seconds} s in all")
+}
+
 test "with a clock, backlash is taken up in whole ticks" with scenarios {
   scan = "scan down step x from 0 to -0.75 points 2 exposure 0.25"
   expect run_on("triggers", "{one_motor_stage()}clock 0.1", scan).stdout.lines()[1..]

@@ -62,7 +62,19 @@ test "triggers prints each one's place in the scan" with scenarios {
   })
 }
 
-test "the example in README.md" with scenarios {
+const readme: [u8] = embed "../README.md"
+
+// The lines as README.md sets them off from its text.
+fn indented(lines: [Str]) -> Text { lines.map(line => "    {line}\n").join("") }
+
+test "README.md shows what each command prints for its first scan" with scenarios {
+  (command, pipe) = each(("check", ""), ("triggers", ""), ("segments", " | head -n 7"))
+  printed = run_on(command, turned_stage(), map_scan()).stdout
+  prompt = "$ tmp/main {command} examples/turned.stage examples/map.scan{pipe}"
+  expect readme.contains("    {prompt}\n{indented(printed.lines().first_items(7))}\n")
+}
+
+test "the example in README.md has 6 triggers and 14 segments" with scenarios {
   scan = map_scan()
   expect run_on("check", turned_stage(), scan).stdout
     == "6 triggers, 14 segments, 2.398322497 s in all, 1.2 s exposed\n"

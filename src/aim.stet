@@ -89,6 +89,7 @@ fn pinned(levels: [List<Span>], motor: Motor, point: [Position]) -> List<Positio
 
   var place = copy point
   for done, level in levels {
+    // The levels outside this one are done.
     invariant place == pinned_spec(levels[..done], motor, point)
 
     if is_moved_by(motor, level) { continue }

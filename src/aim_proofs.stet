@@ -65,9 +65,10 @@ pub proof fn sweep_moves_only_flown(scan: Scan, motors: [Motor], held: [Position
     is_flown_spec(scan, motor) or aim(scan, motor, pass.start) == aim(scan, motor, pass.end)
   }
 
-  // The two ends differ only in the flying level.
   count = scan.points_per_sweep()
   last = grid.index_of(scan.levels, pass.number * count + count - 1)
+
+  // The two ends differ only in the flying level.
   if scan.flies {
     grid.pass_is_a_row(scan.levels, count, pass.number, count - 1)
   }

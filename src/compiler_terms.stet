@@ -197,6 +197,5 @@ proof fn trigger_finds_motors_still(
   if not scan.flies {
     prove trigger.index == pass.index
     prove trigger.point == pass.start
-    prove trigger.positions == sweep.start.map(state => state.position)
   }
 }

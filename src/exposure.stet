@@ -105,6 +105,8 @@ pub proof fn step_exposes_its_point(
     far = pinned_spec(scan.spans, motor, end)
     at = pinned_spec(scan.spans, motor, trigger.point)
     pinned_is_between(scan.spans, motor, start, end, step, max(count - 1, 1), trigger.point)
+
+    // The sweep's ends were worked out from these two.
     prove aims_spec(scan, stage.motors, start)[m] == motor.formula(near)
     prove aims_spec(scan, stage.motors, end)[m] == motor.formula(far)
     motor_crosses(motor, near, far, first, last, step, count, at)

@@ -224,18 +224,23 @@ fn Compiler.sweep(self, scan: Scan, pass: Pass, settle: Seconds) -> Sweep {
   }
 }
 
-// Adds a stop below the sweep, if it needs one. The motors haven't left the sweep before yet.
-fn Compiler.take_up_backlash(edit self, scan: Scan, pass: Pass, sweep: Sweep) {
-  proved require sweep.run_up.rest.size == @stage.motors.size
-
-  approach = Approach {
+// The way to a pass's sweep. The motors haven't left the sweep before yet.
+fn Compiler.approach(self, scan: Scan, pass: Pass, sweep: Sweep) -> Approach {
+  Approach {
     scan,
     motors: @stage.motors,
     previous: if pass.number == 0 { none } else { @timeline.states },
     rest: sweep.run_up.rest,
   }
+}
 
-  below = approach.stop() catch overtravel {
+// Adds a stop below the sweep, if it needs one.
+fn Compiler.take_up_backlash(edit self, scan: Scan, pass: Pass, sweep: Sweep) {
+  proved require sweep.run_up.rest.size == @stage.motors.size
+  claim identical(self, Compiler { ..old self, via: @via })
+  claim if succeeds { @approach(scan, pass, sweep).adds_stop(old @via, @via) }
+
+  below = @approach(scan, pass, sweep).stop() catch overtravel {
     fail @rejection(scan, pass, "needs to take up backlash from {overtravel.message()}")
   }
 
